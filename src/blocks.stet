@@ -1,0 +1,73 @@
+// Readings, and the blocks that hold them. Nothing here touches a file.
+
+pub type Value = Decimal(6)
+
+pub data Reading { time: Moment, value: Value }
+
+// Some readings of one sensor, oldest first, with at most one for each time.
+pub type Block { pub readonly readings: List<Reading> = [] }
+  claim every i in 1..@readings.size { @readings[i - 1].time < @readings[i].time }
+
+pub type Refusal = two_values(kept: Reading, offered: Reading) | nothing_to_correct(Moment)
+
+pub fn Block.empty() -> Block { Block {} }
+
+// Returns this block with the readings added, which may come in any order. One that's already
+// there is no mistake, so that an interrupted command can simply be run again.
+pub fn Block.with_added(self, added: [Reading]) -> Block {
+  // Nothing is lost, changed or made up.
+  claim if succeeds {
+    every reading in @readings { result.readings.has(reading) }
+  }
+
+  claim if succeeds {
+    every reading in added { result.readings.has(reading) }
+  }
+
+  claim if succeeds {
+    every reading in result.readings { @readings.has(reading) or added.has(reading) }
+  }
+
+  // It's only refused if a time would have two values.
+  claim if fails {
+    any a in @readings + added {
+      any b in @readings + added { a.time == b.time and a != b }
+    }
+  }
+
+  var all = copy @readings
+  all.extend(added)
+  all.sort_by(reading => reading.time)
+
+  var readings = List<Reading>()
+  for at, reading in all {
+    invariant every i in 1..readings.size { readings[i - 1].time < readings[i].time }
+    invariant if at == 0 { readings.is_empty() } else { readings.last() == all[at - 1] }
+    invariant every i in 0..at { readings.has(all[i]) }
+    invariant every kept in readings { all.has(kept) }
+
+    if readings.last() is some(kept) and kept.time == reading.time {
+      if kept != reading { fail Refusal.two_values(kept, reading) }
+    } else {
+      readings.push(reading)
+    }
+  }
+
+  Block { readings }
+}
+
+// Replaces the value of the reading that has the correction's time.
+pub fn Block.correct(edit self, correction: Reading) {
+  claim succeeds == (old @readings).any(reading => reading.time == correction.time)
+  claim @readings.size == old @readings.size
+  claim every i, was in old @readings {
+    @readings[i] == if was.time == correction.time { correction } else { was }
+  }
+
+  at = @readings.partition_point(reading => reading.time < correction.time)
+  if at == @readings.size or @readings[at].time != correction.time {
+    fail Refusal.nothing_to_correct(correction.time)
+  }
+
+  @readings[at] = correction
+}

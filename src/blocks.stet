@@ -1,4 +1,5 @@
 // Readings, and the blocks that hold them. Nothing here touches a file.
+import bytes { Bytes }
 
 pub type Value = Decimal(6)
 
@@ -7,6 +8,8 @@ pub data Reading { time: Moment, value: Value }
 // Some readings of one sensor, oldest first, with at most one for each time.
 pub type Block { pub readonly readings: List<Reading> = [] }
   claim every i in 1..@readings.size { @readings[i - 1].time < @readings[i].time }
+
+pub Block is Bytes
 
 pub type Refusal = two_values(kept: Reading, offered: Reading) | nothing_to_correct(Moment)
 

@@ -1,0 +1,94 @@
+// The catalog, which says which file holds each block now, and the bytes of both kinds of file.
+import bytes { Bytes }
+import crc
+import time
+import ./blocks { Block }
+
+// A block holds one sensor's readings for one calendar month, in UTC. A month has one season's
+// weather, so its bounds are narrow enough to be worth keeping.
+pub data BlockKey { sensor: Text, month: time.YearMonth }
+
+// One state of a block. Its file is never changed: an update writes a file with a new number.
+pub data Version { number: Size, checksum: u64 }
+
+pub data Entry { key: BlockKey, version: Version }
+
+pub type Catalog {
+  pub readonly versions: Map<BlockKey, Version> = Map(),
+  pub readonly next_number: Size = 1,
+}
+  // So a new file never replaces one that's in use.
+  claim every _, version in @versions { version.number < @next_number }
+
+pub Catalog is Bytes { is_saved = true }
+
+// The key is saved with the readings, so that a block's file makes sense without the catalog.
+data BlockFile { key: BlockKey, block: Block }
+
+BlockFile is Bytes { is_saved = true }
+
+pub fn BlockKey.of(sensor: Str, moment: Moment) -> BlockKey {
+  date = time.date(moment)
+  BlockKey { sensor, month: time.YearMonth { year: date.year, month: date.month } }
+}
+
+pub fn Catalog.empty() -> Catalog { Catalog {} }
+
+// Returns every block's entry, by sensor and then by month.
+pub fn Catalog.entries(self) -> List<Entry> {
+  var entries = @versions.map((key, version) => Entry { key, version })
+  entries.sort_by(entry => (entry.key.sensor[..], entry.key.month))
+  entries
+}
+
+// Makes these bytes the block's current version, under a number that no version has had.
+pub fn Catalog.put(edit self, key: BlockKey, file: [u8]) -> Version {
+  claim result.number == old @next_number and @next_number == result.number + 1
+  claim @versions.get(key) == result
+  claim every other: BlockKey {
+    other == key or @versions.get(other) == (old @versions).get(other)
+  }
+
+  version = Version { number: @next_number, checksum: crc.crc64(0, file) }
+  @next_number += 1
+  @versions[key] = version
+  version
+}
+
+// The catalog's file starts with a checksum of the rest.
+pub fn Catalog.encode(self) -> List<u8> {
+  body = bytes.encode(self)
+  var file = List<u8>()
+  file.put_le64(crc.crc64(0, body))
+  file.extend(body)
+  file
+}
+
+// Returns none if the file is damaged.
+pub fn Catalog.decode(file: [u8]) -> Catalog? {
+  checksum = try file.le64(0)
+  if crc.crc64(0, file[8..]) != checksum { return none }
+  bytes.try_decode<Catalog>(file[8..])
+}
+
+pub fn encode_block(key: BlockKey, block: Block) -> List<u8> {
+  bytes.encode(BlockFile { key, block })
+}
+
+// Returns none unless the file is the very one that the entry names.
+pub fn decode_block(entry: Entry, file: [u8]) -> Block? {
+  if crc.crc64(0, file) != entry.version.checksum { return none }
+  saved = try bytes.try_decode<BlockFile>(file)
+  if saved.key != entry.key { return none }
+  saved.block
+}
+
+pub proof fn a_catalog_reads_back(catalog: Catalog) {
+  claim Catalog.decode(catalog.encode()) == catalog
+}
+
+pub proof fn a_block_reads_back(entry: Entry, block: Block) {
+  claim if entry.version.checksum == crc.crc64(0, encode_block(entry.key, block)) {
+    decode_block(entry, encode_block(entry.key, block)) == block
+  }
+}

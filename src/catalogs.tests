@@ -1,0 +1,53 @@
+import ./blocks { Reading }
+
+fn key(sensor: Str, moment: Str) -> BlockKey {
+  BlockKey.of(sensor, time.parse(moment) else panic("that's a time"))
+}
+
+// Returns a catalog of one block, and that block's file.
+fn sample() -> (Catalog, List<u8>) {
+  roof = key("roof", "1970-01-01T00:00:00Z")
+  block = Block.empty().with_added([Reading { time: Moment.epoch(), value: 21.5 }])
+  file = encode_block(roof, block)
+  var catalog = Catalog.empty()
+  _ = catalog.put(roof, file)
+  (catalog, file)
+}
+
+test "a block's month goes by UTC" {
+  expect "{key("roof", "2024-06-30T23:59:59.999999Z").month}" == "2024-06"
+  expect "{key("roof", "2024-06-30T23:00:00-01:00").month}" == "2024-07"
+  expect "{key("roof", "1969-12-31T23:59:59.5Z").month}" == "1969-12"
+}
+
+test "entries come by sensor and month, each with its latest version" {
+  var catalog = Catalog.empty()
+  _ = catalog.put(key("roof", "2024-01-01T00:00:00Z"), "a")
+  _ = catalog.put(key("roof", "2023-12-01T00:00:00Z"), "b")
+  _ = catalog.put(key("pier", "2025-01-01T00:00:00Z"), "c")
+  _ = catalog.put(key("roof", "2024-01-02T00:00:00Z"), "d")
+  expect catalog.entries().map(entry => entry.version.number) == [3, 2, 4]
+}
+
+test "a flipped bit or a cut anywhere in a catalog is noticed" {
+  file = sample().0.encode()
+  expect Catalog.decode(file) is not none
+  bit = u8(1) << each(0..8)
+  for at in 0..file.size {
+    var damaged = copy file
+    damaged[at] ^= bit
+    expect Catalog.decode(damaged) is none and Catalog.decode(file[..at]) is none
+  }
+}
+
+test "a flipped bit or a cut anywhere in a block is noticed" {
+  (catalog, file) = sample()
+  entry = catalog.entries()[0]
+  expect decode_block(entry, file) is not none
+  bit = u8(1) << each(0..8)
+  for at in 0..file.size {
+    var damaged = copy file
+    damaged[at] ^= bit
+    expect decode_block(entry, damaged) is none and decode_block(entry, file[..at]) is none
+  }
+}

@@ -22,6 +22,12 @@ pub fn Range.has(self, value: Value) -> Bool {
   (@min else value) <= value <= (@max else value)
 }
 
+pub fn Range.select(self, readings: [Reading]) -> List<Reading> {
+  claim result == readings.filter(reading => is_wanted(self, reading.value))
+
+  readings.filter(reading => @has(reading.value))
+}
+
 // Returns true if a block with these bounds could hold a value in the range.
 pub fn Bounds.may_match(self, range: Range) -> Bool {
   // A block is never skipped if it could match, and never opened if it couldn't.

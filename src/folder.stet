@@ -1,0 +1,75 @@
+// The files in a store's folder. Every call here but `lock` expects its caller to hold the lock.
+//
+//     catalog    which file holds each block. Replacing it is what commits a write.
+//     N.block    one version of one block, which is never changed
+import file_trees
+import io
+import ./blocks { Block }
+import ./catalogs { Catalog, Entry }
+
+pub type Problem = not_a_store | not_empty | damaged_catalog | damaged_block(Entry)
+
+// Waits for the store. Readers share it, and a writer has it to itself.
+pub fn lock(store: Path, shared: Bool) -> io.Lock {
+  io.lock("{store}/", shared: shared) catch io.Error { reason: :missing, .. } {
+    fail Problem.not_a_store
+  }
+}
+
+// What a killed save leaves behind doesn't count.
+pub fn is_empty(store: Path) -> Bool {
+  io.list_names(store).all(name => file_trees.is_unfinished(name))
+}
+
+pub fn read_catalog(store: Path) -> Catalog {
+  file = io.read("{store}/catalog") catch io.Error { reason: :missing, .. } {
+    fail Problem.not_a_store
+  }
+
+  Catalog.decode(file) else fail Problem.damaged_catalog
+}
+
+pub fn save_catalog(store: Path, catalog: Catalog) { io.save("{store}/catalog", catalog.encode()) }
+
+pub fn block_name(number: Int) -> Text { "{number.zero_pad(8)}.block" }
+
+fn block_path(store: Path, number: Int) -> Path { "{store}/{block_name(number)}" }
+
+// Returns none for any name that `block_name` doesn't give, so other people's files are left alone.
+fn block_number(name: Str) -> Int? {
+  digits = try name.strip_suffix(".block")
+  number = try digits.to_int()
+  if number > 0 and block_name(number) == name { number } else { none }
+}
+
+// Reads all of a block, and checks it against the catalog's checksum.
+pub fn read_block(store: Path, entry: Entry) -> Block {
+  file = io.read(block_path(store, entry.version.number)) catch io.Error { reason: :missing, .. } {
+    fail Problem.damaged_block(entry)
+  }
+
+  catalogs.decode_block(entry, file) else fail Problem.damaged_block(entry)
+}
+
+// The file isn't safe from a power cut until `sync_blocks`.
+pub fn write_block(store: Path, number: Int, contents: [u8]) {
+  file = io.create_new(block_path(store, number), replacing: none)
+  file.add(contents)
+  file.close()
+}
+
+// Puts these blocks' contents and names safely on disk.
+pub fn sync_blocks(store: Path, numbers: [Int]) {
+  io.sync_all(numbers.map(number => block_path(store, number)))
+  io.sync(store)
+}
+
+// Returns the number of every block file, whether or not the catalog names it.
+pub fn list_blocks(store: Path) -> List<Int> {
+  io.list_names(store).filter_map(name => block_number(name))
+}
+
+// A power cut may bring the file back, which does no harm.
+pub fn remove_block(store: Path, number: Int) {
+  io.remove(block_path(store, number), durable: false)
+}

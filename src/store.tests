@@ -1,0 +1,69 @@
+import system { FakeDisk }
+import ./blocks { Value }
+
+with Fs, Disk, FileInfo, FileControl = FakeDisk.new()
+
+const db: Path = "db"
+
+// Each reading is a day of 1970 and a value, so days 0, 31 and 59 are in three different blocks.
+fn batch(readings: [(Int, Value)]) -> Batch {
+  var batch = Batch.empty()
+  for (day, value) in readings {
+    batch.push("roof", Reading { time: Moment.epoch() + 24h * day, value })
+  }
+
+  batch
+}
+
+fn values(range: Range = Range {}) -> List<Value> {
+  search(db, range).flat_map(found => found.readings.map(reading => reading.value))
+}
+
+fn fill_store() {
+  create(db)
+  write(db, :add, batch([(31, 20), (0, 1), (59, 30), (1, 9)]))
+}
+
+test "a search finds what was added and corrected, oldest first" {
+  fill_store()
+  write(db, :add, batch([(32, 25)]))
+  write(db, :correct, batch([(1, 22)]))
+  expect values() == [1, 22, 20, 25, 30]
+  expect values(Range { min: 21, max: 25 }) == [22, 25]
+}
+
+test "a batch with one bad reading changes no file" {
+  fill_store()
+  files = copy Fs.files
+  expect write(db, :add, batch([(2, 5), (31, 21)])) fails Refused { .. }
+  expect write(db, :correct, batch([(0, 5), (90, 21)])) fails Refused { .. }
+  expect Fs.files == files
+}
+
+test "a write removes replaced and uncommitted blocks, and no other file" {
+  fill_store()
+  for name in ["00000004.block", "00000009.block", "9.block"] { io.save("db/{name}", "?") }
+  write(db, :correct, batch([(0, 2)]))
+  expect folder.list_blocks(db) == [1, 3, 4] and io.exists("db/9.block")
+}
+
+test "a write that fills the disk gives the room back" {
+  fill_store()
+  Fs.free_bytes = 100
+  expect write(db, :correct, batch([(0, 2), (31, 2), (59, 2)])) fails io.Error { reason: :full, .. }
+  expect folder.list_blocks(db) == [1, 2, 3] and values() == [1, 9, 20, 30]
+}
+
+test "creating a store again keeps its readings" {
+  fill_store()
+  create(db)
+  expect values() == [1, 9, 20, 30]
+}
+
+test "a store that has lost its catalog isn't taken for an empty one" {
+  fill_store()
+  io.remove("db/catalog")
+  expect create(db) fails folder.Problem.not_empty
+  expect write(db, :add, batch([(0, 1)])) fails folder.Problem.not_a_store
+  expect folder.list_blocks(db) == [1, 2, 3]
+}

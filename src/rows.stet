@@ -1,0 +1,59 @@
+// Readings as the CSV that people give to the command and get from it.
+import csv
+import time
+import ./blocks { Reading, Value }
+
+pub const header: List<Text> = ["sensor", "time", "value"]
+
+pub data Row { sensor: Text, reading: Reading }
+
+pub table Mistake | message: Str {
+  not_utf8        | "it isn't UTF-8"
+  bad_cells       | "expected sensor,time,value"
+  bad_sensor      | "a sensor's name can't be empty or have control characters"
+  bad_time        | "expected a time such as 2024-07-01T14:00:00Z"
+  bad_value       | "expected a number with at most 6 decimal places, within 9 trillion of zero"
+}
+
+// Returns none for a blank line or the header, which may come anywhere so that files can be joined.
+pub fn parse(line: [u8]) -> Row? {
+  text = line.utf8() else fail Mistake.not_utf8
+  if text.is_blank() { return none }
+
+  var reader = csv.reader(text, ',')
+  _ = reader.next() catch _ { fail Mistake.bad_cells }
+  if reader.row == header { return none }
+  [name, moment, number] = reader.row else fail Mistake.bad_cells
+
+  sensor = name.trim()
+  if sensor.is_empty() or sensor.chars.any(c => c.is_unsafe_to_print()) { fail Mistake.bad_sensor }
+  reading = Reading {
+    time: time.parse(moment.trim()) else fail Mistake.bad_time,
+    value: Value.read(number.trim()) else fail Mistake.bad_value,
+  }
+
+  Row { sensor, reading }
+}
+
+pub fn time_text(moment: Moment) -> Text { time.Timestamp.of(moment).text() }
+
+pub fn value_text(value: Value) -> Text { value.text().without_trailing_zeros() }
+
+pub fn line(cells: [Text]) -> Text {
+  var writer = csv.Writer.for_programs(',', line_ending: :lf)
+  writer.write_row(cells)
+  writer.take_text()
+}
+
+// Returns a line for each reading, which `parse` reads back.
+pub fn lines(sensor: Str, readings: [Reading]) -> Text {
+  var writer = csv.Writer.for_programs(',', line_ending: :lf)
+  for reading in readings {
+    writer.write_cell(sensor)
+    writer.write_cell(time_text(reading.time))
+    writer.write_cell(value_text(reading.value))
+    writer.end_row()
+  }
+
+  writer.take_text()
+}

@@ -1,5 +1,8 @@
 // These tests run the real main on a simulated machine.
-import server/scenarios { CommandResult, remove_file, run_command, start_command, write_file }
+import server/scenarios {
+  CommandResult, check_all_or_nothing, check_concurrent, power_loss, remove_file, run_command,
+  start_command, write_file,
+}
 
 const header = "sensor,time,value\n"
 const pier_july = "pier,2024-07-01T14:00:00Z,24\n"
@@ -85,4 +88,44 @@ test "a reader that goes away ends the tool with 141" with scenarios {
     process.close_output()
     expect process.wait_for_exit(1m) == 141
   })
+}
+
+// `more.csv` grows one block and starts another, and `fixes.csv` moves a value outside the bounds
+// of each of two blocks.
+table Job | arguments: Str {
+  add     | "db add more.csv"
+  correct | "db correct fixes.csv"
+  search  | "db search --min 39"
+}
+
+fn with_jobs(scene: fn()) {
+  with_store(() => {
+    write_file("more.csv", "roof,2024-07-02T14:00:00Z,40\nroof,2024-08-01T14:00:00Z,39\n")
+    write_file("fixes.csv", "roof,2024-07-01T23:00:00Z,42\npier,2024-07-01T14:00:00Z,44\n")
+    scene()
+  })
+}
+
+const searches: List<Text> = ["db search", "db search --min 39"]
+
+test "whatever fails, a write is there whole or not at all" with scenarios {
+  job = each(Job.add, Job.correct)
+  with_jobs(() => check_all_or_nothing(job.arguments, reads: searches))
+}
+
+test "whatever fails, creating a store can be finished" with scenarios {
+  scenarios.run(main, autostart: false, () => check_all_or_nothing("db create", reads: searches))
+}
+
+test "a write that was acknowledged survives a power cut" with scenarios {
+  with_store(() => {
+    power_loss()
+    expect run_command("db search").stdout == everything
+  })
+}
+
+test "two commands at once act as if one ran after the other" with scenarios {
+  first = each(Job.all)
+  second = each(Job.all)
+  with_jobs(() => check_concurrent(first.arguments, second.arguments, reads: searches))
 }

@@ -2,10 +2,12 @@
 //
 //     catalog    which file holds each block. Replacing it is what commits a write.
 //     N.block    one version of one block, which is never changed
+//     summaries  each block's bounds. Losing this costs only time.
 import file_trees
 import io
 import ./blocks { Block }
 import ./catalogs { Catalog, Entry }
+import ./summaries { Summaries }
 
 pub type Problem = not_a_store | not_empty | damaged_catalog | damaged_block(Entry)
 
@@ -30,6 +32,20 @@ pub fn read_catalog(store: Path) -> Catalog {
 }
 
 pub fn save_catalog(store: Path, catalog: Catalog) { io.save("{store}/catalog", catalog.encode()) }
+
+// Whatever is wrong with this file, scanning the blocks gives the right answer.
+pub fn read_summaries(store: Path, catalog: Catalog) -> Summaries {
+  file = io.read("{store}/summaries") catch e {
+    if e.reason is not :missing { Log.line("readings: warning: {e}") }
+    return Summaries()
+  }
+
+  summaries.decode(file, catalog)
+}
+
+pub fn save_summaries(store: Path, catalog: Catalog, saved: Summaries) {
+  io.save("{store}/summaries", summaries.encode(saved, catalog))
+}
 
 pub fn block_name(number: Int) -> Text { "{number.zero_pad(8)}.block" }
 

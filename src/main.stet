@@ -19,12 +19,18 @@ type Command =
   | search(Search)            // print the readings whose values are in a range
 
 data Search {
-  min: Value?,  // the lowest value to print
-  max: Value?,  // the highest value to print
+  min: Value?,    // the lowest value to print
+  max: Value?,    // the highest value to print
+  sensor: Text?,  // print only this sensor's readings
+  scan: Bool,     // ignore the summaries, and read every block
+  stats: Bool,    // say how many blocks were read, on standard error
 } where (min else max else 0) <= (max else min else 0), "--min is above --max"
 
 Options is cli.Cli { store as "STORE", command as "COMMAND" }
-Search is cli.Cli { min as "--min VALUE", max as "--max VALUE" }
+
+Search is cli.Cli {
+  min as "--min VALUE", max as "--max VALUE", sensor as "--sensor NAME"
+}
 
 data BadLine { number: Int, mistake: rows.Mistake }
 data UnreadableInput { error: io.Error }
@@ -80,11 +86,24 @@ fn write(path: Path, action: Action, batch: Batch) {
 
 // Nothing is printed until the search is over, so a failure can't leave a part that looks whole.
 fn search(path: Path, options: Search) {
-  found = store.search(path, Range { min: options.min, max: options.max })
+  range = Range { min: options.min, max: options.max }
+  query = store.Query { range, sensor: options.sensor, reads_every_block: options.scan }
+  found = store.search(path, query)
   io.with_stdout(add => {
     add(rows.line(rows.header))
-    for matches in found { add(rows.lines(matches.sensor, matches.readings)) }
+    for matches in found { add(rows.lines(matches.key.sensor, matches.readings)) }
   })
+
+  scanned = found.count(matches => matches.visit is :scanned)
+  if scanned > 0 and not options.scan {
+    blocks = scanned.with_noun("block", "blocks")
+    io.print_error("readings: warning: scanned {blocks} with no usable summary; run `rebuild`")
+  }
+
+  if options.stats {
+    opened = found.count(matches => matches.visit is not :skipped)
+    io.print_error("read {opened} of {found.size.with_noun("block", "blocks")}")
+  }
 }
 
 fn describe_refusal(refused: store.Refused) -> Text {

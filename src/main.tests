@@ -33,6 +33,17 @@ test "a search prints the range, by sensor and time" with scenarios {
   })
 }
 
+test "a search says how many blocks it read" with scenarios {
+  with_store(() => {
+    expect run_command("db search --max 0 --stats")
+      == CommandResult { stdout: "{header}{roof_january}", stderr: "read 1 of 3 blocks\n" }
+    expect run_command("db search --max 0 --stats --scan")
+      == CommandResult { stdout: "{header}{roof_january}", stderr: "read 3 of 3 blocks\n" }
+    expect run_command("db search --sensor pier --stats")
+      == CommandResult { stdout: "{header}{pier_july}", stderr: "read 1 of 3 blocks\n" }
+  })
+}
+
 test "a correction shows in the next search" with scenarios {
   with_store(() => {
     correction = "roof,2024-01-05T03:00:00Z,41\n"
@@ -110,7 +121,12 @@ const searches: List<Text> = ["db search", "db search --min 39"]
 
 test "whatever fails, a write is there whole or not at all" with scenarios {
   job = each(Job.add, Job.correct)
-  with_jobs(() => check_all_or_nothing(job.arguments, reads: searches))
+
+  // SPEC.md lets a crash leave summaries missing. The searches show that they never mislead.
+  ignored_files: List<Text> = ["db/summaries"]
+  with_jobs(
+    () => check_all_or_nothing(job.arguments, reads: searches, ignored_files: ignored_files)
+  )
 }
 
 test "whatever fails, creating a store can be finished" with scenarios {

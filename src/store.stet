@@ -2,11 +2,13 @@
 //
 // A write never touches a file that's in use. It writes new block files, syncs them, and then
 // replaces the catalog in one step. So a crash at any point leaves the old store or the new one.
+// The summaries are saved last. If a crash comes first, the changed blocks have none.
 import io
 import ./blocks { Block, Reading }
-import ./bounds { Range }
-import ./catalogs { BlockKey, Catalog }
+import ./bounds { Bounds, Range }
+import ./catalogs { BlockKey, Catalog, Entry }
 import ./folder
+import ./summaries { Summaries }
 
 // Readings to write together, grouped by the block that each belongs in.
 pub type Batch { by_block: Map<BlockKey, List<Reading>> = Map() }
@@ -15,11 +17,18 @@ pub type Action = add | correct
 
 pub data Refused { sensor: Text, reason: blocks.Refusal }
 
-// The readings of one block that a search asked for.
-pub data Matches { sensor: Text, readings: List<Reading> }
+pub data Query { range: Range, sensor: Text? = none, reads_every_block: Bool = false }
 
-// A block's new contents, which haven't been written yet.
-data Draft { key: BlockKey, block: Block }
+pub type Visit =
+  | skipped  // it couldn't match
+  | opened   // its summary said that it might
+  | scanned  // there was no summary to go by
+
+// The readings of one block that a search asked for.
+pub data Matches { key: BlockKey, visit: Visit, readings: List<Reading> }
+
+// The new contents of blocks, which haven't been written yet.
+type Drafts = Map<BlockKey, Block>
 
 pub fn Batch.empty() -> Batch { Batch {} }
 
@@ -63,15 +72,20 @@ pub fn write(store: Path, action: Action, batch: Batch) {
   // killed before its catalog reached the disk.
   folder.save_catalog(store, after)
 
-  remove_replaced(store, after) catch e { Log.line("warning: old blocks weren't removed: {e}") }
+  // The write has happened, so nothing from here on may fail it.
+  remove_replaced(store, after) catch e { warn("old blocks weren't removed", e) }
+  widened = summaries.after_write(folder.read_summaries(store, before), before, drafts)
+  folder.save_summaries(store, after, widened) catch e { warn("the summaries weren't saved", e) }
 }
 
+fn warn(what: LogLine, error: io.Error) { Log.line("readings: warning: {what}: {error}") }
+
 // Works out the new contents of each block that the batch changes.
-fn draft_blocks(store: Path, catalog: Catalog, action: Action, batch: Batch) -> List<Draft> {
-  var drafts = List<Draft>()
+fn draft_blocks(store: Path, catalog: Catalog, action: Action, batch: Batch) -> Drafts {
+  var drafts = Drafts()
   for key, readings in batch.by_block {
     was = match catalog.versions.get(key) {
-      some(version) => folder.read_block(store, catalogs.Entry { key, version })
+      some(version) => folder.read_block(store, Entry { key, version })
       none => Block.empty()
     }
 
@@ -79,7 +93,7 @@ fn draft_blocks(store: Path, catalog: Catalog, action: Action, batch: Batch) -> 
       fail Refused { sensor: key.sensor, reason }
     }
 
-    if block != was { drafts.push(Draft { key, block }) }
+    if block != was { drafts[key] = block }
   }
 
   drafts
@@ -97,11 +111,11 @@ fn apply(was: Block, action: Action, readings: [Reading]) -> Block {
 }
 
 // Puts the drafts safely on disk, and returns the catalog that would commit them.
-fn write_drafts(store: Path, before: Catalog, drafts: [Draft]) -> Catalog {
+fn write_drafts(store: Path, before: Catalog, drafts: Drafts) -> Catalog {
   var catalog = copy before, written = List<Int>()
-  for draft in drafts {
-    contents = catalogs.encode_block(draft.key, draft.block)
-    version = catalog.put(draft.key, contents)
+  for key, block in drafts {
+    contents = catalogs.encode_block(key, block)
+    version = catalog.put(key, contents)
     folder.write_block(store, version.number, contents)
     written.push(version.number)
   }
@@ -127,11 +141,29 @@ fn remove_replaced(store: Path, catalog: Catalog) {
   }
 }
 
-// Returns the readings in the range, by sensor and then by time.
-pub fn search(store: Path, range: Range) -> List<Matches> {
+// Returns what each block has for the query, by sensor and then by time.
+pub fn search(store: Path, query: Query) -> List<Matches> {
   _lock = folder.lock(store, shared: true)
-  folder.read_catalog(store).entries().map(entry => {
-    block = folder.read_block(store, entry)
-    Matches { sensor: entry.key.sensor, readings: range.select(block.readings) }
-  })
+  catalog = folder.read_catalog(store)
+  known = if query.reads_every_block { Summaries() } else { folder.read_summaries(store, catalog) }
+
+  var found = List<Matches>()
+  for entry in catalog.entries() {
+    found.push(search_block(store, entry, known.get(entry.key), query))
+  }
+
+  found
+}
+
+fn search_block(store: Path, entry: Entry, summary: Bounds?, query: Query) -> Matches {
+  visit = plan_visit(entry.key, summary, query)
+  if visit is :skipped { return Matches { key: entry.key, visit, readings: [] } }
+  block = folder.read_block(store, entry)
+  Matches { key: entry.key, visit, readings: query.range.select(block.readings) }
+}
+
+fn plan_visit(key: BlockKey, summary: Bounds?, query: Query) -> Visit {
+  if query.sensor is some(sensor) and sensor != key.sensor { return :skipped }
+  bounds = summary else return :scanned
+  if bounds.may_match(query.range) { :opened } else { :skipped }
 }

@@ -16,7 +16,7 @@ fn batch(readings: [(Int, Value)]) -> Batch {
 }
 
 fn values(range: Range = Range {}) -> List<Value> {
-  search(db, range).flat_map(found => found.readings.map(reading => reading.value))
+  search(db, Query { range }).flat_map(found => found.readings.map(reading => reading.value))
 }
 
 fn fill_store() {
@@ -66,4 +66,37 @@ test "a store that has lost its catalog isn't taken for an empty one" {
   expect create(db) fails folder.Problem.not_empty
   expect write(db, :add, batch([(0, 1)])) fails folder.Problem.not_a_store
   expect folder.list_blocks(db) == [1, 2, 3]
+}
+
+fn visits(range: Range) -> List<Visit> { search(db, Query { range }).map(found => found.visit) }
+
+test "a search reads only the blocks that could match" {
+  fill_store()
+  for number in [2, 3] { folder.remove_block(db, number) }
+  expect visits(Range { min: 10, max: 29 }) == [:skipped, :opened, :skipped]
+}
+
+test "a correction widens its block's bounds, and never narrows them" {
+  fill_store()
+  write(db, :correct, batch([(31, 50)]))
+  expect values(Range { min: 50 }) == [50]
+  expect visits(Range { min: 20, max: 20 }) == [:skipped, :opened, :skipped]
+}
+
+test "a block whose summary is out of date is scanned, even after another write" {
+  fill_store()
+  stale = io.read("db/summaries")
+  write(db, :correct, batch([(31, 50)]))
+  io.save("db/summaries", stale)
+  expect values(Range { min: 50 }) == [50]
+  write(db, :add, batch([(32, 0)]))
+  expect visits(Range { min: 50 }) == [:skipped, :scanned, :skipped]
+}
+
+test "summaries that can't be read or saved stop neither a write nor a search" {
+  fill_store()
+  Fs.denied = ["db/summaries"]
+  write(db, :correct, batch([(31, 50)]))
+  expect values(Range { min: 50 }) == [50]
+  expect visits(Range { min: 50 }) == [:scanned, :scanned, :scanned]
 }

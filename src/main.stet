@@ -17,6 +17,8 @@ type Command =
   | add(file: cli.File?)      // add sensor,time,value lines, from a file or standard input
   | correct(file: cli.File?)  // replace the values of readings, from the same kind of lines
   | search(Search)            // print the readings whose values are in a range
+  | rebuild                   // recheck every block, and give it an exact summary
+  | blocks                    // print each block's file and summary
 
 data Search {
   min: Value?,    // the lowest value to print
@@ -34,6 +36,7 @@ Search is cli.Cli {
 
 data BadLine { number: Int, mistake: rows.Mistake }
 data UnreadableInput { error: io.Error }
+data PartlyRebuilt { damaged: List<Entry> }
 
 const exit_refused: u8 = 1
 const exit_usage: u8 = 2
@@ -41,12 +44,20 @@ const exit_store_failed: u8 = 3
 
 fn main() -> u8 {
   options = cli.read<Options>("readings") catch e { return cli.report(e) }
+  name = options.store.text()
   run(options.store.path(), options.command) catch failure {
     (code, message) = match failure {
       BadLine(bad) => (exit_refused, "nothing was saved: line {bad.number}: {bad.mistake.message}")
       store.Refused(refused) => (exit_refused, "nothing was saved: {describe_refusal(refused)}")
       UnreadableInput(input) => (exit_usage, "{input.error}")
-      folder.Problem(problem) => describe_problem(options.store.text(), problem)
+      folder.Problem(problem) => describe_problem(name, problem)
+      PartlyRebuilt(partly) => {
+        for entry in partly.damaged { io.print_error("readings: {describe_damage(name, entry)}") }
+        (
+          exit_store_failed,
+          "{partly.damaged.size.with_noun("block", "blocks")} couldn't be checked",
+        )
+      }
       io.Error(error) => (exit_store_failed, "{error}")
     }
 
@@ -62,6 +73,8 @@ fn run(path: Path, command: Command) {
     :add(file) => write(path, :add, read_batch(file))
     :correct(file) => write(path, :correct, read_batch(file))
     :search(options) => search(path, options)
+    :rebuild => rebuild(path)
+    :blocks => list_blocks(path)
   }
 }
 
@@ -104,6 +117,27 @@ fn search(path: Path, options: Search) {
     opened = found.count(matches => matches.visit is not :skipped)
     io.print_error("read {opened} of {found.size.with_noun("block", "blocks")}")
   }
+}
+
+fn rebuild(path: Path) {
+  rebuilt = store.rebuild(path)
+  Console.print("rebuilt {rebuilt.count.with_noun("summary", "summaries")}")
+  if not rebuilt.damaged.is_empty() { fail PartlyRebuilt { damaged: rebuilt.damaged } }
+}
+
+// The bounds are blank for a block with no usable summary.
+fn list_blocks(path: Path) {
+  listings = store.list(path)
+  io.with_stdout(add => {
+    add(rows.line(["sensor", "month", "file", "low", "high"]))
+    for listing in listings {
+      key = listing.entry.key
+      low = listing.summary.map(bounds => rows.value_text(bounds.low)) else ""
+      high = listing.summary.map(bounds => rows.value_text(bounds.high)) else ""
+      file = folder.block_name(listing.entry.version.number)
+      add(rows.line([key.sensor, "{key.month}", file, low, high]))
+    }
+  })
 }
 
 fn describe_refusal(refused: store.Refused) -> Text {

@@ -93,6 +93,38 @@ test "a damaged block or catalog fails a search, and prints no readings" with sc
   })
 }
 
+test "blocks whose summaries are lost are scanned until a rebuild" with scenarios {
+  with_store(() => {
+    if each(true, false) { remove_file("db/summaries") } else { write_file("db/summaries", "junk") }
+    expect run_command("db blocks").stdout.ends_with("roof,2024-07,00000001.block,,\n")
+    expect run_command("db search --max 0") == CommandResult {
+      stdout: "{header}{roof_january}",
+      stderr: "readings: warning: scanned 3 blocks with no usable summary; run `rebuild`\n",
+    }
+
+    expect run_command("db rebuild") == CommandResult { stdout: "rebuilt 3 summaries\n" }
+    expect run_command("db search --max 0 --stats").stderr == "read 1 of 3 blocks\n"
+    expect run_command("db blocks").stdout.lines() == [
+      "sensor,month,file,low,high",
+      "pier,2024-07,00000003.block,24,24",
+      "roof,2024-01,00000002.block,-7.25,-7.25",
+      "roof,2024-07,00000001.block,19,38.5",
+    ]
+  })
+}
+
+test "a rebuild names a damaged block, and rebuilds the rest" with scenarios {
+  with_store(() => {
+    write_file("db/00000001.block", "junk")
+    damage = "readings: db/00000001.block (roof, 2024-07) is missing or damaged\n"
+    expect run_command("db rebuild") == CommandResult {
+      exit_code: 3,
+      stdout: "rebuilt 2 summaries\n",
+      stderr: "{damage}readings: 1 block couldn't be checked\n",
+    }
+  })
+}
+
 test "a reader that goes away ends the tool with 141" with scenarios {
   with_store(() => {
     process = start_command("db search")
@@ -106,6 +138,7 @@ test "a reader that goes away ends the tool with 141" with scenarios {
 table Job | arguments: Str {
   add     | "db add more.csv"
   correct | "db correct fixes.csv"
+  rebuild | "db rebuild"
   search  | "db search --min 39"
 }
 
@@ -127,6 +160,13 @@ test "whatever fails, a write is there whole or not at all" with scenarios {
   with_jobs(
     () => check_all_or_nothing(job.arguments, reads: searches, ignored_files: ignored_files)
   )
+}
+
+test "whatever fails, a rebuild leaves the old bounds or the exact ones" with scenarios {
+  with_jobs(() => {
+    expect run_command(Job.correct.arguments).exit_code == 0
+    check_all_or_nothing(Job.rebuild.arguments, reads: searches + ["db blocks"])
+  })
 }
 
 test "whatever fails, creating a store can be finished" with scenarios {

@@ -27,6 +27,10 @@ pub type Visit =
 // The readings of one block that a search asked for.
 pub data Matches { key: BlockKey, visit: Visit, readings: List<Reading> }
 
+pub data Listing { entry: Entry, summary: Bounds? }
+
+pub data Rebuilt { count: Int, damaged: List<Entry> }
+
 // The new contents of blocks, which haven't been written yet.
 type Drafts = Map<BlockKey, Block>
 
@@ -166,4 +170,37 @@ fn plan_visit(key: BlockKey, summary: Bounds?, query: Query) -> Visit {
   if query.sensor is some(sensor) and sensor != key.sensor { return :skipped }
   bounds = summary else return :scanned
   if bounds.may_match(query.range) { :opened } else { :skipped }
+}
+
+// Reads every block, and gives it its exact bounds. A damaged one keeps the summary that it had.
+pub fn rebuild(store: Path) -> Rebuilt {
+  _lock = folder.lock(store, shared: false)
+  catalog = folder.read_catalog(store)
+  entries = catalog.entries()
+
+  // What can be read may not be on disk yet, after a killed write or in a store that was copied.
+  folder.sync_blocks(store, entries.map(entry => Int(entry.version.number)))
+  folder.save_catalog(store, catalog)
+  remove_replaced(store, catalog) catch e { warn("old blocks weren't removed", e) }
+
+  var rebuilt = folder.read_summaries(store, catalog), damaged = List<Entry>()
+  for entry in entries {
+    block = folder.read_block(store, entry) catch folder.Problem.damaged_block(_) {
+      damaged.push(entry)
+      continue
+    }
+
+    if bounds.exact(block.readings) is some(exact) { rebuilt[entry.key] = exact }
+  }
+
+  folder.save_summaries(store, catalog, rebuilt)
+  Rebuilt { count: entries.size - damaged.size, damaged }
+}
+
+// Returns every block's entry and summary, by sensor and then by month.
+pub fn list(store: Path) -> List<Listing> {
+  _lock = folder.lock(store, shared: true)
+  catalog = folder.read_catalog(store)
+  known = folder.read_summaries(store, catalog)
+  catalog.entries().map(entry => Listing { entry, summary: known.get(entry.key) })
 }

@@ -100,3 +100,31 @@ test "summaries that can't be read or saved stop neither a write nor a search" {
   expect values(Range { min: 50 }) == [50]
   expect visits(Range { min: 50 }) == [:scanned, :scanned, :scanned]
 }
+
+fn all_bounds() -> List<(Value, Value)?> {
+  list(db).map(listing => listing.summary.map(bounds => (bounds.low, bounds.high)))
+}
+
+test "a rebuild narrows bounds to the readings" {
+  fill_store()
+  write(db, :correct, batch([(1, 5), (31, 50)]))
+  expect all_bounds() == [(1, 9), (20, 50), (30, 30)]
+  expect rebuild(db) == Rebuilt { count: 3, damaged: [] }
+  expect all_bounds() == [(1, 5), (50, 50), (30, 30)]
+}
+
+test "a rebuild doesn't narrow a damaged block" {
+  fill_store()
+  write(db, :correct, batch([(1, 5), (31, 50)]))
+  io.save("db/00000004.block", "?")
+  expect rebuild(db).damaged.map(entry => entry.version.number) == [4]
+  expect all_bounds() == [(1, 9), (50, 50), (30, 30)]
+}
+
+test "a rebuild narrows nothing if a block can't be synced or opened" {
+  fill_store()
+  write(db, :correct, batch([(31, 50)]))
+  if each(true, false) { Fs.failing_syncs = 1 } else { Fs.denied = ["db/00000004.block"] }
+  expect rebuild(db) fails io.Error { .. }
+  expect all_bounds() == [(1, 9), (20, 50), (30, 30)]
+}

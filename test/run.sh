@@ -16,3 +16,9 @@ END
 # A search can be piped into a correction of the same store.
 "$PROGRAM" db search --min 60 | sed 's/83.5/38.5/' | "$PROGRAM" db correct
 [ "$("$PROGRAM" db search --min 30 | tail -n +2)" = roof,2024-07-01T14:00:00Z,38.5 ]
+
+# The correction left the block's bounds wide, and a rebuild narrows them.
+"$PROGRAM" db blocks | grep -q '^roof,2024-07,.*,19,83.5$'
+"$PROGRAM" db rebuild
+"$PROGRAM" db blocks | grep -q '^roof,2024-07,.*,19,38.5$'
+"$PROGRAM" db search --min 60 --stats 2>&1 | grep -qx 'read 0 of 2 blocks'

@@ -128,3 +128,128 @@ test "a rebuild narrows nothing if a block can't be synced or opened" {
   expect rebuild(db) fails io.Error { .. }
   expect all_bounds() == [(1, 9), (20, 50), (30, 30)]
 }
+
+// The rest of this file compares the store with a plain table of readings, through any history of
+// writes, rebuilds, crashes and damage. There are few places and values, so that steps collide.
+type Sensor = roof | pier
+type Day = Int where 0 <= it <= 3  // These are 20 days apart, so two share each block.
+type Degrees = Int where -3 <= it <= 3
+type Changes = Int where 0 <= it <= 30
+type Place = (Sensor, Day)
+type Model = Map<Place, Degrees>
+type Rows = List<(Place, Degrees)> where it.size <= 3
+type Work = add(Rows) | correct(Rows) | rebuild
+type Fault = no_fault | disk_error(after: Changes) | power_cut(after: Changes, seed: u8)
+type Damage = flip(u8) | cut(u8) | lose | go_back(u8)
+type Step = work(Work, Fault) | damage(Damage)
+type Steps = List<Step> where it.size <= 25
+
+fn moment(day: Day) -> Moment { Moment.epoch() + 480h * day }
+
+// Returns none if the work should be refused.
+fn model_after(model: Model, work: Work) -> Model? {
+  var after = copy model
+  match work {
+    :add(rows) => for (place, degrees) in rows {
+      if after.get(place) is some(had) and had != degrees { return none }
+      after[place] = degrees
+    }
+    :correct(rows) => for (place, degrees) in rows {
+      if not after.has(place) { return none }
+      after[place] = degrees
+    }
+    :rebuild => {}
+  }
+
+  after
+}
+
+fn model_search(model: Model, low: Int, high: Int) -> List<(Text, Reading)> {
+  var found = List<(Text, Reading)>()
+  for sensor in [Sensor.pier, Sensor.roof] {
+    for day in 0..=3 {
+      if model.get((sensor, day)) is some(degrees) and low <= degrees <= high {
+        found.push((sensor.name, Reading { time: moment(day), value: Value(degrees) }))
+      }
+    }
+  }
+
+  found
+}
+
+fn real_search(low: Int, high: Int) -> List<(Text, Reading)> {
+  search(db, Query { range: Range { min: Value(low), max: Value(high) } })
+    .flat_map(found => found.readings.map(reading => (copy found.key.sensor, reading)))
+}
+
+fn batch_of(rows: Rows) -> Batch {
+  var batch = Batch.empty()
+  for ((sensor, day), degrees) in rows {
+    batch.push(sensor.name, Reading { time: moment(day), value: Value(degrees) })
+  }
+
+  batch
+}
+
+// Returns true if the work was acknowledged.
+fn attempt(work: Work, fault: Fault) -> Bool {
+  if fault is :disk_error(after) { Fs.failing_changes = [after] }
+  if fault is :power_cut(after, _) { Disk.power_loss_after = after }
+  var acknowledged = true
+  {
+    match work {
+      :add(rows) => write(db, :add, batch_of(rows))
+      :correct(rows) => write(db, :correct, batch_of(rows))
+      :rebuild => _ = rebuild(db)
+    }
+  } catch _ {
+    acknowledged = false
+  }
+
+  Fs.failing_changes = []
+  if fault is :power_cut(_, seed) { Disk.restart(seed) }
+  acknowledged
+}
+
+fn damage_summaries(damage: Damage, earlier: [List<u8>]) {
+  var file = copy earlier[earlier.size - 1]
+  match damage {
+    :flip(at) => if at < file.size { file[at] ^= 1 }
+    :cut(at) => file.truncate(at)
+    :lose => return io.remove("db/summaries")
+    :go_back(step) => file = earlier[Int(step) % earlier.size]
+  }
+
+  io.save("db/summaries", file)
+}
+
+test "after any history, a search gives what a plain table would" (steps: Steps) {
+  create(db)
+
+  // `model` is what searches show. `possible` also has the states back to the last acknowledged
+  // one, which a power cut may still bring back.
+  var model = Model(), possible: List<Model> = [Model()], summary_files = List<List<u8>>()
+  for step in steps {
+    summary_files.push(io.read("db/summaries") catch io.Error { reason: :missing, .. } { [] })
+    match step {
+      :damage(damage) => damage_summaries(damage, summary_files)
+      :work(work, fault) => {
+        wanted = model_after(model, work)
+        acknowledged = attempt(work, fault)
+        if fault is :no_fault { expect acknowledged == (wanted is not none) }
+        if acknowledged { possible.clear() }
+        if wanted is some(state) { possible.push(state) }
+
+        everything = real_search(-3, 3)
+        shown = possible.first_where(state => model_search(state, -3, 3) == everything)
+          else panic("a write was lost, or made in part")
+        if fault is not :power_cut(_, _) { expect shown == model or shown == wanted }
+        model = shown
+      }
+    }
+
+    for degrees in -3..=3 {
+      expect real_search(degrees, degrees) == model_search(model, degrees, degrees)
+    }
+  }
+}

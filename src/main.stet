@@ -115,7 +115,7 @@ fn search(path: Path, options: Search) {
 
   if options.stats {
     opened = found.count(matches => matches.visit is not :skipped)
-    io.print_error("read {opened} of {found.size.with_noun("block", "blocks")}")
+    io.print_error("read {opened.with_commas()} of {found.size.with_noun("block", "blocks")}")
   }
 }
 

@@ -1,0 +1,38 @@
+#!/bin/sh
+# Searches years of hourly readings for hot hours, and compares the answer with awk's.
+# SENSORS and YEARS set the size. Each sensor has 8,064 readings a year: 28 days of every month.
+set -eu
+sensors=${SENSORS:-5}
+years=${YEARS:-20}
+
+awk -v sensors="$sensors" -v years="$years" 'BEGIN {
+  print "sensor,time,value"
+  for (s = 0; s < sensors; s++) for (y = 0; y < years; y++) for (m = 1; m <= 12; m++) {
+    heat_wave = (m == 7 && (y + s) % 5 == 0) ? 8 : 0
+    for (d = 1; d <= 28; d++) for (h = 0; h < 24; h++) {
+      value = 12 - 12 * cos((m - 1) * 0.5236) - 5 * cos((h - 3) * 0.2618) + 3 * rand() + heat_wave
+      printf "s%03d,%d-%02d-%02dT%02d:00:00Z,%g\n", s, 1980 + y, m, d, h, int(value * 10 + 1000) / 10 - 100
+    }
+  }
+}' > all.csv
+awk -F, 'NR == 1 || $3 >= 36' all.csv > hot.csv
+
+"$PROGRAM" db create
+"$PROGRAM" db add all.csv
+"$PROGRAM" db search | cmp - all.csv
+"$PROGRAM" db search --min 36 --scan | cmp - hot.csv
+
+# Only the months that have a hot hour are read, before a rebuild and after one.
+hot_months=$(tail -n +2 hot.csv | cut -c1-12 | uniq | wc -l)
+for _ in before after; do
+  "$PROGRAM" db search --min 36 --stats 2> stats | cmp - hot.csv
+  tr -d , < stats | grep -x "read $((hot_months)) of $((sensors * years * 12)) blocks"
+  rm db/summaries
+  "$PROGRAM" db search --min 36 | cmp - hot.csv
+  "$PROGRAM" db rebuild
+done
+
+# One correction of every reading.
+awk -F, -v OFS=, 'NR > 1 { $3 = 1 } 1' all.csv > flat.csv
+"$PROGRAM" db correct flat.csv
+"$PROGRAM" db search --min 1 --max 1 | cmp - flat.csv

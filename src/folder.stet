@@ -13,7 +13,7 @@ pub type Problem = not_a_store | not_empty | damaged_catalog | damaged_block(Ent
 
 // Waits for the store. Readers share it, and a writer has it to itself.
 pub fn lock(store: Path, shared: Bool) -> io.Lock {
-  io.lock("{store}/", shared: shared) catch io.Error { reason: :missing, .. } {
+  io.lock("{store}/", shared: shared) catch io.Error { reason: :missing | :not_folder, .. } {
     fail Problem.not_a_store
   }
 }

@@ -36,6 +36,10 @@ pub fn Catalog.empty() -> Catalog { Catalog {} }
 
 // Returns every block's entry, by sensor and then by month.
 pub fn Catalog.entries(self) -> List<Entry> {
+  claim every key, version in @versions { result.has(Entry { key, version }) }
+  claim every entry in result { @versions.get(entry.key) == entry.version }
+  claim result.size == @versions.size
+
   var entries = @versions.map((key, version) => Entry { key, version })
   entries.sort_by(entry => (entry.key.sensor[..], entry.key.month))
   entries

@@ -5,7 +5,7 @@
 // The summaries are saved last. If a crash comes first, the changed blocks have none.
 import io
 import ./blocks { Block, Reading }
-import ./bounds { Bounds, Range }
+import ./bounds { Bounds, Range, covers, is_wanted }
 import ./catalogs { BlockKey, Catalog, Entry }
 import ./folder
 import ./summaries { Summaries }
@@ -145,21 +145,65 @@ fn remove_replaced(store: Path, catalog: Catalog) {
   }
 }
 
+// What a search that read this block would take from it.
+spec fn wanted_from(key: BlockKey, block: Block, query: Query) -> [Reading] {
+  if query.sensor is some(sensor) and sensor != key.sensor { return [] }
+  block.readings.filter(reading => is_wanted(query.range, reading.value))
+}
+
 // Returns what each block has for the query, by sensor and then by time.
 pub fn search(store: Path, query: Query) -> List<Matches> {
+  claim never uses files except [files.read, folder.lock]
+
   _lock = folder.lock(store, shared: true)
   catalog = folder.read_catalog(store)
   known = if query.reads_every_block { Summaries() } else { folder.read_summaries(store, catalog) }
+  search_blocks(store, catalog.entries(), known, query)
+}
+
+fn search_blocks(store: Path, entries: [Entry], known: Summaries, query: Query) -> List<Matches> {
+  // Whatever a block holds, if its summary is missing or true, then the search gives just what
+  // reading that block would.
+  claim if succeeds {
+    result.map(matches => matches.key) == entries.map(entry => entry.key)
+  }
+
+  claim every block: Block {
+    if succeeds {
+      every i, entry in entries {
+        if is_true_of(known.get(entry.key), block)
+            and (every folder.read_block(_, asked) returned got {
+              asked != entry or got == block
+            }) {
+          result[i].readings == wanted_from(entry.key, block, query)
+        }
+      }
+    }
+  }
 
   var found = List<Matches>()
-  for entry in catalog.entries() {
+  for entry in entries {
     found.push(search_block(store, entry, known.get(entry.key), query))
   }
 
   found
 }
 
+spec fn is_true_of(summary: Bounds?, block: Block) -> Bool {
+  if summary is some(bounds) { covers(bounds, block.readings) } else { true }
+}
+
 fn search_block(store: Path, entry: Entry, summary: Bounds?, query: Query) -> Matches {
+  claim if succeeds { result.key == entry.key }
+  claim before folder.read_block(_, asked) { asked == entry }
+  claim every block: Block {
+    if succeeds
+        and is_true_of(summary, block)
+        and (every folder.read_block(_, _) returned got { got == block }) {
+      result.readings == wanted_from(entry.key, block, query)
+    }
+  }
+
   visit = plan_visit(entry.key, summary, query)
   if visit is :skipped { return Matches { key: entry.key, visit, readings: [] } }
   block = folder.read_block(store, entry)

@@ -31,7 +31,13 @@ pub fn read_catalog(store: Path) -> Catalog {
   Catalog.decode(file) else fail Problem.damaged_catalog
 }
 
-pub fn save_catalog(store: Path, catalog: Catalog) { io.save("{store}/catalog", catalog.encode()) }
+pub fn save_catalog(store: Path, catalog: Catalog) {
+  claim if succeeds {
+    any io.save(_, contents, durable) returned _ { durable and contents == catalog.encode() }
+  }
+
+  io.save("{store}/catalog", catalog.encode())
+}
 
 // Whatever is wrong with this file, scanning the blocks gives the right answer.
 pub fn read_summaries(store: Path, catalog: Catalog) -> Summaries {
@@ -76,6 +82,12 @@ pub fn write_block(store: Path, number: Int, contents: [u8]) {
 
 // Puts these blocks' contents and names safely on disk.
 pub fn sync_blocks(store: Path, numbers: [Int]) {
+  claim if succeeds {
+    any io.sync_all(paths) returned _ { paths.size == numbers.size }
+  }
+
+  claim if succeeds { io.sync(store) returned _ }
+
   io.sync_all(numbers.map(number => block_path(store, number)))
   io.sync(store)
 }

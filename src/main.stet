@@ -93,6 +93,8 @@ fn read_batch(file: cli.File?) -> Batch {
 }
 
 fn write(path: Path, action: Action, batch: Batch) {
+  claim before Console.print(_) { store.write returned _ }
+
   store.write(path, action, batch)
   Console.print("saved {batch.size().with_noun("reading", "readings")}")
 }

@@ -61,6 +61,34 @@ pub fn create(store: Path) {
 
 // Makes all of the batch's changes or none of them. They're safely on disk if this returns.
 pub fn write(store: Path, action: Action, batch: Batch) {
+  claim if succeeds { folder.save_catalog returned _ }
+
+  // The catalog is replaced once, and only when every new block is safely on disk.
+  claim folder.save_catalog.calls.size <= 1
+  claim before folder.save_catalog(_, saved) { write_drafts returned saved }
+  claim never uses folder.write_block except [write_drafts]
+
+  // No file is removed that the catalog on disk might name.
+  claim before folder.remove_block(_, number) {
+    if folder.save_catalog called {
+      any folder.save_catalog(_, saved) returned _ { not names(saved, number) }
+    } else {
+      any folder.read_catalog(_) returned found { number >= found.next_number }
+    }
+  }
+
+  // The summaries are true of the blocks that were written.
+  claim before folder.save_summaries(_, catalog, saved) {
+    any write_drafts(_, _, written) returned committed {
+      catalog == committed and every key, block in written { is_true_of(saved.get(key), block) }
+    }
+  }
+
+  // No bounds narrow.
+  claim before folder.save_summaries(_, _, saved) {
+    any folder.read_summaries(_, _) returned found { summaries.is_no_narrower(saved, found) }
+  }
+
   _lock = folder.lock(store, shared: false)
   before = folder.read_catalog(store)
   drafts = draft_blocks(store, before, action, batch)
@@ -80,6 +108,10 @@ pub fn write(store: Path, action: Action, batch: Batch) {
   remove_replaced(store, after) catch e { warn("old blocks weren't removed", e) }
   widened = summaries.after_write(folder.read_summaries(store, before), before, drafts)
   folder.save_summaries(store, after, widened) catch e { warn("the summaries weren't saved", e) }
+}
+
+spec fn names(catalog: Catalog, number: Int) -> Bool {
+  any _, version in catalog.versions { version.number == number }
 }
 
 fn warn(what: LogLine, error: io.Error) { Log.line("readings: warning: {what}: {error}") }
@@ -116,6 +148,26 @@ fn apply(was: Block, action: Action, readings: [Reading]) -> Block {
 
 // Puts the drafts safely on disk, and returns the catalog that would commit them.
 fn write_drafts(store: Path, before: Catalog, drafts: Drafts) -> Catalog {
+  claim before folder.write_block(_, _, _) { folder.sync_blocks never called }
+  claim if succeeds {
+    any folder.sync_blocks(_, synced) returned _ {
+      every key, version in result.versions {
+        before.versions.get(key) == version or synced.has(version.number)
+      }
+    }
+  }
+
+  // No block is dropped, and those with no draft stay as they were.
+  claim if succeeds {
+    every key: BlockKey {
+      if drafts.has(key) {
+        result.versions.has(key)
+      } else {
+        result.versions.get(key) == before.versions.get(key)
+      }
+    }
+  }
+
   var catalog = copy before, written = List<Int>()
   for key, block in drafts {
     contents = catalogs.encode_block(key, block)
@@ -218,6 +270,28 @@ fn plan_visit(key: BlockKey, summary: Bounds?, query: Query) -> Visit {
 
 // Reads every block, and gives it its exact bounds. A damaged one keeps the summary that it had.
 pub fn rebuild(store: Path) -> Rebuilt {
+  // No block is checked until the blocks and the catalog are safely on disk.
+  claim before folder.read_block(_, entry) {
+    (any folder.sync_blocks(_, synced) returned _ { synced.has(entry.version.number) })
+      and any folder.save_catalog(_, saved) returned _ {
+        saved.versions.get(entry.key) == entry.version
+      }
+  }
+
+  // A summary only changes to one that covers all that was just read from its block.
+  claim before folder.save_summaries(_, _, saved) {
+    every key, now in saved {
+      (any folder.read_summaries(_, _) returned found { found.get(key) == now })
+        or any folder.read_block(_, entry) returned block {
+          entry.key == key and covers(now, block.readings)
+        }
+    }
+  }
+
+  claim before folder.remove_block(_, number) {
+    any folder.save_catalog(_, saved) returned _ { not names(saved, number) }
+  }
+
   _lock = folder.lock(store, shared: false)
   catalog = folder.read_catalog(store)
   entries = catalog.entries()

@@ -18,6 +18,12 @@ data Record { version: Version, bounds: Bounds }
 const record_size = 40
 const checked_size = 32
 
+pub spec fn is_no_narrower(after: Summaries, before: Summaries) -> Bool {
+  every key, was in before {
+    after.get(key) is some(now) and now.low <= was.low and was.high <= now.high
+  }
+}
+
 // Returns the summaries for a write that gives the `changed` blocks these new contents.
 pub fn after_write(
   summaries: Summaries,
@@ -32,10 +38,7 @@ pub fn after_write(
   claim every key: BlockKey { changed.has(key) or result.get(key) == summaries.get(key) }
 
   // No bounds narrow. A block with no summary counts as having the widest of all.
-  claim every key, was in summaries {
-    result.get(key) is some(now) and now.low <= was.low and was.high <= now.high
-  }
-
+  claim is_no_narrower(result, summaries)
   claim every key, _ in before.versions { result.has(key) == summaries.has(key) }
 
   var after = copy summaries

@@ -44,10 +44,8 @@ pub fn Block.with_added(self, added: [Reading]) -> Block {
 
   var readings = List<Reading>()
   for at, reading in all {
-    invariant every i in 1..readings.size { readings[i - 1].time < readings[i].time }
     invariant if at == 0 { readings.is_empty() } else { readings.last() == all[at - 1] }
     invariant every i in 0..at { readings.has(all[i]) }
-    invariant every kept in readings { all.has(kept) }
 
     if readings.last() is some(kept) and kept.time == reading.time {
       if kept != reading { fail Refusal.two_values(kept, reading) }

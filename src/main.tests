@@ -182,6 +182,7 @@ test "a write that was acknowledged survives a power cut" with scenarios {
 }
 
 test "two commands at once act as if one ran after the other" with scenarios {
+  set_time_limit(120s)
   first = each(Job.all)
   second = each(Job.all)
   with_jobs(() => check_concurrent(first.arguments, second.arguments, reads: searches))

@@ -15,3 +15,22 @@
    disk and all of it has been read back and checked.
 6. A missing or damaged summary costs me time and never a reading: its block is scanned until I
    rebuild.
+
+## Other rules
+- A reading is known by its sensor and time. Adding one again with the same value does nothing, and
+  with another value is refused. Correcting one that isn't there is refused. Nothing is ever deleted.
+- If one input corrects a reading twice, the later line wins.
+- `saved N readings` counts the input's readings, including those that changed nothing.
+- A time is RFC 3339, with its offset. It's kept to the microsecond and printed in UTC, and a block's
+  month goes by UTC too. A leap second counts as the second after it.
+- A value is an exact decimal with up to 6 places, within about 9 trillion of zero. One that doesn't
+  fit is refused and never rounded. There's no NaN, so leave a missing reading out.
+- A sensor's name is any text without control characters, and its case matters.
+- Spaces around a cell, blank lines and the line `sensor,time,value` are ignored in the input.
+- Only `create` makes a store, in a new or empty folder. On a store that exists, it changes nothing.
+- A write that's on disk succeeds, with a warning, even if its summaries then can't be saved.
+- A write to a block with no usable summary leaves it without one. A search warns when it scans such
+  blocks.
+- A rebuild goes on past a damaged block, keeps that block's summary, names it and exits with 3. A
+  write to a damaged block fails.
+- Searches run side by side. A write or a rebuild waits its turn, and has the store to itself.

@@ -23,8 +23,19 @@ pub fn is_empty(store: Path) -> Bool {
   io.list_names(store).all(name => file_trees.is_unfinished(name))
 }
 
+fn catalog_path(store: Path) -> Path { "{store}/catalog" }
+
 pub fn read_catalog(store: Path) -> Catalog {
-  file = io.read("{store}/catalog") catch io.Error { reason: :missing, .. } {
+  claim if succeeds {
+    any io.read(path, _) returned file {
+      path == catalog_path(store) and Catalog.decode(file) == result
+    }
+  }
+
+  // A catalog that's damaged or unreadable isn't taken for a missing one, which `create` replaces.
+  claim if fails Problem.not_a_store { io.read failed io.Error { reason: :missing, .. } }
+
+  file = io.read(catalog_path(store)) catch io.Error { reason: :missing, .. } {
     fail Problem.not_a_store
   }
 
@@ -33,10 +44,12 @@ pub fn read_catalog(store: Path) -> Catalog {
 
 pub fn save_catalog(store: Path, catalog: Catalog) {
   claim if succeeds {
-    any io.save(_, contents, durable) returned _ { durable and contents == catalog.encode() }
+    any io.save(path, contents, durable) returned _ {
+      path == catalog_path(store) and durable and contents == catalog.encode()
+    }
   }
 
-  io.save("{store}/catalog", catalog.encode())
+  io.save(catalog_path(store), catalog.encode())
 }
 
 // Whatever is wrong with this file, scanning the blocks gives the right answer.
@@ -66,6 +79,13 @@ fn block_number(name: Str) -> Int? {
 
 // Reads all of a block, and checks it against the catalog's checksum.
 pub fn read_block(store: Path, entry: Entry) -> Block {
+  claim if succeeds {
+    any io.read(path, _) returned file {
+      path == block_path(store, entry.version.number)
+        and catalogs.decode_block(entry, file) == result
+    }
+  }
+
   file = io.read(block_path(store, entry.version.number)) catch io.Error { reason: :missing, .. } {
     fail Problem.damaged_block(entry)
   }
@@ -75,6 +95,15 @@ pub fn read_block(store: Path, entry: Entry) -> Block {
 
 // The file isn't safe from a power cut until `sync_blocks`.
 pub fn write_block(store: Path, number: Int, contents: [u8]) {
+  // The block's file is new, and gets these bytes and no others.
+  claim never uses files except [io.create_new, io.File.add, io.File.close]
+  claim io.File.add.calls.size <= 1
+  claim if succeeds {
+    any io.File.add(file, added) returned _ {
+      file.name == block_path(store, number).display() and added == contents
+    }
+  }
+
   file = io.create_new(block_path(store, number), replacing: none)
   file.add(contents)
   file.close()
@@ -83,7 +112,9 @@ pub fn write_block(store: Path, number: Int, contents: [u8]) {
 // Puts these blocks' contents and names safely on disk.
 pub fn sync_blocks(store: Path, numbers: [Int]) {
   claim if succeeds {
-    any io.sync_all(paths) returned _ { paths.size == numbers.size }
+    any io.sync_all(paths) returned _ {
+      every number in numbers { paths.has(block_path(store, number)) }
+    }
   }
 
   claim if succeeds { io.sync(store) returned _ }
@@ -99,5 +130,12 @@ pub fn list_blocks(store: Path) -> List<Int> {
 
 // A power cut may bring the file back, which does no harm.
 pub fn remove_block(store: Path, number: Int) {
+  claim before io.remove(path, _) { path == block_path(store, number) }
+
   io.remove(block_path(store, number), durable: false)
+}
+
+// So no two versions share a file.
+pub proof fn a_name_reads_back(number: Size) {
+  claim if number > 0 { block_number(block_name(number)) == number }
 }

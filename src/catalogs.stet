@@ -48,7 +48,7 @@ pub fn Catalog.entries(self) -> List<Entry> {
 // Makes these bytes the block's current version, under a number that no version has had.
 pub fn Catalog.put(edit self, key: BlockKey, file: [u8]) -> Version {
   claim result.number == old @next_number and @next_number == result.number + 1
-  claim @versions.get(key) == result
+  claim @versions.get(key) == result and result.checksum == crc.crc64(0, file)
   claim every other: BlockKey {
     other == key or @versions.get(other) == (old @versions).get(other)
   }

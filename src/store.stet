@@ -61,7 +61,29 @@ pub fn create(store: Path) {
 
 // Makes all of the batch's changes or none of them. They're safely on disk if this returns.
 pub fn write(store: Path, action: Action, batch: Batch) {
-  claim if succeeds { folder.save_catalog returned _ }
+  claim succeeds == (folder.save_catalog returned _)
+
+  // A batch is only refused for a reason, and before any file has changed.
+  claim if fails Refused(_) {
+    any folder.read_catalog(_) returned found { has_refusable_block(action, batch, found) }
+  }
+
+  claim if fails Refused(_) {
+    folder.write_block never called
+      and folder.save_catalog never called
+      and folder.remove_block never called
+  }
+
+  // Each block that the batch has readings for is saved with them, and the others stay as they
+  // were.
+  claim before folder.save_catalog(_, saved) {
+    any folder.read_catalog(_) returned found {
+      (every key, readings in batch.by_block { is_stored(action, key, readings, found, saved) })
+        and every key: BlockKey {
+          batch.by_block.has(key) or saved.versions.get(key) == found.versions.get(key)
+        }
+    }
+  }
 
   // The catalog is replaced once, and only when every new block is safely on disk.
   claim folder.save_catalog.calls.size <= 1
@@ -110,16 +132,78 @@ pub fn write(store: Path, action: Action, batch: Batch) {
   folder.save_summaries(store, after, widened) catch e { warn("the summaries weren't saved", e) }
 }
 
+// In `saved`, the block holds what the action makes of the block that `found` had.
+spec fn is_stored(
+  action: Action,
+  key: BlockKey,
+  readings: [Reading],
+  found: Catalog,
+  saved: Catalog,
+) -> Bool {
+  any was: Block {
+    was_found(found, key, was)
+      and if saved.versions.get(key) == found.versions.get(key) {
+        is_applied(action, readings, was, was)
+      } else {
+        any now: Block {
+          was_written(saved, key, now) and is_applied(action, readings, was, now)
+        }
+      }
+  }
+}
+
+spec fn has_refusable_block(action: Action, batch: Batch, found: Catalog) -> Bool {
+  any key, readings in batch.by_block {
+    any was: Block {
+      was_found(found, key, was) and is_refusable(action, readings, was)
+    }
+  }
+}
+
 spec fn names(catalog: Catalog, number: Int) -> Bool {
   any _, version in catalog.versions { version.number == number }
 }
 
 fn warn(what: LogLine, error: io.Error) { Log.line("readings: warning: {what}: {error}") }
 
+// The catalog's version of the block was read and held this. One that it doesn't have is empty.
+spec fn was_found(catalog: Catalog, key: BlockKey, block: Block) -> Bool {
+  if catalog.versions.get(key) is some(version) {
+    any folder.read_block(_, entry) returned got {
+      entry.key == key and entry.version == version and got == block
+    }
+  } else {
+    block.readings.is_empty()
+  }
+}
+
 // Works out the new contents of each block that the batch changes.
 fn draft_blocks(store: Path, catalog: Catalog, action: Action, batch: Batch) -> Drafts {
+  // A block only goes without a draft if the batch would leave it as it is.
+  claim if succeeds {
+    every key, readings in batch.by_block {
+      any was: Block {
+        was_found(catalog, key, was) and is_applied(action, readings, was, result.get(key) else was)
+      }
+    }
+  }
+
+  claim if succeeds {
+    every key, _ in result { batch.by_block.has(key) }
+  }
+
+  claim if fails Refused(_) { has_refusable_block(action, batch, catalog) }
+
   var drafts = Drafts()
   for key, readings in batch.by_block {
+    invariant every done, given in batch.by_block {
+      _rest.has(done) or any had: Block {
+        was_found(catalog, done, had) and is_applied(action, given, had, drafts.get(done) else had)
+      }
+    }
+
+    invariant every done, _ in drafts { batch.by_block.has(done) and not _rest.has(done) }
+
     was = match catalog.versions.get(key) {
       some(version) => folder.read_block(store, Entry { key, version })
       none => Block.empty()
@@ -130,20 +214,77 @@ fn draft_blocks(store: Path, catalog: Catalog, action: Action, batch: Batch) -> 
     }
 
     if block != was { drafts[key] = block }
+    prove was_found(catalog, key, was)
+      and is_applied(action, readings, was, drafts.get(key) else was)
   }
 
   drafts
 }
 
+// `now` is what the action should make of the block `was`.
+spec fn is_applied(action: Action, readings: [Reading], was: Block, now: Block) -> Bool {
+  opaque
+
+  match action {
+    :add => (every reading in was.readings { now.readings.has(reading) })
+      and (every reading in readings { now.readings.has(reading) })
+      and (every reading in now.readings { was.readings.has(reading) or readings.has(reading) })
+    :correct => (every correction in readings { has_time(was, correction.time) })
+      and now.readings.size == was.readings.size
+      and (every i, reading in was.readings { now.readings[i] == corrected(reading, readings) })
+  }
+}
+
+spec fn has_time(block: Block, time: Moment) -> Bool {
+  any reading in block.readings { reading.time == time }
+}
+
+// The last correction for a reading's time wins, and with none the reading stays as it is.
+spec fn corrected(reading: Reading, corrections: [Reading]) -> Reading {
+  claim result.time == reading.time
+
+  latest = corrections.last() else return reading
+  if latest.time == reading.time { return latest }
+  corrected(reading, corrections[..corrections.size - 1])
+}
+
+spec fn is_refusable(action: Action, readings: [Reading], was: Block) -> Bool {
+  match action {
+    :add => any a in was.readings + readings {
+      any b in was.readings + readings { a.time == b.time and a != b }
+    }
+    :correct => any correction in readings { not has_time(was, correction.time) }
+  }
+}
+
 fn apply(was: Block, action: Action, readings: [Reading]) -> Block {
+  claim if succeeds {
+    is_applied(action, readings, was, result)
+  } else {
+    is_refusable(action, readings, was)
+  }
+
   match action {
     :add => was.with_added(readings)
     :correct => {
       var block = copy was
-      for correction in readings { block.correct(correction) }
+      for at, correction in readings {
+        invariant is_applied(:correct, readings[..at], was, block)
+
+        block.correct(correction)
+      }
+
       block
     }
   }
+}
+
+// The file of the catalog's version of the block was written, with bytes that read back as this.
+spec fn was_written(catalog: Catalog, key: BlockKey, block: Block) -> Bool {
+  catalog.versions.get(key) is some(version)
+    and any folder.write_block(_, number, file) returned _ {
+      number == version.number and catalogs.decode_block(Entry { key, version }, file) == block
+    }
 }
 
 // Puts the drafts safely on disk, and returns the catalog that would commit them.
@@ -157,14 +298,16 @@ fn write_drafts(store: Path, before: Catalog, drafts: Drafts) -> Catalog {
     }
   }
 
-  // No block is dropped, and those with no draft stay as they were.
+  // Each draft becomes its block's version, and blocks with no draft stay as they were.
+  claim if succeeds {
+    every key, block in drafts {
+      was_written(result, key, block) and result.versions.get(key) != before.versions.get(key)
+    }
+  }
+
   claim if succeeds {
     every key: BlockKey {
-      if drafts.has(key) {
-        result.versions.has(key)
-      } else {
-        result.versions.get(key) == before.versions.get(key)
-      }
+      drafts.has(key) or result.versions.get(key) == before.versions.get(key)
     }
   }
 
@@ -172,6 +315,7 @@ fn write_drafts(store: Path, before: Catalog, drafts: Drafts) -> Catalog {
   for key, block in drafts {
     contents = catalogs.encode_block(key, block)
     version = catalog.put(key, contents)
+    proof catalogs.a_block_reads_back(Entry { key, version }, block)
     folder.write_block(store, version.number, contents)
     written.push(version.number)
   }

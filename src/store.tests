@@ -32,6 +32,24 @@ test "a search finds what was added and corrected, oldest first" {
   expect values(Range { min: 21, max: 25 }) == [22, 25]
 }
 
+// Returns a reading for every hour of January 1970, each with a value of its own.
+fn full_month(lowest: Int) -> List<Reading> {
+  List.filled_by(744, hour => Reading {
+    time: Moment.epoch() + 1h * hour,
+    value: Value(lowest + hour),
+  })
+}
+
+test "a full month of hourly readings is stored, and can all be corrected" {
+  create(db)
+  for (action, readings) in [(Action.add, full_month(0)), (Action.correct, full_month(1000))] {
+    var month = Batch.empty()
+    for reading in readings { month.push("roof", reading) }
+    write(db, action, month)
+    expect search(db, Query { range: Range {} }).map(found => found.readings) == [readings]
+  }
+}
+
 test "a batch with one bad reading changes no file" {
   fill_store()
   files = copy Fs.files

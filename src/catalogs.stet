@@ -28,6 +28,10 @@ data BlockFile { key: BlockKey, block: Block }
 BlockFile is Bytes { is_saved = true }
 
 pub fn BlockKey.of(sensor: Str, moment: Moment) -> BlockKey {
+  claim result.sensor == sensor
+  claim result.month.year == time.date(moment).year
+  claim result.month.month == time.date(moment).month
+
   date = time.date(moment)
   BlockKey { sensor, month: time.YearMonth { year: date.year, month: date.month } }
 }

@@ -2,9 +2,9 @@
 import cli
 import io
 import system
-import ./blocks { Value }
+import ./blocks { Reading, Value }
 import ./bounds { Range }
-import ./catalogs { Entry }
+import ./catalogs { BlockKey, Entry }
 import ./folder
 import ./rows
 import ./store { Action, Batch }
@@ -68,6 +68,15 @@ fn main() -> u8 {
 }
 
 fn run(path: Path, command: Command) {
+  // What's written is the input, for the command and the store that were named.
+  claim before store.write(to, _, batch) {
+    to == path and any read_batch(_) returned input { identical(input, batch) }
+  }
+
+  claim before store.write(_, action, _) {
+    if action is :add { command is :add(_) } else { command is :correct(_) }
+  }
+
   match command {
     :create => store.create(path)
     :add(file) => write(path, :add, read_batch(file))
@@ -78,8 +87,25 @@ fn run(path: Path, command: Command) {
   }
 }
 
+// The readings that these calls parsed, for one block and in their order.
+spec fn parsed_for(key: BlockKey, calls: [CallOf<rows.parse>]) -> [Reading] {
+  calls.flat_map(call => match call.result {
+    some(some(row)) if key == BlockKey.of(row.sensor, row.reading.time) => [row.reading]
+    else => []
+  })
+}
+
 // All of the input is read before the store is locked, so a search can be piped into a correction.
 fn read_batch(file: cli.File?) -> Batch {
+  // Every row that's read goes into the batch, and nothing else does.
+  claim if succeeds {
+    every key: BlockKey {
+      result.readings_for(key) == parsed_for(key, rows.parse.calls)
+    }
+  }
+
+  claim if succeeds { rows.parse never failed }
+
   var batch = Batch.empty(), number = 0
   io.reader_or_stdin(file?.path()).each_line(line => {
     number += 1
@@ -93,7 +119,7 @@ fn read_batch(file: cli.File?) -> Batch {
 }
 
 fn write(path: Path, action: Action, batch: Batch) {
-  claim before Console.print(_) { store.write returned _ }
+  claim before Console.print(_) { store.write(path, action, batch) returned _ }
 
   store.write(path, action, batch)
   Console.print("saved {batch.size().with_noun("reading", "readings")}")

@@ -12,6 +12,9 @@ import ./summaries { Summaries }
 
 // Readings to write together, grouped by the block that each belongs in.
 pub type Batch { by_block: Map<BlockKey, List<Reading>> = Map() }
+  claim every key, readings in @by_block {
+    every reading in readings { key == BlockKey.of(key.sensor, reading.time) }
+  }
 
 pub type Action = add | correct
 
@@ -34,9 +37,22 @@ pub data Rebuilt { count: Int, damaged: List<Entry> }
 // The new contents of blocks, which haven't been written yet.
 type Drafts = Map<BlockKey, Block>
 
-pub fn Batch.empty() -> Batch { Batch {} }
+// The batch's readings for one block, in the order that they were pushed.
+pub spec fn Batch.readings_for(self, key: BlockKey) -> [Reading] { @by_block.get(key) else [] }
+
+pub fn Batch.empty() -> Batch {
+  claim every key: BlockKey { result.readings_for(key).is_empty() }
+
+  Batch {}
+}
 
 pub fn Batch.push(edit self, sensor: Str, reading: Reading) {
+  spec its_key = BlockKey.of(sensor, reading.time)
+  claim @readings_for(its_key) == (old self).readings_for(its_key) + [reading]
+  claim every key: BlockKey {
+    key == its_key or @readings_for(key) == (old self).readings_for(key)
+  }
+
   @by_block.get_or_insert(BlockKey.of(sensor, reading.time), []).push(reading)
 }
 

@@ -3,6 +3,8 @@
 // The file is a run of records of one size, each with its own checksum, so damage to one doesn't
 // spread. A record names the exact version of the block that it describes, so one that a crash
 // has left out of date is never taken for the current one.
+part proofs/summaries
+
 import crc
 import ./blocks { Block, Value }
 import ./bounds { Bounds, covers }
@@ -11,12 +13,36 @@ import ./catalogs { BlockKey, Catalog, Version }
 // A block that's left out has no usable summary, and has to be scanned.
 pub type Summaries = Map<BlockKey, Bounds>
 
-data Record { version: Version, bounds: Bounds }
+pub data Record { version: Version, bounds: Bounds }
 
 // A record is five 64-bit words: a version's number and checksum, the low and high bounds, and a
 // checksum of those four.
 const record_size = 40
 const checked_size = 32
+
+// These bytes are this record, undamaged.
+spec fn is_record(chunk: [u8], record: Record) -> Bool {
+  opaque
+
+  chunk.size == record_size
+    and chunk.le_i64(0) == record.version.number
+    and chunk.le64(8) == record.version.checksum
+    and chunk.le_i64(16) == record.bounds.low.units
+    and chunk.le_i64(24) == record.bounds.high.units
+    and chunk.le64(checked_size) == crc.crc64(0, chunk[..checked_size])
+}
+
+spec fn chunk_at(file: [u8], at: Int) -> [u8] {
+  require 0 <= at < file.size / record_size
+
+  file[at * record_size..at * record_size + record_size]
+}
+
+pub spec fn has_record(file: [u8], record: Record) -> Bool {
+  opaque
+
+  any at in 0..file.size / record_size { is_record(chunk_at(file, at), record) }
+}
 
 pub spec fn is_no_narrower(after: Summaries, before: Summaries) -> Bool {
   every key, was in before {
@@ -55,9 +81,25 @@ pub fn after_write(
 
 // Ties each summary to the version that its block has in the catalog.
 pub fn encode(summaries: Summaries, catalog: Catalog) -> List<u8> {
+  claim every record: Record {
+    has_record(result, record) == any key, version in catalog.versions {
+      version == record.version and summaries.get(key) == record.bounds
+    }
+  }
+
   var file = List<u8>()
   for key, version in catalog.versions {
-    if summaries.get(key) is some(bounds) { file.extend(encode_record(Record { version, bounds })) }
+    invariant file.size % record_size == 0
+    invariant every record: Record {
+      has_record(file, record) == any done, current in catalog.versions {
+        not _rest.has(done) and current == record.version and summaries.get(done) == record.bounds
+      }
+    }
+
+    if summaries.get(key) is some(bounds) {
+      proof one_more_record(file, encode_record(Record { version, bounds }))
+      file.extend(encode_record(Record { version, bounds }))
+    }
   }
 
   file
@@ -65,9 +107,46 @@ pub fn encode(summaries: Summaries, catalog: Catalog) -> List<u8> {
 
 // Returns the summaries that are undamaged and describe the catalog's versions of their blocks.
 pub fn decode(file: [u8], catalog: Catalog) -> Summaries {
+  claim every key, bounds in result {
+    catalog.versions.get(key) is some(version) and has_record(file, Record { version, bounds })
+  }
+
+  // Damage to one record costs no other block its summary.
+  claim every record: Record {
+    every key, version in catalog.versions {
+      if version == record.version and has_record(file, record) { result.has(key) }
+    }
+  }
+
   var by_version = Map<Version, Bounds>()
+  spec chunks = file.chunks(record_size).remaining()
+  spec var done = 0
   for chunk in file.chunks(record_size) {
+    invariant 0 <= done <= chunks.size and _rest.remaining() == chunks[done..]
+    invariant every version, bounds in by_version {
+      any at in 0..done { is_record(chunks[at], Record { version, bounds }) }
+    }
+
+    invariant every record: Record {
+      every at in 0..done {
+        if is_record(chunks[at], record) { by_version.has(record.version) }
+      }
+    }
+
+    prove chunk == chunks[done]
+    spec done += 1
     if decode_record(chunk) is some(record) { by_version[record.version] = record.bounds }
+  }
+
+  prove every record: Record {
+    has_record(file, record) == any chunk in chunks { is_record(chunk, record) }
+  } by {
+    records_are_chunks(file, record)
+  }
+
+  prove every version, bounds in by_version { has_record(file, Record { version, bounds }) }
+  prove every record: Record {
+    if has_record(file, record) { by_version.has(record.version) }
   }
 
   var summaries = Summaries()
@@ -79,6 +158,9 @@ pub fn decode(file: [u8], catalog: Catalog) -> Summaries {
 }
 
 fn encode_record(record: Record) -> List<u8> {
+  claim result.size == record_size
+  claim every other: Record { is_record(result, other) == (other == record) }
+
   var out = List<u8>()
   out.put_le_i64(record.version.number)
   out.put_le64(record.version.checksum)
@@ -89,6 +171,10 @@ fn encode_record(record: Record) -> List<u8> {
 }
 
 fn decode_record(chunk: [u8]) -> Record? {
+  claim if chunk.size <= record_size {
+    every record: Record { is_record(chunk, record) == (result == record) }
+  }
+
   saved = try chunk.le64(checked_size)
   if saved != crc.crc64(0, chunk[..checked_size]) { return none }
 
@@ -101,4 +187,23 @@ fn decode_record(chunk: [u8]) -> Record? {
 
 pub proof fn a_record_reads_back(record: Record) {
   claim decode_record(encode_record(record)) == record
+}
+
+// After any crash, a block gets only bounds that were saved for the very version that it has now.
+pub proof fn only_saved_bounds_read_back(saved: Summaries, then: Catalog, now: Catalog) {
+  claim every key, bounds in decode(encode(saved, then), now) {
+    any saved_key, version in then.versions {
+      now.versions.get(key) == version and saved.get(saved_key) == bounds
+    }
+  }
+}
+
+pub proof fn no_summary_is_lost(saved: Summaries, catalog: Catalog, key: BlockKey) {
+  claim if saved.has(key) and catalog.versions.has(key) {
+    decode(encode(saved, catalog), catalog).has(key)
+  }
+
+  if saved.get(key) is some(bounds) and catalog.versions.get(key) is some(version) {
+    prove has_record(encode(saved, catalog), Record { version, bounds })
+  }
 }

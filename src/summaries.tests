@@ -44,6 +44,13 @@ test "a flipped bit loses just its own summary, and a cut loses those after it" 
 
 test "zeros aren't a summary" { expect decode_record([0; 40]) is none }
 
+test "bounds that are the wrong way round aren't a summary, even with a good checksum" {
+  good = encode_record(Record { version: Version { number: 1, checksum: 0 }, bounds: mild })
+  var swapped = concat([good[..16], good[24..32], good[16..24]])
+  swapped.put_le64(crc.crc64(0, swapped))
+  expect decode_record(swapped) is none
+}
+
 test "the summary of another version of a block isn't used" {
   var catalog = catalog_of(["a", "b"])
   file = encode(all_mild(["a", "b"]), catalog)

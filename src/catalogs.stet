@@ -43,6 +43,10 @@ pub fn Catalog.entries(self) -> List<Entry> {
   claim every key, version in @versions { result.has(Entry { key, version }) }
   claim every entry in result { @versions.get(entry.key) == entry.version }
   claim result.size == @versions.size
+  claim every i in 1..result.size {
+    (result[i - 1].key.sensor[..], result[i - 1].key.month)
+      < (result[i].key.sensor[..], result[i].key.month)
+  }
 
   var entries = @versions.map((key, version) => Entry { key, version })
   entries.sort_by(entry => (entry.key.sensor[..], entry.key.month))

@@ -7,7 +7,7 @@ import file_trees
 import io
 import ./blocks { Block }
 import ./catalogs { Catalog, Entry }
-import ./summaries { Summaries }
+import ./summaries { Record, Summaries }
 
 pub type Problem = not_a_store | not_empty | damaged_catalog | damaged_block(Entry)
 
@@ -52,9 +52,22 @@ pub fn save_catalog(store: Path, catalog: Catalog) {
   io.save(catalog_path(store), catalog.encode())
 }
 
+fn summaries_path(store: Path) -> Path { "{store}/summaries" }
+
+// The summaries' file was read, and had this record.
+pub spec fn was_recorded(store: Path, record: Record) -> Bool {
+  any io.read(path, _) returned file {
+    path == summaries_path(store) and summaries.has_record(file, record)
+  }
+}
+
 // Whatever is wrong with this file, scanning the blocks gives the right answer.
 pub fn read_summaries(store: Path, catalog: Catalog) -> Summaries {
-  file = io.read("{store}/summaries") catch e {
+  claim every key, bounds in result {
+    catalog.versions.get(key) is some(version) and was_recorded(store, Record { version, bounds })
+  }
+
+  file = io.read(summaries_path(store)) catch e {
     if e.reason is not :missing { Log.line("readings: warning: {e}") }
     return Summaries()
   }
@@ -63,7 +76,11 @@ pub fn read_summaries(store: Path, catalog: Catalog) -> Summaries {
 }
 
 pub fn save_summaries(store: Path, catalog: Catalog, saved: Summaries) {
-  io.save("{store}/summaries", summaries.encode(saved, catalog))
+  claim before io.save(path, contents, _) {
+    path == summaries_path(store) and contents == summaries.encode(saved, catalog)
+  }
+
+  io.save(summaries_path(store), summaries.encode(saved, catalog))
 }
 
 pub fn block_name(number: Int) -> Text { "{number.zero_pad(8)}.block" }

@@ -127,13 +127,24 @@ fn write(path: Path, action: Action, batch: Batch) {
 
 // Nothing is printed until the search is over, so a failure can't leave a part that looks whole.
 fn search(path: Path, options: Search) {
+  claim before store.search(from, query) {
+    from == path
+      and query.range.min == options.min
+      and query.range.max == options.max
+      and query.sensor == options.sensor
+      and query.reads_every_block == options.scan
+  }
+
+  claim if succeeds {
+    any store.search(_, _) returned found { io.printed() == listing(found) }
+  }
+
+  claim if store.search failed _ { io.printed() == "" }
+
   range = Range { min: options.min, max: options.max }
   query = store.Query { range, sensor: options.sensor, reads_every_block: options.scan }
   found = store.search(path, query)
-  io.with_stdout(add => {
-    add(rows.line(rows.header))
-    for matches in found { add(rows.lines(matches.key.sensor, matches.readings)) }
-  })
+  print_matches(found)
 
   scanned = found.count(matches => matches.visit is :scanned)
   if scanned > 0 and not options.scan {
@@ -145,6 +156,20 @@ fn search(path: Path, options: Search) {
     opened = found.count(matches => matches.visit is not :skipped)
     io.print_error("read {opened.with_commas()} of {found.size.with_noun("block", "blocks")}")
   }
+}
+
+spec fn listing(found: [store.Matches]) -> [u8] {
+  rows.line(rows.header).bytes
+    + found.flat_map(matches => rows.lines(matches.key.sensor, matches.readings).bytes)
+}
+
+fn print_matches(found: [store.Matches]) {
+  claim if succeeds { io.printed() == listing(found) }
+
+  io.with_stdout(add => {
+    add(rows.line(rows.header))
+    for matches in found { add(rows.lines(matches.key.sensor, matches.readings)) }
+  })
 }
 
 fn rebuild(path: Path) {

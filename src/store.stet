@@ -8,7 +8,7 @@ import ./blocks { Block, Reading }
 import ./bounds { Bounds, Range, covers, is_wanted }
 import ./catalogs { BlockKey, Catalog, Entry }
 import ./folder
-import ./summaries { Summaries }
+import ./summaries { Record, Summaries }
 
 // Readings to write together, grouped by the block that each belongs in.
 pub type Batch { by_block: Map<BlockKey, List<Reading>> = Map() }
@@ -363,9 +363,38 @@ spec fn wanted_from(key: BlockKey, block: Block, query: Query) -> [Reading] {
   block.readings.filter(reading => is_wanted(query.range, reading.value))
 }
 
+// Each read of the entry's file gave this block, and each record of its version is true of it.
+spec fn could_hold(store: Path, entry: Entry, block: Block, query: Query) -> Bool {
+  (every folder.read_block(_, asked) returned got { asked != entry or got == block })
+    and (query.reads_every_block or every bounds: Bounds {
+      if folder.was_recorded(store, Record { version: entry.version, bounds }) {
+        covers(bounds, block.readings)
+      }
+    })
+}
+
 // Returns what each block has for the query, by sensor and then by time.
 pub fn search(store: Path, query: Query) -> List<Matches> {
   claim never uses files except [files.read, folder.lock]
+
+  // It goes through all of the catalog's blocks. Whatever one holds, the search gives just what
+  // reading it would.
+  claim if succeeds {
+    any folder.read_catalog(_) returned catalog {
+      result.map(matches => matches.key) == catalog.entries().map(entry => entry.key)
+        and every block: Block {
+          every i, entry in catalog.entries() {
+            if could_hold(store, entry, block, query) {
+              result[i].readings == wanted_from(entry.key, block, query)
+            }
+          }
+        }
+    }
+  }
+
+  // A damaged block is never passed over, and nothing that's wrong with the summaries is a failure.
+  claim fails
+    == (folder.lock failed _ or folder.read_catalog failed _ or folder.read_block failed _)
 
   _lock = folder.lock(store, shared: true)
   catalog = folder.read_catalog(store)

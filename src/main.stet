@@ -42,6 +42,23 @@ const exit_refused: u8 = 1
 const exit_usage: u8 = 2
 const exit_store_failed: u8 = 3
 
+// Only functions whose claims keep the store's rules may change its files, in any command.
+claim never uses files except [
+  files.read,
+  io.make_folders,
+  folder.lock,
+  folder.save_catalog,
+  folder.save_summaries,
+  folder.write_block,
+  folder.sync_blocks,
+  folder.remove_block,
+]
+
+claim never uses folder.save_catalog except [store.create, store.write, store.rebuild]
+claim never uses folder.save_summaries except [store.write, store.rebuild]
+claim never uses folder.remove_block except [store.write, store.rebuild]
+claim never uses folder.write_block except [store.write]
+
 fn main() -> u8 {
   options = cli.read<Options>("readings") catch e { return cli.report(e) }
   name = options.store.text()

@@ -64,6 +64,11 @@ pub fn Batch.size(self) -> Int {
 
 // Makes an empty store, unless the folder already is one.
 pub fn create(store: Path) {
+  claim before folder.save_catalog(_, saved) {
+    folder.read_catalog returned saved
+      or (folder.is_empty returned true and saved.versions.is_empty())
+  }
+
   io.make_folders(store)
   _lock = folder.lock(store, shared: false)
   catalog = folder.read_catalog(store) catch folder.Problem.not_a_store {
@@ -122,9 +127,15 @@ pub fn write(store: Path, action: Action, batch: Batch) {
     }
   }
 
-  // No bounds narrow.
+  claim before folder.save_summaries(_, catalog, saved) { are_justified(store, catalog, saved) }
+
+  // No bounds narrow, and a block that had none is given none.
   claim before folder.save_summaries(_, _, saved) {
-    any folder.read_summaries(_, _) returned found { summaries.is_no_narrower(saved, found) }
+    any folder.read_summaries(_, catalog) returned found {
+      folder.read_catalog returned catalog
+        and summaries.is_no_narrower(saved, found)
+        and every key, _ in catalog.versions { saved.has(key) == found.has(key) }
+    }
   }
 
   _lock = folder.lock(store, shared: false)
@@ -173,6 +184,18 @@ spec fn has_refusable_block(action: Action, batch: Batch, found: Catalog) -> Boo
     any was: Block {
       was_found(found, key, was) and is_refusable(action, readings, was)
     }
+  }
+}
+
+// Each summary was already recorded for this version of its block, or covers all that the version
+// holds. So if the old file had no false record, the new one has none, which a search relies on.
+spec fn are_justified(store: Path, catalog: Catalog, saved: Summaries) -> Bool {
+  every key, bounds in saved {
+    catalog.versions.get(key) is some(version)
+      and (folder.was_recorded(store, Record { version, bounds }) or any block: Block {
+        (was_written(catalog, key, block) or was_found(catalog, key, block))
+          and covers(bounds, block.readings)
+      })
   }
 }
 
@@ -457,6 +480,14 @@ fn plan_visit(key: BlockKey, summary: Bounds?, query: Query) -> Visit {
   if bounds.may_match(query.range) { :opened } else { :skipped }
 }
 
+// The block was read and has exactly these bounds, or else it was found to be damaged.
+spec fn was_rechecked(entry: Entry, summary: Bounds?) -> Bool {
+  folder.read_block(_, entry) failed folder.Problem.damaged_block(_)
+    or any folder.read_block(_, asked) returned block {
+      asked == entry and (block.readings.is_empty() or summary == bounds.exact(block.readings))
+    }
+}
+
 // Reads every block, and gives it its exact bounds. A damaged one keeps the summary that it had.
 pub fn rebuild(store: Path) -> Rebuilt {
   // No block is checked until the blocks and the catalog are safely on disk.
@@ -477,6 +508,23 @@ pub fn rebuild(store: Path) -> Rebuilt {
     }
   }
 
+  claim before folder.save_summaries(_, catalog, saved) { are_justified(store, catalog, saved) }
+
+  // No summary is dropped, and every block that can be read gets its exact bounds.
+  claim if succeeds { folder.save_summaries returned _ }
+  claim before folder.save_summaries(_, _, saved) {
+    any folder.read_summaries(_, _) returned found {
+      every key, _ in found { saved.has(key) }
+    }
+  }
+
+  claim before folder.save_summaries(_, catalog, saved) {
+    folder.read_catalog returned catalog
+      and every entry in catalog.entries() { was_rechecked(entry, saved.get(entry.key)) }
+  }
+
+  // It changes no reading.
+  claim before folder.save_catalog(_, saved) { folder.read_catalog returned saved }
   claim before folder.remove_block(_, number) {
     any folder.save_catalog(_, saved) returned _ { not names(saved, number) }
   }
@@ -491,7 +539,9 @@ pub fn rebuild(store: Path) -> Rebuilt {
   remove_replaced(store, catalog) catch e { warn("old blocks weren't removed", e) }
 
   var rebuilt = folder.read_summaries(store, catalog), damaged = List<Entry>()
-  for entry in entries {
+  for at, entry in entries {
+    invariant every i in 0..at { was_rechecked(entries[i], rebuilt.get(entries[i].key)) }
+
     block = folder.read_block(store, entry) catch folder.Problem.damaged_block(_) {
       damaged.push(entry)
       continue

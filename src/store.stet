@@ -111,7 +111,11 @@ pub fn write(store: Path, action: Action, batch: Batch) {
   claim before folder.save_catalog(_, saved) { write_drafts returned saved }
   claim never uses folder.write_block except [write_drafts]
 
-  // No file is removed that the catalog on disk might name.
+  // No file is removed that the catalog on disk might name, or that's about to be committed.
+  claim before folder.save_catalog(_, _) {
+    after folder.write_block(_, _, _) returned _ { folder.remove_block never called }
+  }
+
   claim before folder.remove_block(_, number) {
     if folder.save_catalog called {
       any folder.save_catalog(_, saved) returned _ { not names(saved, number) }

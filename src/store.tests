@@ -1,4 +1,5 @@
 import system { FakeDisk }
+import time
 import ./blocks { Value }
 
 with Fs, Disk, FileInfo, FileControl = FakeDisk.new()
@@ -33,10 +34,10 @@ test "a search finds what was added and corrected, oldest first" {
 }
 
 // Returns a reading for every hour of January 1970, each with a value of its own.
-fn full_month(lowest: Int) -> List<Reading> {
+fn full_month(first: Int) -> List<Reading> {
   List.filled_by(744, hour => Reading {
     time: Moment.epoch() + 1h * hour,
-    value: Value(lowest + hour),
+    value: Value(first + hour),
   })
 }
 
@@ -149,32 +150,64 @@ test "a rebuild narrows nothing if a block can't be synced or opened" {
 
 // The rest of this file compares the store with a plain table of readings, through any history of
 // writes, rebuilds, crashes and damage. There are few places and values, so that steps collide.
+// Each history has an era and a scale, which say what times and values those stand for.
 type Sensor = roof | pier
-type Day = Int where 0 <= it <= 3  // These are 20 days apart, so two share each block.
-type Degrees = Int where -3 <= it <= 3
+type Slot = Int where 0 <= it <= 3   // one of an era's times
+type Level = Int where 0 <= it <= 6  // one of a scale's values
 type Changes = Int where 0 <= it <= 30
-type Place = (Sensor, Day)
-type Model = Map<Place, Degrees>
-type Rows = List<(Place, Degrees)> where it.size <= 3
+type Place = (Sensor, Slot)
+type Model = Map<Place, Level>
+type Rows = List<(Place, Level)> where it.size <= 3
 type Work = add(Rows) | correct(Rows) | rebuild
 type Fault = no_fault | disk_error(after: Changes) | power_cut(after: Changes, seed: u8)
 type Damage = flip(u8) | cut(u8) | lose | go_back(u8)
 type Step = work(Work, Fault) | damage(Damage)
 type Steps = List<Step> where it.size <= 25
 
-fn moment(day: Day) -> Moment { Moment.epoch() + 480h * day }
+type Era = early_1970 | turn_of_1970 | leap_day | all_of_time
+type Scale = whole | millionths | all_values
+data World { era: Era, scale: Scale }
+
+// A search, which may be for a sensor that has no readings.
+type Name = roof | pier | roo
+data Question { min: Level? = none, max: Level? = none, sensor: Name? = none, scan: Bool = false }
+type Questions = List<Question> where 1 <= it.size <= 3
+
+// Each era's times are in order, and at least two share a block.
+table era_times(era: Era) -> [Str; 4] {
+  :early_1970   => ["1970-01-01T00:00:00", "1970-01-21T00:00:00", "1970-02-10T00:00:00", "1970-03-02T00:00:00"]
+  :turn_of_1970 => ["1969-12-01T00:00:00", "1969-12-31T23:59:59.999999", "1970-01-01T00:00:00", "1970-01-01T00:00:00.000001"]
+  :leap_day     => ["1896-02-29T23:59:59", "1896-02-29T23:59:59.999999", "1896-03-01T00:00:00", "2024-02-29T12:00:00"]
+  :all_of_time  => ["0000-01-01T00:00:00", "0000-01-31T23:59:59.999999", "9999-12-01T00:00:00", "9999-12-31T23:59:59.999999"]
+}
+
+const lowest = Value.units(Int.min_value())
+const highest = Value.units(Int.max_value())
+
+table scale_values(scale: Scale) -> [Value; 7] {
+  :whole      => [-3, -2, -1, 0, 1, 2, 3]
+  :millionths => [-0.5, -0.000001, 0, 0.000001, 38.499999, 38.5, 38.500001]
+  :all_values => [lowest, -9223372036854.775807, -273.15, 0, 4294.967296, 9223372036854.775806, highest]
+}
+
+fn World.value(self, level: Level) -> Value { scale_values(@scale)[level] }
+
+fn World.reading(self, slot: Slot, level: Level) -> Reading {
+  moment = time.parse("{era_times(@era)[slot]}Z") else panic("that's a time")
+  Reading { time: moment, value: @value(level) }
+}
 
 // Returns none if the work should be refused.
 fn model_after(model: Model, work: Work) -> Model? {
   var after = copy model
   match work {
-    :add(rows) => for (place, degrees) in rows {
-      if after.get(place) is some(had) and had != degrees { return none }
-      after[place] = degrees
+    :add(rows) => for (place, level) in rows {
+      if after.get(place) is some(had) and had != level { return none }
+      after[place] = level
     }
-    :correct(rows) => for (place, degrees) in rows {
+    :correct(rows) => for (place, level) in rows {
       if not after.has(place) { return none }
-      after[place] = degrees
+      after[place] = level
     }
     :rebuild => {}
   }
@@ -182,12 +215,14 @@ fn model_after(model: Model, work: Work) -> Model? {
   after
 }
 
-fn model_search(model: Model, low: Int, high: Int) -> List<(Text, Reading)> {
+fn model_search(world: World, model: Model, question: Question) -> List<(Text, Reading)> {
   var found = List<(Text, Reading)>()
   for sensor in [Sensor.pier, Sensor.roof] {
-    for day in 0..=3 {
-      if model.get((sensor, day)) is some(degrees) and low <= degrees <= high {
-        found.push((sensor.name, Reading { time: moment(day), value: Value(degrees) }))
+    if question.sensor is some(asked) and asked.name != sensor.name { continue }
+    for slot in 0..=3 {
+      level = model.get((sensor, slot)) else continue
+      if (question.min else 0) <= level <= (question.max else 6) {
+        found.push((sensor.name, world.reading(slot, level)))
       }
     }
   }
@@ -195,29 +230,32 @@ fn model_search(model: Model, low: Int, high: Int) -> List<(Text, Reading)> {
   found
 }
 
-fn real_search(low: Int, high: Int) -> List<(Text, Reading)> {
-  search(db, Query { range: Range { min: Value(low), max: Value(high) } })
+fn real_search(world: World, question: Question) -> List<(Text, Reading)> {
+  range = Range {
+    min: question.min.map(level => world.value(level)),
+    max: question.max.map(level => world.value(level)),
+  }
+
+  sensor = question.sensor.map(asked => copy asked.name)
+  search(db, Query { range, sensor, reads_every_block: question.scan })
     .flat_map(found => found.readings.map(reading => (copy found.key.sensor, reading)))
 }
 
-fn batch_of(rows: Rows) -> Batch {
+fn batch_of(world: World, rows: Rows) -> Batch {
   var batch = Batch.empty()
-  for ((sensor, day), degrees) in rows {
-    batch.push(sensor.name, Reading { time: moment(day), value: Value(degrees) })
-  }
-
+  for ((sensor, slot), level) in rows { batch.push(sensor.name, world.reading(slot, level)) }
   batch
 }
 
 // Returns true if the work was acknowledged.
-fn attempt(work: Work, fault: Fault) -> Bool {
+fn attempt(world: World, work: Work, fault: Fault) -> Bool {
   if fault is :disk_error(after) { Fs.failing_changes = [after] }
   if fault is :power_cut(after, _) { Disk.power_loss_after = after }
   var acknowledged = true
   {
     match work {
-      :add(rows) => write(db, :add, batch_of(rows))
-      :correct(rows) => write(db, :correct, batch_of(rows))
+      :add(rows) => write(db, :add, batch_of(world, rows))
+      :correct(rows) => write(db, :correct, batch_of(world, rows))
       :rebuild => _ = rebuild(db)
     }
   } catch _ {
@@ -241,7 +279,11 @@ fn damage_summaries(damage: Damage, earlier: [List<u8>]) {
   io.save("db/summaries", file)
 }
 
-test "after any history, a search gives what a plain table would" (steps: Steps) {
+test "after any history, a search gives what a plain table would" (
+  world: World,
+  steps: Steps,
+  questions: Questions,
+) {
   create(db)
 
   // `model` is what searches show. `possible` also has the states back to the last acknowledged
@@ -253,21 +295,21 @@ test "after any history, a search gives what a plain table would" (steps: Steps)
       :damage(damage) => damage_summaries(damage, summary_files)
       :work(work, fault) => {
         wanted = model_after(model, work)
-        acknowledged = attempt(work, fault)
+        acknowledged = attempt(world, work, fault)
         if fault is :no_fault { expect acknowledged == (wanted is not none) }
         if acknowledged { possible.clear() }
         if wanted is some(state) { possible.push(state) }
 
-        everything = real_search(-3, 3)
-        shown = possible.first_where(state => model_search(state, -3, 3) == everything)
+        everything = real_search(world, Question {})
+        shown = possible.first_where(state => model_search(world, state, Question {}) == everything)
           else panic("a write was lost, or made in part")
         if fault is not :power_cut(_, _) { expect shown == model or shown == wanted }
         model = shown
       }
     }
 
-    for degrees in -3..=3 {
-      expect real_search(degrees, degrees) == model_search(model, degrees, degrees)
+    for question in questions + List.filled_by(7, level => Question { min: level, max: level }) {
+      expect real_search(world, question) == model_search(world, model, question)
     }
   }
 }

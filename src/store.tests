@@ -192,6 +192,8 @@ table scale_values(scale: Scale) -> [Value; 7] {
 
 fn World.value(self, level: Level) -> Value { scale_values(@scale)[level] }
 
+fn World.month(self, slot: Slot) -> Text { era_times(@era)[slot][..7] }
+
 fn World.reading(self, slot: Slot, level: Level) -> Reading {
   moment = time.parse("{era_times(@era)[slot]}Z") else panic("that's a time")
   Reading { time: moment, value: @value(level) }
@@ -240,6 +242,38 @@ fn real_search(world: World, question: Question) -> List<(Text, Reading)> {
   search(db, Query { range, sensor, reads_every_block: question.scan })
     .flat_map(found => found.readings.map(reading => (copy found.key.sensor, reading)))
 }
+
+// Each block's bounds, by its sensor and month.
+type BlockBounds = Map<(Text, Text), Bounds?>
+
+fn model_bounds(world: World, model: Model) -> BlockBounds {
+  var exact = BlockBounds()
+  for (sensor, slot), level in model {
+    value = world.value(level)
+    edit block = exact.get_or_insert((sensor.name, world.month(slot)), none)
+    so_far = block else Bounds { low: value, high: value }
+    block = Bounds { low: min(so_far.low, value), high: max(so_far.high, value) }
+  }
+
+  exact
+}
+
+fn real_bounds() -> BlockBounds {
+  Map.of(list(db), row => ((copy row.entry.key.sensor, "{row.entry.key.month}"), row.summary))
+}
+
+// Returns true if `outer` has all of `inner`'s blocks, each with bounds that are no narrower. A
+// missing summary counts as the widest of all.
+fn takes_in(outer: BlockBounds, inner: BlockBounds) -> Bool {
+  inner.all((block, within) => match outer.get(block) {
+    none => false
+    some(none) => true
+    some(some(wide)) =>
+      within is some(narrow) and wide.low <= narrow.low and narrow.high <= wide.high
+  })
+}
+
+fn count_missing(all: BlockBounds) -> Int { all.count((_, summary) => summary is none) }
 
 fn batch_of(world: World, rows: Rows) -> Batch {
   var batch = Batch.empty()
@@ -295,6 +329,7 @@ test "after any history, a search gives what a plain table would" (
       :damage(damage) => damage_summaries(damage, summary_files)
       :work(work, fault) => {
         wanted = model_after(model, work)
+        bounds_before = real_bounds()
         acknowledged = attempt(world, work, fault)
         if fault is :no_fault { expect acknowledged == (wanted is not none) }
         if acknowledged { possible.clear() }
@@ -305,9 +340,21 @@ test "after any history, a search gives what a plain table would" (
           else panic("a write was lost, or made in part")
         if fault is not :power_cut(_, _) { expect shown == model or shown == wanted }
         model = shown
+
+        // Only a rebuild narrows bounds, and only a fault loses them.
+        if work is :rebuild {
+          if acknowledged { expect real_bounds() == model_bounds(world, model) }
+        } else if fault is not :power_cut(_, _) {
+          expect takes_in(real_bounds(), bounds_before)
+          if fault is :no_fault {
+            expect count_missing(real_bounds()) == count_missing(bounds_before)
+          }
+        }
       }
     }
 
+    exact = model_bounds(world, model)
+    expect real_bounds().size == exact.size and takes_in(real_bounds(), exact)
     for question in questions + List.filled_by(7, level => Question { min: level, max: level }) {
       expect real_search(world, question) == model_search(world, model, question)
     }

@@ -33,6 +33,52 @@ test "a search prints the range, by sensor and time" with scenarios {
   })
 }
 
+// In the order that a search prints them, each with its value's position in `odd_values`.
+const odd_rows: List<(Text, Int)> = [
+  ("Roof,2024-02-29T23:59:59.999999Z", 3),
+  ("roof,0000-01-01T00:00:00Z", 0),
+  ("roof,1850-07-31T23:59:59.999999Z", 4),
+  ("roof,1850-08-01T00:00:00Z", 1),
+  ("roof,1969-12-01T00:00:00Z", 3),
+  ("roof,1969-12-31T23:59:59.999999Z", 1),
+  ("roof,1970-01-01T00:00:00Z", 2),
+  ("roof,9999-12-31T23:59:59.999999Z", 4),
+  ("roof2,1969-12-31T23:59:59.999999Z", 2),
+]
+
+const odd_values: List<Text> = [
+  "-9223372036854.775808", "-0.000001", "0", "38.5", "9223372036854.775807",
+]
+
+fn odd_lines(rows: [(Text, Int)]) -> List<Text> {
+  rows.map(((place, level)) => "{place},{odd_values[level]}\n")
+}
+
+test "every kind of search prints just its readings, from any year" with scenarios {
+  sensor: Text? = each(none, "roof", "Roof", "roo")
+  scenarios.run(main, autostart: false, () => {
+    expect run_command("db create").exit_code == 0
+    input = odd_lines(odd_rows.reversed() + odd_rows).join("")
+    expect run_command("db add", input: input).stdout == "saved 18 readings\n"
+
+    // A position outside `odd_values` leaves that end of the range open.
+    for low in -1..odd_values.size {
+      for high in max(low, 0)..=odd_values.size {
+        var command = "db search"
+        if odd_values.get(low) is some(value) { command += " --min {value}" }
+        if odd_values.get(high) is some(value) { command += " --max {value}" }
+        if sensor is some(name) { command += " --sensor {name}" }
+        wanted = odd_rows.filter(((place, level)) => {
+          low <= level <= high and (sensor is none or place.cut(',').0 == sensor)
+        })
+
+        expected = CommandResult { stdout: header + odd_lines(wanted).join("") }
+        expect run_command(command) == expected and run_command("{command} --scan") == expected
+      }
+    }
+  })
+}
+
 test "a search says how many blocks it read" with scenarios {
   with_store(() => {
     expect run_command("db search --max 0 --stats")

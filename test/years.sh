@@ -1,6 +1,6 @@
 #!/bin/sh
 # Searches years of hourly readings for hot hours, and compares the answer with awk's.
-# SENSORS and YEARS set the size. Each sensor has 8,064 readings a year: 28 days of every month.
+# SENSORS and YEARS set the size. Each sensor has a reading for every hour, from 1960 on.
 set -eu
 sensors=${SENSORS:-5}
 years=${YEARS:-20}
@@ -9,9 +9,12 @@ awk -v sensors="$sensors" -v years="$years" 'BEGIN {
   print "sensor,time,value"
   for (s = 0; s < sensors; s++) for (y = 0; y < years; y++) for (m = 1; m <= 12; m++) {
     heat_wave = (m == 7 && (y + s) % 5 == 0) ? 8 : 0
-    for (d = 1; d <= 28; d++) for (h = 0; h < 24; h++) {
+    year = 1960 + y
+    is_leap = year % 4 == 0 && (year % 100 != 0 || year % 400 == 0)
+    days = m == 2 ? 28 + is_leap : (m == 4 || m == 6 || m == 9 || m == 11) ? 30 : 31
+    for (d = 1; d <= days; d++) for (h = 0; h < 24; h++) {
       value = 12 - 12 * cos((m - 1) * 0.5236) - 5 * cos((h - 3) * 0.2618) + 3 * rand() + heat_wave
-      printf "s%03d,%d-%02d-%02dT%02d:00:00Z,%g\n", s, 1980 + y, m, d, h, int(value * 10 + 1000) / 10 - 100
+      printf "s%03d,%d-%02d-%02dT%02d:00:00Z,%g\n", s, year, m, d, h, int(value * 10 + 1000) / 10 - 100
     }
   }
 }' > all.csv

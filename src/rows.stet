@@ -20,10 +20,17 @@ pub fn parse(line: [u8]) -> Row? {
   text = line.utf8() else fail Mistake.not_utf8
   if text.is_blank() { return none }
 
+  // Strict CSV has no spaces around quotes. Few lines do, so those are only removed on failure.
+  parse_strict(text) catch Mistake.bad_cells {
+    parse_strict(csv.repair(text, ',', csv.Leniency { trim_around_quotes: true }))
+  }
+}
+
+fn parse_strict(text: Str) -> Row? {
   var reader = csv.reader(text, ',')
   _ = reader.next() catch _ { fail Mistake.bad_cells }
-  if reader.row == header { return none }
   [name, moment, number] = reader.row else fail Mistake.bad_cells
+  if every at, title in header { reader.row[at].trim() == title } { return none }
 
   sensor = name.trim()
   if sensor.is_empty() or sensor.chars.any(c => c.is_unsafe_to_print()) { fail Mistake.bad_sensor }

@@ -10,6 +10,17 @@ test "a row is read with its offset, quotes and spaces" {
   expect normalized(each("", "  ", "sensor,time,value", `"sensor","time","value"`)) == ""
 }
 
+test "spaces are ignored around the header's cells and around quoted ones" {
+  expect normalized(each("sensor, time, value", ` "sensor" ,time,value `)) == ""
+  expect normalized(` "Oslo, north" , "1890-01-01T00:00:00Z", "-20" `)
+    == "\"Oslo, north\",1890-01-01T00:00:00Z,-20\n"
+}
+
+test "a stray quote or a lone CR is refused, so no row after it is lost" {
+  row = "2024-07-01T14:00:00Z,1"
+  expect parse(each("a\"b,{row}", "\"a\" b,{row}", "a,{row}\rb,{row}")) fails :bad_cells
+}
+
 test "each mistake in a row is named" {
   expect parse([0xff]) fails :not_utf8
   expect parse(each("a,1", "a,2024-07-01T14:00:00Z,1,2", `"a,b,c`)) fails :bad_cells

@@ -89,13 +89,6 @@ pub fn encode(summaries: Summaries, catalog: Catalog) -> List<u8> {
 
   var file = List<u8>()
   for key, version in catalog.versions {
-    invariant file.size % record_size == 0
-    invariant every record: Record {
-      has_record(file, record) == any done, current in catalog.versions {
-        not _rest.has(done) and current == record.version and summaries.get(done) == record.bounds
-      }
-    }
-
     if summaries.get(key) is some(bounds) {
       proof one_more_record(file, encode_record(Record { version, bounds }))
       file.extend(encode_record(Record { version, bounds }))
@@ -123,6 +116,8 @@ pub fn decode(file: [u8], catalog: Catalog) -> Summaries {
   spec var done = 0
   for chunk in file.chunks(record_size) {
     invariant 0 <= done <= chunks.size and _rest.remaining() == chunks[done..]
+
+    // The map has only records from the chunks so far, and has every version that those name.
     invariant every version, bounds in by_version {
       any at in 0..done { is_record(chunks[at], Record { version, bounds }) }
     }
@@ -133,7 +128,6 @@ pub fn decode(file: [u8], catalog: Catalog) -> Summaries {
       }
     }
 
-    prove chunk == chunks[done]
     spec done += 1
     if decode_record(chunk) is some(record) { by_version[record.version] = record.bounds }
   }

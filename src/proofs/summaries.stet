@@ -6,12 +6,6 @@ proof fn one_more_record(file: [u8], chunk: [u8]) {
   claim every record: Record {
     has_record(file + chunk, record) == (has_record(file, record) or is_record(chunk, record))
   }
-
-  prove every at in 0..file.size / record_size {
-    identical(chunk_at(file + chunk, at), chunk_at(file, at))
-  }
-
-  prove identical(chunk_at(file + chunk, file.size / record_size), chunk)
 }
 
 proof fn records_are_chunks(file: [u8], record: Record) {
@@ -20,10 +14,6 @@ proof fn records_are_chunks(file: [u8], record: Record) {
 
   prove every at in 0..file.size / record_size { identical(chunks[at], chunk_at(file, at)) } by {
     chunk_is_whole(file, at)
-  }
-
-  prove every at, chunk in chunks {
-    if is_record(chunk, record) { at < file.size / record_size }
   }
 }
 

@@ -51,6 +51,12 @@ test "a full month of hourly readings is stored, and can all be corrected" {
   }
 }
 
+test "of two corrections to one reading, the later wins" {
+  fill_store()
+  write(db, :correct, batch([(0, 5), (1, 6), (0, 4)]))
+  expect values() == [4, 6, 20, 30]
+}
+
 test "a batch with one bad reading changes no file" {
   fill_store()
   files = copy Fs.files
@@ -313,16 +319,34 @@ fn damage_summaries(damage: Damage, earlier: [List<u8>]) {
   io.save("db/summaries", file)
 }
 
+// What a history starts with in each place. From an empty store, few corrections would be accepted.
+type Start = [Level?; 8]
+
+fn fill_to_start(world: World, start: Start) -> Model {
+  create(db)
+  var model = Model(), batch = Batch.empty()
+  for at, place in start {
+    level = place else continue
+    (sensor, slot) = (Sensor.all[at / 4], at % 4)
+    model[(sensor, slot)] = level
+    batch.push(sensor.name, world.reading(slot, level))
+  }
+
+  if not model.is_empty() { write(db, :add, batch) }
+  model
+}
+
 test "after any history, a search gives what a plain table would" (
   world: World,
+  start: Start,
   steps: Steps,
   questions: Questions,
 ) {
-  create(db)
+  var model = fill_to_start(world, start)
 
   // `model` is what searches show. `possible` also has the states back to the last acknowledged
   // one, which a power cut may still bring back.
-  var model = Model(), possible: List<Model> = [Model()], summary_files = List<List<u8>>()
+  var possible: List<Model> = [model], summary_files = List<List<u8>>()
   for step in steps {
     summary_files.push(io.read("db/summaries") catch io.Error { reason: :missing, .. } { [] })
     match step {

@@ -76,6 +76,7 @@ pub fn read_summaries(store: Path, catalog: Catalog) -> Summaries {
 }
 
 pub fn save_summaries(store: Path, catalog: Catalog, saved: Summaries) {
+  claim if succeeds { io.save returned _ }
   claim before io.save(path, contents, _) {
     path == summaries_path(store) and contents == summaries.encode(saved, catalog)
   }

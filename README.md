@@ -56,22 +56,57 @@ scan. A write holds its input and the blocks that it changes in memory, and a se
 A damaged block or catalog is noticed, but can't be repaired. Back up and restore the whole folder.
 
 ## What's proved
-- If a block's summary is true or missing, a search gives exactly what reading that block would, and
-  it goes through every block that it's given from the catalog.
-- The bounds that a write saves cover all the readings of the blocks that it changed, and are never
-  narrower than those that it read.
-- A rebuild syncs the blocks and the catalog before it reads any block, and changes a summary only
-  to bounds that cover all that it then read from that block.
-- A write replaces the catalog only after its new blocks are synced, and says `saved` only after
-  that. It removes a block's file only if the catalog that it has saved doesn't name it, or the
-  catalog that it found had never given out that number.
-- Adding to a block loses, changes and invents no reading. A correction changes just the one reading.
-- A catalog, a block and a single summary record each decode to what was encoded.
+**Writes**
+- `saved` is printed only after a catalog is saved that has the whole batch. Every row that was
+  parsed goes to the block of its sensor and month. That block either needed no change, or has a new
+  file whose bytes read back as the old block with the batch applied. Other blocks stay as they were.
+- Adding loses, changes and invents no reading. Correcting changes just the readings that it names,
+  and the later of two lines wins.
+- The store refuses a batch only if a time would have two values or has nothing to correct, and then
+  it has changed no file.
+- A write replaces the catalog at most once, after each new block's file and the folder are synced.
+  It removes a block's file only if the catalog that it has saved doesn't name it, or the catalog
+  that it found had never given out that number, and never between writing a block and committing it.
+
+**Searches**
+- A search goes through every block in the catalog, by sensor and then time, and gives exactly what
+  reading each would. That assumes only that the summaries' file has no false record of the block's
+  current version with a good checksum, and `--scan` doesn't even assume that.
+- It fails just when it can't get the lock, the catalog or a block that it opens, and so never over
+  the summaries. It prints the header and then each block's lines, or nothing if the search failed.
+
+**Summaries**
+- Whatever the file's bytes are, a block gets bounds only from a record that has a good checksum and
+  names its current version. Decoding finds such a record even if others are damaged.
+- Writes and rebuilds save no false record: each was there already for that version, or covers all
+  that the version holds.
+- A write never narrows the bounds that it read, and gives none to an existing block that had none.
+- A rebuild syncs the blocks and the catalog before it reads any block. It gives each block that it
+  can read its exact bounds, changes no other summary, and saves the catalog that it found.
+
+**Files**
+- A catalog, a block and each summary record decode to what was encoded.
+- Only `create`, a write or a rebuild changes the store's files, and `create` never saves another
+  catalog over one that it could read.
+
+**Where the proofs stop.** Each is about one command's calls, and knows nothing of the disk. That a
+later command reads what an earlier one wrote, and so that no record ever becomes false, rests on
+the disk, the lock and the checksums. The proofs begin at parsed options and rows, and end where a
+block's matches are handed over to be written as CSV.
+
+## What's checked as it runs
+Every checksum, on each read. They catch accidents, and not deliberate forgery. A block's readings
+are also checked to be in order, and a catalog's numbers to be ones that it has given out.
 
 ## What's only tested
-- That this order of steps survives kills, power cuts and failing disks, and that commands can
-  overlap. These are simulated at each file operation, and the built program is also really killed.
-- That damaged and outdated summaries are noticed, and that the rest are matched to the right blocks.
-  Checksums are checked on every read. They catch accidents, and not deliberate forgery.
-- Reading and printing CSV, sorting readings into blocks, naming the files, and the order of results.
-- The whole store against a plain table, through generated histories of writes, crashes and damage.
+- That this order of steps survives kills, power cuts and failing disks, and that the lock lets
+  commands overlap. These are simulated at each file operation, and the built program is also really
+  killed.
+- That a checksum notices damage, that an undamaged store can be read, and that a search does skip
+  the blocks that it could.
+- The command line, splitting the input into lines, reading and printing CSV, naming the files, and
+  the messages, counts and exit codes.
+- The whole store and its bounds against a plain table, through generated histories of writes,
+  crashes and damage. They have times from the years 0 to 9999, the last microsecond of a month,
+  fractions, the largest values, and searches with open ends, `--sensor` and `--scan`.
+- Twenty years of hourly readings from 1960, through the built program, against awk.

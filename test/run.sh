@@ -22,3 +22,10 @@ END
 "$PROGRAM" db rebuild
 "$PROGRAM" db blocks | grep -q '^roof,2024-07,.*,19,38.5$'
 "$PROGRAM" db search --min 60 --stats 2>&1 | grep -qx 'read 0 of 2 blocks'
+
+# Damage that makes the summaries' file far longer than memory stops no command. The file is sparse.
+truncate -s 1T db/summaries
+[ "$("$PROGRAM" db search --min 30 | tail -n +2)" = roof,2024-07-01T14:00:00Z,38.5 ]
+[ "$(echo roof,2024-08-01T14:00:00Z,31 | "$PROGRAM" db add)" = "saved 1 reading" ]
+truncate -s 1T db/summaries
+[ "$("$PROGRAM" db rebuild)" = "rebuilt 3 summaries" ]

@@ -154,6 +154,37 @@ test "a rebuild narrows nothing if a block can't be synced or opened" {
   expect all_bounds() == [(1, 9), (20, 50), (30, 30)]
 }
 
+fn count_bytes_read() -> Int {
+  Fs.read.calls.sum(call => if call.result is :ok(file) { file.size } else { 0 })
+    + Disk.read_at.calls.sum(call => if call.result is :ok(count) { count } else { 0 })
+}
+
+// Returns how many bytes it takes to search, write, rebuild and list, with this after the records.
+fn cost_with_tail(tail: [u8]) -> Int {
+  io.remove_tree(db)
+  fill_store()
+  var cost = 0
+  for step in 0..4 {
+    io.save("db/summaries", concat([io.read("db/summaries"), tail]))
+    cost -= count_bytes_read()
+    match step {
+      0 => expect visits(Range { min: 30 }) == [:skipped, :skipped, :opened]
+      1 => write(db, :correct, batch([(31, 50)]))
+      2 => _ = rebuild(db)
+      else => expect all_bounds() == [(1, 9), (50, 50), (30, 30)]
+    }
+
+    cost += count_bytes_read()
+  }
+
+  cost
+}
+
+test "however long damage makes the summaries' file, no command reads more" (tail: List<u8>) {
+  usual = cost_with_tail([])
+  expect usual > 0 and cost_with_tail(tail) == usual
+}
+
 // The rest of this file compares the store with a plain table of readings, through any history of
 // writes, rebuilds, crashes and damage. There are few places and values, so that steps collide.
 // Each history has an era and a scale, which say what times and values those stand for.

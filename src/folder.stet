@@ -56,9 +56,21 @@ fn summaries_path(store: Path) -> Path { "{store}/summaries" }
 
 // The summaries' file was read, and had this record.
 pub spec fn was_recorded(store: Path, record: Record) -> Bool {
-  any io.read(path, _) returned file {
+  any read_start(path, _) returned file {
     path == summaries_path(store) and summaries.has_record(file, record)
   }
+}
+
+// Returns the file's first `max_bytes` bytes, or all of a shorter file.
+fn read_start(path: Path, max_bytes: Int) -> List<u8> {
+  claim if succeeds {
+    any io.File.read_exact(file, at, _) returned contents {
+      file.name == path.display() and at == 0 and contents == result
+    }
+  }
+
+  file = io.open(path)
+  file.read_exact(0, min(file.size(), max_bytes)) else fail file.error(:changed)
 }
 
 // Whatever is wrong with this file, scanning the blocks gives the right answer.
@@ -67,7 +79,8 @@ pub fn read_summaries(store: Path, catalog: Catalog) -> Summaries {
     catalog.versions.get(key) is some(version) and was_recorded(store, Record { version, bounds })
   }
 
-  file = io.read(summaries_path(store)) catch e {
+  // Damage can make the file any length, even more than memory holds.
+  file = read_start(summaries_path(store), summaries.max_file_size(catalog)) catch e {
     if e.reason is not :missing { Log.line("readings: warning: {e}") }
     return Summaries()
   }

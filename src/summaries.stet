@@ -79,8 +79,12 @@ pub fn after_write(
   after
 }
 
+// A block has at most one record, and is never dropped, so an older catalog's file fits too.
+pub fn max_file_size(catalog: Catalog) -> Int { catalog.versions.size * record_size }
+
 // Ties each summary to the version that its block has in the catalog.
 pub fn encode(summaries: Summaries, catalog: Catalog) -> List<u8> {
+  claim result.size <= max_file_size(catalog)
   claim every record: Record {
     has_record(result, record) == any key, version in catalog.versions {
       version == record.version and summaries.get(key) == record.bounds

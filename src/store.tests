@@ -146,6 +146,15 @@ test "a rebuild doesn't narrow a damaged block" {
   expect all_bounds() == [(1, 9), (50, 50), (30, 30)]
 }
 
+test "a rebuild goes on past a block that can't be read" {
+  fill_store()
+  write(db, :correct, batch([(1, 5), (31, 50)]))
+  io.remove("db/00000004.block")
+  io.make_folders("db/00000004.block")  // This can be synced but not read, like a bad sector.
+  expect rebuild(db).count == 2
+  expect all_bounds() == [(1, 9), (50, 50), (30, 30)]
+}
+
 test "a rebuild narrows nothing if a block can't be synced or opened" {
   fill_store()
   write(db, :correct, batch([(31, 50)]))

@@ -527,6 +527,14 @@ pub fn rebuild(store: Path) -> Rebuilt {
       and every entry in catalog.entries() { was_rechecked(entry, saved.get(entry.key)) }
   }
 
+  // It only gives up if it can't get the store, sync it or save it, and never over reading a block.
+  claim fails
+    == (folder.lock failed _
+      or folder.read_catalog failed _
+      or folder.sync_blocks failed _
+      or folder.save_catalog failed _
+      or folder.save_summaries failed _)
+
   // It changes no reading.
   claim before folder.save_catalog(_, saved) { folder.read_catalog returned saved }
   claim before folder.remove_block(_, number) {

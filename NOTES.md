@@ -31,6 +31,7 @@
 - A write that's on disk succeeds, with a warning, even if its summaries then can't be saved.
 - A write to a block with no usable summary leaves it without one. A search warns when it scans such
   blocks.
-- A rebuild goes on past a damaged block, keeps that block's summary, names it and exits with 3. A
-  write to a damaged block fails.
+- A rebuild goes on past a block that's damaged or can't be read, keeps that block's summary, names
+  it and exits with 3. If it can't sync the blocks, it changes no summary. A write to a damaged block
+  fails.
 - Searches run side by side. A write or a rebuild waits its turn, and has the store to itself.

@@ -82,7 +82,9 @@ A damaged block or catalog is noticed, but can't be repaired. Back up and restor
   that the version holds.
 - A write never narrows the bounds that it read, and gives none to an existing block that had none.
 - A rebuild syncs the blocks and the catalog before it reads any block. It gives each block that it
-  can read its exact bounds, changes no other summary, and saves the catalog that it found.
+  can read its exact bounds, changes no other summary, and saves the catalog that it found. It
+  fails only if it can't lock, sync or save the store or read its catalog. It has something to report
+  just when it couldn't read a block.
 
 **Files**
 - A catalog, a block and each summary record decode to what was encoded.

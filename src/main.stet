@@ -36,7 +36,7 @@ Search is cli.Cli {
 
 data BadLine { number: Int, mistake: rows.Mistake }
 data UnreadableInput { error: io.Error }
-data PartlyRebuilt { damaged: List<Entry> }
+data PartlyRebuilt { unchecked: List<store.Unchecked> }
 
 const exit_refused: u8 = 1
 const exit_usage: u8 = 2
@@ -69,10 +69,10 @@ fn main() -> u8 {
       UnreadableInput(input) => (exit_usage, "{input.error}")
       folder.Problem(problem) => describe_problem(name, problem)
       PartlyRebuilt(partly) => {
-        for entry in partly.damaged { io.print_error("readings: {describe_damage(name, entry)}") }
+        for why in partly.unchecked { io.print_error("readings: {describe_unchecked(name, why)}") }
         (
           exit_store_failed,
-          "{partly.damaged.size.with_noun("block", "blocks")} couldn't be checked",
+          "{partly.unchecked.size.with_noun("block", "blocks")} couldn't be checked",
         )
       }
       io.Error(error) => (exit_store_failed, "{error}")
@@ -192,7 +192,7 @@ fn print_matches(found: [store.Matches]) {
 fn rebuild(path: Path) {
   rebuilt = store.rebuild(path)
   Console.print("rebuilt {rebuilt.count.with_noun("summary", "summaries")}")
-  if not rebuilt.damaged.is_empty() { fail PartlyRebuilt { damaged: rebuilt.damaged } }
+  if not rebuilt.unchecked.is_empty() { fail PartlyRebuilt { unchecked: rebuilt.unchecked } }
 }
 
 // The bounds are blank for a block with no usable summary.
@@ -226,6 +226,13 @@ fn describe_problem(name: Str, problem: folder.Problem) -> (u8, Text) {
     :not_empty => (exit_usage, "{name} isn't a store, and isn't empty")
     :damaged_catalog => (exit_store_failed, "{name}/catalog is damaged")
     :damaged_block(entry) => (exit_store_failed, describe_damage(name, entry))
+  }
+}
+
+fn describe_unchecked(name: Str, why: store.Unchecked) -> Text {
+  match why {
+    :problem(problem) => describe_problem(name, problem).1
+    :error(error) => "{error}"
   }
 }
 

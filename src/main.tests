@@ -172,6 +172,20 @@ test "a rebuild names a damaged block, and rebuilds the rest" with scenarios {
   })
 }
 
+test "a rebuild gives the error for a block that can't be read, and rebuilds the rest"
+    with scenarios {
+  with_store(() => {
+    remove_file("db/00000001.block")
+    write_file("db/00000001.block/inside", "")
+    error = "readings: \"db/00000001.block\": it's a folder\n"
+    expect run_command("db rebuild") == CommandResult {
+      exit_code: 3,
+      stdout: "rebuilt 2 summaries\n",
+      stderr: "{error}readings: 1 block couldn't be checked\n",
+    }
+  })
+}
+
 test "a reader that goes away ends the tool with 141" with scenarios {
   with_store(() => {
     process = start_command("db search")
@@ -209,10 +223,18 @@ test "whatever fails, a write is there whole or not at all" with scenarios {
   )
 }
 
-test "whatever fails, a rebuild leaves the old bounds or the exact ones" with scenarios {
+test "whatever fails, a rebuild changes no search's answer" with scenarios {
   with_jobs(() => {
     expect run_command(Job.correct.arguments).exit_code == 0
-    check_all_or_nothing(Job.rebuild.arguments, reads: searches + ["db blocks"])
+    check_all_or_nothing(Job.rebuild.arguments, reads: searches)
+  })
+}
+
+// A read error narrows all but one block, so store.tests has the bounds after each disk error.
+test "a rebuild that's interrupted leaves the old bounds or the exact ones" with scenarios {
+  with_jobs(() => {
+    expect run_command(Job.correct.arguments).exit_code == 0
+    check_all_or_nothing(Job.rebuild.arguments, reads: searches + ["db blocks"], except: [:error])
   })
 }
 

@@ -32,7 +32,10 @@ pub data Matches { key: BlockKey, visit: Visit, readings: List<Reading> }
 
 pub data Listing { entry: Entry, summary: Bounds? }
 
-pub data Rebuilt { count: Int, damaged: List<Entry> }
+// Why a rebuild couldn't check a block: it's missing or damaged, or the disk gave an error.
+pub type Unchecked = problem(folder.Problem) | error(io.Error)
+
+pub data Rebuilt { count: Int, unchecked: List<Unchecked> }
 
 // The new contents of blocks, which haven't been written yet.
 type Drafts = Map<BlockKey, Block>
@@ -484,15 +487,14 @@ fn plan_visit(key: BlockKey, summary: Bounds?, query: Query) -> Visit {
   if bounds.may_match(query.range) { :opened } else { :skipped }
 }
 
-// The block was read and has exactly these bounds, or else it was found to be damaged.
+// The block was read and has exactly these bounds, or else reading it failed.
 spec fn was_rechecked(entry: Entry, summary: Bounds?) -> Bool {
-  folder.read_block(_, entry) failed folder.Problem.damaged_block(_)
-    or any folder.read_block(_, asked) returned block {
-      asked == entry and (block.readings.is_empty() or summary == bounds.exact(block.readings))
-    }
+  folder.read_block(_, entry) failed _ or any folder.read_block(_, asked) returned block {
+    asked == entry and (block.readings.is_empty() or summary == bounds.exact(block.readings))
+  }
 }
 
-// Reads every block, and gives it its exact bounds. A damaged one keeps the summary that it had.
+// Reads every block, and gives it its exact bounds. One that can't be read keeps its summary.
 pub fn rebuild(store: Path) -> Rebuilt {
   // No block is checked until the blocks and the catalog are safely on disk.
   claim before folder.read_block(_, entry) {
@@ -535,6 +537,11 @@ pub fn rebuild(store: Path) -> Rebuilt {
       or folder.save_catalog failed _
       or folder.save_summaries failed _)
 
+  // A block that wasn't checked is never passed off as rebuilt.
+  claim if succeeds {
+    result.unchecked.is_empty() == (folder.read_block never failed)
+  }
+
   // It changes no reading.
   claim before folder.save_catalog(_, saved) { folder.read_catalog returned saved }
   claim before folder.remove_block(_, number) {
@@ -550,12 +557,16 @@ pub fn rebuild(store: Path) -> Rebuilt {
   folder.save_catalog(store, catalog)
   remove_replaced(store, catalog) catch e { warn("old blocks weren't removed", e) }
 
-  var rebuilt = folder.read_summaries(store, catalog), damaged = List<Entry>()
+  var rebuilt = folder.read_summaries(store, catalog), unchecked = List<Unchecked>()
   for at, entry in entries {
     invariant every i in 0..at { was_rechecked(entries[i], rebuilt.get(entries[i].key)) }
 
-    block = folder.read_block(store, entry) catch folder.Problem.damaged_block(_) {
-      damaged.push(entry)
+    block = folder.read_block(store, entry) catch failure {
+      unchecked.push(match failure {
+        folder.Problem(problem) => :problem(problem)
+        io.Error(error) => :error(error)
+      })
+
       continue
     }
 
@@ -563,7 +574,7 @@ pub fn rebuild(store: Path) -> Rebuilt {
   }
 
   folder.save_summaries(store, catalog, rebuilt)
-  Rebuilt { count: entries.size - damaged.size, damaged }
+  Rebuilt { count: entries.size - unchecked.size, unchecked }
 }
 
 // Returns every block's entry and summary, by sensor and then by month.

@@ -134,7 +134,7 @@ test "a rebuild narrows bounds to the readings" {
   fill_store()
   write(db, :correct, batch([(1, 5), (31, 50)]))
   expect all_bounds() == [(1, 9), (20, 50), (30, 30)]
-  expect rebuild(db) == Rebuilt { count: 3, damaged: [] }
+  expect rebuild(db) == Rebuilt { count: 3, unchecked: [] }
   expect all_bounds() == [(1, 5), (50, 50), (30, 30)]
 }
 
@@ -142,7 +142,7 @@ test "a rebuild doesn't narrow a damaged block" {
   fill_store()
   write(db, :correct, batch([(1, 5), (31, 50)]))
   io.save("db/00000004.block", "?")
-  expect rebuild(db).damaged.map(entry => entry.version.number) == [4]
+  expect rebuild(db).unchecked is [:problem(:damaged_block(entry))] and entry.version.number == 4
   expect all_bounds() == [(1, 9), (50, 50), (30, 30)]
 }
 
@@ -153,6 +153,30 @@ test "a rebuild goes on past a block that can't be read" {
   io.make_folders("db/00000004.block")  // This can be synced but not read, like a bad sector.
   expect rebuild(db).count == 2
   expect all_bounds() == [(1, 9), (50, 50), (30, 30)]
+}
+
+test "whichever call the disk fails, a rebuild narrows just the blocks that it checked" {
+  fill_store()
+  write(db, :correct, batch([(1, 5), (31, 50)]))
+  wide = all_bounds()
+  exact: List<(Value, Value)?> = [(1, 5), (50, 50), (30, 30)]
+
+  call = each(0..=80)
+  Fs.failing_calls = [call]
+  rebuilt: Rebuilt? = rebuild(db) catch io.Error(_) { none }
+  if call == 80 { expect not Fs.failing_calls.is_empty() }  // A rebuild makes fewer calls.
+  Fs.failing_calls = []
+
+  unchecked = rebuilt?.unchecked else {
+    expect all_bounds() == wide or all_bounds() == exact
+    return
+  }
+
+  for at, listing in list(db) {
+    file = folder.block_name(listing.entry.version.number)
+    is_named = unchecked.any(why => why is :error(error) and "{error}".contains(file))
+    expect all_bounds()[at] == if is_named { wide[at] } else { exact[at] }
+  }
 }
 
 test "a rebuild narrows nothing if a block can't be synced or opened" {

@@ -1,4 +1,5 @@
 import system { FakeDisk }
+import tasks
 import time
 import ./blocks { Value }
 
@@ -185,6 +186,29 @@ test "a rebuild narrows nothing if a block can't be synced or opened" {
   if each(true, false) { Fs.failing_syncs = 1 } else { Fs.denied = ["db/00000004.block"] }
   expect rebuild(db) fails io.Error { .. }
   expect all_bounds() == [(1, 9), (20, 50), (30, 30)]
+}
+
+// Holds the store as a run of slow searches would, one straight after another, for a minute.
+fn keep_searching(start: Duration, length: Duration) {
+  _ = tasks.sleep(start)
+  for _ in 0..1m.ms() / length.ms() {
+    _lock = folder.lock(db, shared: true)
+    _ = tasks.sleep(length)
+  }
+}
+
+test "a write gets its turn while two searchers keep overlapping" {
+  fill_store()
+  began = Clock.monotonic()
+  _ = tasks.all(
+    () => keep_searching(0s, 1s),
+    () => keep_searching(500ms, 1s),
+    () => {
+      _ = tasks.sleep(700ms)
+      write(db, :add, batch([(2, 5)]))
+      expect Clock.monotonic() - began < 2s
+    },
+  )
 }
 
 fn count_bytes_read() -> Int {

@@ -188,10 +188,10 @@ test "a rebuild narrows nothing if a block can't be synced or opened" {
   expect all_bounds() == [(1, 9), (20, 50), (30, 30)]
 }
 
-// Holds the store as a run of slow searches would, one straight after another, for a minute.
+// Holds the store as a run of slow searches would, one straight after another, for ten seconds.
 fn keep_searching(start: Duration, length: Duration) {
   _ = tasks.sleep(start)
-  for _ in 0..1m.ms() / length.ms() {
+  for _ in 0..10s.ms() / length.ms() {
     _lock = folder.lock(db, shared: true)
     _ = tasks.sleep(length)
   }
@@ -208,6 +208,36 @@ test "a write gets its turn while two searchers keep overlapping" {
       write(db, :add, batch([(2, 5)]))
       expect Clock.monotonic() - began < 2s
     },
+  )
+}
+
+type Tenths = Int where 2 <= it <= 10                       // of a second
+type Searchers = List<(Tenths, Tenths)> where it.size <= 4  // each one's start and length
+type Writer = add | rebuild | create
+type Writers = List<(Tenths, Writer)> where 1 <= it.size <= 3
+
+test "however searches overlap, a writer waits for one round of them at most" (
+  searchers: Searchers,
+  writers: Writers,
+) {
+  fill_store()
+
+  // A round is the longest search, and the time that it takes to notice a free lock. The writers
+  // ahead may each have waited for one too.
+  round = 100ms * (searchers.map(((_, length)) => Int(length)).max() else 0) + 200ms
+  _ = tasks.all(
+    () => tasks.map(searchers, ((start, length)) => keep_searching(100ms * start, 100ms * length)),
+    () => tasks.map(writers, ((start, writer)) => {
+      _ = tasks.sleep(100ms * start)
+      began = Clock.monotonic()
+      match writer {
+        :add => write(db, :add, batch([(2, 5)]))
+        :rebuild => _ = rebuild(db)
+        :create => create(db)
+      }
+
+      expect Clock.monotonic() - began <= round * writers.size
+    }),
   )
 }
 

@@ -27,11 +27,12 @@
   fit is refused and never rounded. There's no NaN, so leave a missing reading out.
 - A sensor's name is any text without control characters, and its case matters.
 - Spaces around a cell, blank lines and the line `sensor,time,value` are ignored in the input.
-- Only `create` makes a store, in a new or empty folder. On a store that exists, it changes nothing.
+- Only `create` makes a store, in a new or empty folder. On a store that exists, it changes no file.
 - A write that's on disk succeeds, with a warning, even if its summaries then can't be saved.
 - A write to a block with no usable summary leaves it without one. A search warns when it scans such
   blocks.
 - A rebuild goes on past a block that's damaged or can't be read, keeps that block's summary, names
   it and exits with 3. If it can't sync the blocks, it changes no summary. A write to a damaged block
   fails.
-- Searches run side by side. A write or a rebuild waits its turn, and has the store to itself.
+- Searches run side by side. A write or a rebuild waits its turn, and has the store to itself. Its
+  turn comes when the searches under way have ended, and searches that start later wait for it.

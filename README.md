@@ -52,6 +52,8 @@ scan. A write holds its input and the blocks that it changes in memory, and a se
 - `catalog` names each block's current file and its CRC-64. Replacing it is what commits a write.
 - `summaries` is saved last. Each record has its own CRC-64, and names the version of the block that
   it describes. A block whose record is missing, damaged or out of date is scanned until a rebuild.
+- `gate` is an empty folder, which a waiting writer locks so that new searches can't keep it out.
+  Any writer makes it if it's missing, even one that's then refused.
 
 A damaged block or catalog is noticed, but can't be repaired. Back up and restore the whole folder.
 
@@ -104,6 +106,7 @@ are also checked to be in order, and a catalog's numbers to be ones that it has 
 - That this order of steps survives kills, power cuts and failing disks, and that the lock lets
   commands overlap. These are simulated at each file operation, and the built program is also really
   killed.
+- That a writer gets its turn, however searches overlap.
 - That a checksum notices damage, that an undamaged store can be read, and that a search does skip
   the blocks that it could.
 - The command line, splitting the input into lines, reading and printing CSV, naming the files, and

@@ -3,6 +3,7 @@
 //     catalog    which file holds each block. Replacing it is what commits a write.
 //     N.block    one version of one block, which is never changed
 //     summaries  each block's bounds. Losing this costs only time.
+//     gate/      an empty folder, which a writer locks to keep new readers out while it waits
 import file_trees
 import io
 import ./blocks { Block }
@@ -13,9 +14,22 @@ pub type Problem = not_a_store | not_empty | damaged_catalog | damaged_block(Ent
 
 // Waits for the store. Readers share it, and a writer has it to itself.
 pub fn lock(store: Path, shared: Bool) -> io.Lock {
+  claim never uses files except [files.read, io.lock, io.make_folders]
+  claim if shared { io.make_folders never called }
+
+  // The gate only decides who goes first, so a store with no usable one is still safe to use.
+  _gate: io.Lock? = lock_gate(store, shared) catch _ { none }
   io.lock("{store}/", shared: shared) catch io.Error { reason: :missing | :not_folder, .. } {
     fail Problem.not_a_store
   }
+}
+
+// The system lets readers join each other for ever, however long a writer has been waiting. So
+// everyone holds the gate until they have the store, and a waiting writer has it to itself.
+fn lock_gate(store: Path, shared: Bool) -> io.Lock {
+  gate: Path = "{store}/gate/"
+  if not shared and io.exists(catalog_path(store)) { io.make_folders(gate, durable: false) }
+  io.lock(gate, shared: shared)
 }
 
 // What a killed save leaves behind doesn't count.

@@ -241,6 +241,29 @@ test "however searches overlap, a writer waits for one round of them at most" (
   )
 }
 
+test "searches run side by side" {
+  fill_store()
+  began = Clock.monotonic()
+  _ = tasks.all(() => keep_searching(0s, 10s), () => keep_searching(0s, 10s))
+  expect Clock.monotonic() - began < 11s
+}
+
+test "a store works without its gate, and the next write makes one if it can" {
+  fill_store()
+  io.remove("db/gate")
+  is_blocked = each(true, false)
+  if is_blocked { io.save("db/gate", "?") }
+  expect values() == [1, 9, 20, 30] and io.exists("db/gate") == is_blocked
+  write(db, :add, batch([(2, 5)]))
+  expect values() == [1, 9, 5, 20, 30] and Fs.is_folder("db/gate") != is_blocked
+}
+
+test "a write leaves nothing in a folder that isn't a store" {
+  io.make_folders(db)
+  expect write(db, :add, batch([(0, 1)])) fails folder.Problem.not_a_store
+  expect io.list_names(db).is_empty()
+}
+
 fn count_bytes_read() -> Int {
   Fs.read.calls.sum(call => if call.result is :ok(file) { file.size } else { 0 })
     + Disk.read_at.calls.sum(call => if call.result is :ok(count) { count } else { 0 })

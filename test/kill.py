@@ -53,4 +53,4 @@ for value in range(1, 41):
 
 # Nothing that the kills left behind outlasts a rebuild.
 run("rebuild")
-assert len(os.listdir("db")) == len(PLACES) + 2, os.listdir("db")
+assert len(os.listdir("db")) == len(PLACES) + len(["catalog", "summaries", "gate"]), os.listdir("db")

@@ -118,6 +118,7 @@ test "a mistake on the command line exits with 2" with scenarios {
     expect run_command("bd add in.csv")
       == failure(2, "bd isn't a store, as it has no catalog; `create` makes one")
     expect run_command("in.csv search").exit_code == 2
+    expect run_command("in.csv create").exit_code == 2
     expect run_command(". create") == failure(2, ". isn't a store, and isn't empty")
     expect run_command("db search --min 2 --max 1").stderr.contains("--min is above --max")
     expect run_command("db search --min hot").exit_code == 2

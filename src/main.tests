@@ -125,6 +125,18 @@ test "a mistake on the command line exits with 2" with scenarios {
   })
 }
 
+test "every command exits with 2 for a place that can't be a store" with scenarios {
+  place = each("in.csv", "in.csv/db", "db/catalog", ".")
+  with_store(() => {
+    for command in ["create", "add", "correct", "search", "rebuild", "blocks"] {
+      outcome = run_command("{place} {command}", input: pier_july)
+      expect outcome.exit_code == 2 and outcome.stdout == ""
+    }
+
+    expect run_command("db search").stdout == everything
+  })
+}
+
 test "a damaged block or catalog fails a search, and prints no readings" with scenarios {
   with_store(() => {
     if each(true, false) {

@@ -10,7 +10,7 @@ import ./blocks { Block }
 import ./catalogs { Catalog, Entry }
 import ./summaries { Record, Summaries }
 
-pub type Problem = not_a_store | not_empty | damaged_catalog | damaged_block(Entry)
+pub type Problem = not_a_folder | not_a_store | not_empty | damaged_catalog | damaged_block(Entry)
 
 // Waits for the store. Readers share it, and a writer has it to itself.
 pub fn lock(store: Path, shared: Bool) -> io.Lock {
@@ -19,8 +19,10 @@ pub fn lock(store: Path, shared: Bool) -> io.Lock {
 
   // The gate only decides who goes first, so a store with no usable one is still safe to use.
   _gate: io.Lock? = lock_gate(store, shared) catch _ { none }
-  io.lock("{store}/", shared: shared) catch io.Error { reason: :missing | :not_folder, .. } {
-    fail Problem.not_a_store
+  io.lock("{store}/", shared: shared) catch e {
+    if e.reason is :missing { fail Problem.not_a_store }
+    if e.reason is :not_folder { fail Problem.not_a_folder }
+    fail e
   }
 }
 

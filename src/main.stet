@@ -222,6 +222,7 @@ fn describe_refusal(refused: store.Refused) -> Text {
 
 fn describe_problem(name: Str, problem: folder.Problem) -> (u8, Text) {
   match problem {
+    :not_a_folder => (exit_usage, "{name} isn't a folder, so it can't be a store")
     :not_a_store => (exit_usage, "{name} isn't a store, as it has no catalog; `create` makes one")
     :not_empty => (exit_usage, "{name} isn't a store, and isn't empty")
     :damaged_catalog => (exit_store_failed, "{name}/catalog is damaged")

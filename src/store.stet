@@ -72,7 +72,10 @@ pub fn create(store: Path) {
       or (folder.is_empty returned true and saved.versions.is_empty())
   }
 
-  io.make_folders(store)
+  io.make_folders(store) catch io.Error { reason: :not_folder, .. } {
+    fail folder.Problem.not_a_folder
+  }
+
   _lock = folder.lock(store, shared: false)
   catalog = folder.read_catalog(store) catch folder.Problem.not_a_store {
     // These may be the blocks of a store that has lost its catalog, which a write would remove.

@@ -89,6 +89,8 @@ A damaged block or catalog is noticed, but can't be repaired. Back up and restor
   just when it couldn't read a block.
 
 **Files**
+- A command reaches the catalog, the blocks and the summaries only while it holds the store's lock,
+  which it takes once. `create`, a write and a rebuild take it alone, and the others share it.
 - A catalog, a block and each summary record decode to what was encoded.
 - Only `create`, a write or a rebuild changes the store's files, and `create` never saves another
   catalog over one that it could read.
@@ -103,8 +105,8 @@ Every checksum, on each read. They catch accidents, and not deliberate forgery. 
 are also checked to be in order, and a catalog's numbers to be ones that it has given out.
 
 ## What's only tested
-- That this order of steps survives kills, power cuts and failing disks, and that the lock lets
-  commands overlap. These are simulated at each file operation, and the built program is also really
+- That this order of steps survives kills, power cuts and failing disks, and that the system's lock
+  keeps commands apart. These are simulated at each file operation, and the built program is also really
   killed.
 - That a writer gets its turn, however searches overlap.
 - That a checksum notices damage, that an undamaged store can be read, and that a search does skip

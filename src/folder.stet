@@ -1,4 +1,4 @@
-// The files in a store's folder. Every call here but `lock` expects its caller to hold the lock.
+// The files in a store's folder, which can only be reached while its lock is held.
 //
 //     catalog    which file holds each block. Replacing it is what commits a write.
 //     N.block    one version of one block, which is never changed
@@ -12,19 +12,30 @@ import ./summaries { Record, Summaries }
 
 pub type Problem = not_a_folder | not_a_store | not_empty | damaged_catalog | damaged_block(Entry)
 
+// A store that's locked until this is dropped. Only `lock` makes one.
+pub type Locked { pub readonly path: Path, _lock: io.Lock }
+
 // Waits for the store. Readers share it, and a writer has it to itself.
-pub fn lock(store: Path, shared: Bool) -> io.Lock {
+pub fn lock(store: Path, shared: Bool) -> Locked {
+  claim if succeeds {
+    result.path == store and io.lock(folder_path(store), shared: shared) returned _
+  }
+
   claim never uses files except [files.read, io.lock, io.make_folders]
   claim if shared { io.make_folders never called }
 
   // The gate only decides who goes first, so a store with no usable one is still safe to use.
   _gate: io.Lock? = lock_gate(store, shared) catch _ { none }
-  io.lock("{store}/", shared: shared) catch e {
+  held = io.lock(folder_path(store), shared: shared) catch e {
     if e.reason is :missing { fail Problem.not_a_store }
     if e.reason is :not_folder { fail Problem.not_a_folder }
     fail e
   }
+
+  Locked { path: store, _lock: held }
 }
+
+fn folder_path(store: Path) -> Path { "{store}/" }
 
 // The system lets readers join each other for ever, however long a writer has been waiting. So
 // everyone holds the gate until they have the store, and a waiting writer has it to itself.
@@ -35,37 +46,37 @@ fn lock_gate(store: Path, shared: Bool) -> io.Lock {
 }
 
 // What a killed save leaves behind doesn't count.
-pub fn is_empty(store: Path) -> Bool {
-  io.list_names(store).all(name => file_trees.is_unfinished(name))
+pub fn is_empty(store: Locked) -> Bool {
+  io.list_names(store.path).all(name => file_trees.is_unfinished(name))
 }
 
 fn catalog_path(store: Path) -> Path { "{store}/catalog" }
 
-pub fn read_catalog(store: Path) -> Catalog {
+pub fn read_catalog(store: Locked) -> Catalog {
   claim if succeeds {
     any io.read(path, _) returned file {
-      path == catalog_path(store) and Catalog.decode(file) == result
+      path == catalog_path(store.path) and Catalog.decode(file) == result
     }
   }
 
   // A catalog that's damaged or unreadable isn't taken for a missing one, which `create` replaces.
   claim if fails Problem.not_a_store { io.read failed io.Error { reason: :missing, .. } }
 
-  file = io.read(catalog_path(store)) catch io.Error { reason: :missing, .. } {
+  file = io.read(catalog_path(store.path)) catch io.Error { reason: :missing, .. } {
     fail Problem.not_a_store
   }
 
   Catalog.decode(file) else fail Problem.damaged_catalog
 }
 
-pub fn save_catalog(store: Path, catalog: Catalog) {
+pub fn save_catalog(store: Locked, catalog: Catalog) {
   claim if succeeds {
     any io.save(path, contents, durable) returned _ {
-      path == catalog_path(store) and durable and contents == catalog.encode()
+      path == catalog_path(store.path) and durable and contents == catalog.encode()
     }
   }
 
-  io.save(catalog_path(store), catalog.encode())
+  io.save(catalog_path(store.path), catalog.encode())
 }
 
 fn summaries_path(store: Path) -> Path { "{store}/summaries" }
@@ -90,13 +101,14 @@ fn read_start(path: Path, max_bytes: Int) -> List<u8> {
 }
 
 // Whatever is wrong with this file, scanning the blocks gives the right answer.
-pub fn read_summaries(store: Path, catalog: Catalog) -> Summaries {
+pub fn read_summaries(store: Locked, catalog: Catalog) -> Summaries {
   claim every key, bounds in result {
-    catalog.versions.get(key) is some(version) and was_recorded(store, Record { version, bounds })
+    catalog.versions.get(key) is some(version)
+      and was_recorded(store.path, Record { version, bounds })
   }
 
   // Damage can make the file any length, even more than memory holds.
-  file = read_start(summaries_path(store), summaries.max_file_size(catalog)) catch e {
+  file = read_start(summaries_path(store.path), summaries.max_file_size(catalog)) catch e {
     if e.reason is not :missing { Log.line("readings: warning: {e}") }
     return Summaries()
   }
@@ -104,13 +116,13 @@ pub fn read_summaries(store: Path, catalog: Catalog) -> Summaries {
   summaries.decode(file, catalog)
 }
 
-pub fn save_summaries(store: Path, catalog: Catalog, saved: Summaries) {
+pub fn save_summaries(store: Locked, catalog: Catalog, saved: Summaries) {
   claim if succeeds { io.save returned _ }
   claim before io.save(path, contents, _) {
-    path == summaries_path(store) and contents == summaries.encode(saved, catalog)
+    path == summaries_path(store.path) and contents == summaries.encode(saved, catalog)
   }
 
-  io.save(summaries_path(store), summaries.encode(saved, catalog))
+  io.save(summaries_path(store.path), summaries.encode(saved, catalog))
 }
 
 pub fn block_name(number: Int) -> Text { "{number.zero_pad(8)}.block" }
@@ -125,15 +137,17 @@ fn block_number(name: Str) -> Int? {
 }
 
 // Reads all of a block, and checks it against the catalog's checksum.
-pub fn read_block(store: Path, entry: Entry) -> Block {
+pub fn read_block(store: Locked, entry: Entry) -> Block {
   claim if succeeds {
     any io.read(path, _) returned file {
-      path == block_path(store, entry.version.number)
+      path == block_path(store.path, entry.version.number)
         and catalogs.decode_block(entry, file) == result
     }
   }
 
-  file = io.read(block_path(store, entry.version.number)) catch io.Error { reason: :missing, .. } {
+  file = io.read(
+    block_path(store.path, entry.version.number)
+  ) catch io.Error { reason: :missing, .. } {
     fail Problem.damaged_block(entry)
   }
 
@@ -141,45 +155,45 @@ pub fn read_block(store: Path, entry: Entry) -> Block {
 }
 
 // The file isn't safe from a power cut until `sync_blocks`.
-pub fn write_block(store: Path, number: Int, contents: [u8]) {
+pub fn write_block(store: Locked, number: Int, contents: [u8]) {
   // The block's file is new, and gets these bytes and no others.
   claim never uses files except [io.create_new, io.File.add, io.File.close]
   claim io.File.add.calls.size <= 1
   claim if succeeds {
     any io.File.add(file, added) returned _ {
-      file.name == block_path(store, number).display() and added == contents
+      file.name == block_path(store.path, number).display() and added == contents
     }
   }
 
-  file = io.create_new(block_path(store, number), replacing: none)
+  file = io.create_new(block_path(store.path, number), replacing: none)
   file.add(contents)
   file.close()
 }
 
 // Puts these blocks' contents and names safely on disk.
-pub fn sync_blocks(store: Path, numbers: [Int]) {
+pub fn sync_blocks(store: Locked, numbers: [Int]) {
   claim if succeeds {
     any io.sync_all(paths) returned _ {
-      every number in numbers { paths.has(block_path(store, number)) }
+      every number in numbers { paths.has(block_path(store.path, number)) }
     }
   }
 
-  claim if succeeds { io.sync(store) returned _ }
+  claim if succeeds { io.sync(store.path) returned _ }
 
-  io.sync_all(numbers.map(number => block_path(store, number)))
-  io.sync(store)
+  io.sync_all(numbers.map(number => block_path(store.path, number)))
+  io.sync(store.path)
 }
 
 // Returns the number of every block file, whether or not the catalog names it.
-pub fn list_blocks(store: Path) -> List<Int> {
-  io.list_names(store).filter_map(name => block_number(name))
+pub fn list_blocks(store: Locked) -> List<Int> {
+  io.list_names(store.path).filter_map(name => block_number(name))
 }
 
 // A power cut may bring the file back, which does no harm.
-pub fn remove_block(store: Path, number: Int) {
-  claim before io.remove(path, _) { path == block_path(store, number) }
+pub fn remove_block(store: Locked, number: Int) {
+  claim before io.remove(path, _) { path == block_path(store.path, number) }
 
-  io.remove(block_path(store, number), durable: false)
+  io.remove(block_path(store.path, number), durable: false)
 }
 
 // So no two versions share a file.

@@ -7,7 +7,7 @@ import io
 import ./blocks { Block, Reading }
 import ./bounds { Bounds, Range, covers, is_wanted }
 import ./catalogs { BlockKey, Catalog, Entry }
-import ./folder
+import ./folder { Locked }
 import ./summaries { Record, Summaries }
 
 // Readings to write together, grouped by the block that each belongs in.
@@ -65,18 +65,25 @@ pub fn Batch.size(self) -> Int {
   size
 }
 
+// Each call on the files needs a `Locked`, so this puts them all under one lock, of this store.
+spec fn is_locked_once(path: Path, shared: Bool) -> Bool {
+  folder.lock.calls.size <= 1
+    and every folder.lock(at, is_shared) returned _ { at == path and is_shared == shared }
+}
+
 // Makes an empty store, unless the folder already is one.
-pub fn create(store: Path) {
+pub fn create(path: Path) {
+  claim is_locked_once(path, shared: false)
   claim before folder.save_catalog(_, saved) {
     folder.read_catalog returned saved
       or (folder.is_empty returned true and saved.versions.is_empty())
   }
 
-  io.make_folders(store) catch io.Error { reason: :not_folder, .. } {
+  io.make_folders(path) catch io.Error { reason: :not_folder, .. } {
     fail folder.Problem.not_a_folder
   }
 
-  _lock = folder.lock(store, shared: false)
+  store = folder.lock(path, shared: false)
   catalog = folder.read_catalog(store) catch folder.Problem.not_a_store {
     // These may be the blocks of a store that has lost its catalog, which a write would remove.
     if not folder.is_empty(store) { fail folder.Problem.not_empty }
@@ -87,7 +94,8 @@ pub fn create(store: Path) {
 }
 
 // Makes all of the batch's changes or none of them. They're safely on disk if this returns.
-pub fn write(store: Path, action: Action, batch: Batch) {
+pub fn write(path: Path, action: Action, batch: Batch) {
+  claim is_locked_once(path, shared: false)
   claim succeeds == (folder.save_catalog returned _)
 
   // A batch is only refused for a reason, and before any file has changed.
@@ -137,7 +145,7 @@ pub fn write(store: Path, action: Action, batch: Batch) {
     }
   }
 
-  claim before folder.save_summaries(_, catalog, saved) { are_justified(store, catalog, saved) }
+  claim before folder.save_summaries(_, catalog, saved) { are_justified(path, catalog, saved) }
 
   // No bounds narrow, and a block that had none is given none.
   claim before folder.save_summaries(_, _, saved) {
@@ -148,7 +156,7 @@ pub fn write(store: Path, action: Action, batch: Batch) {
     }
   }
 
-  _lock = folder.lock(store, shared: false)
+  store = folder.lock(path, shared: false)
   before = folder.read_catalog(store)
   drafts = draft_blocks(store, before, action, batch)
 
@@ -199,10 +207,10 @@ spec fn has_refusable_block(action: Action, batch: Batch, found: Catalog) -> Boo
 
 // Each summary was already recorded for this version of its block, or covers all that the version
 // holds. So if the old file had no false record, the new one has none, which a search relies on.
-spec fn are_justified(store: Path, catalog: Catalog, saved: Summaries) -> Bool {
+spec fn are_justified(path: Path, catalog: Catalog, saved: Summaries) -> Bool {
   every key, bounds in saved {
     catalog.versions.get(key) is some(version)
-      and (folder.was_recorded(store, Record { version, bounds }) or any block: Block {
+      and (folder.was_recorded(path, Record { version, bounds }) or any block: Block {
         (was_written(catalog, key, block) or was_found(catalog, key, block))
           and covers(bounds, block.readings)
       })
@@ -227,7 +235,7 @@ spec fn was_found(catalog: Catalog, key: BlockKey, block: Block) -> Bool {
 }
 
 // Works out the new contents of each block that the batch changes.
-fn draft_blocks(store: Path, catalog: Catalog, action: Action, batch: Batch) -> Drafts {
+fn draft_blocks(store: Locked, catalog: Catalog, action: Action, batch: Batch) -> Drafts {
   // A block only goes without a draft if the batch would leave it as it is.
   claim if succeeds {
     every key, readings in batch.by_block {
@@ -337,7 +345,7 @@ spec fn was_written(catalog: Catalog, key: BlockKey, block: Block) -> Bool {
 }
 
 // Puts the drafts safely on disk, and returns the catalog that would commit them.
-fn write_drafts(store: Path, before: Catalog, drafts: Drafts) -> Catalog {
+fn write_drafts(store: Locked, before: Catalog, drafts: Drafts) -> Catalog {
   claim before folder.write_block(_, _, _) { folder.sync_blocks never called }
   claim if succeeds {
     any folder.sync_blocks(_, synced) returned _ {
@@ -375,7 +383,7 @@ fn write_drafts(store: Path, before: Catalog, drafts: Drafts) -> Catalog {
 
 // Removes the files of writes that never committed. No older catalog names them either, so it
 // doesn't matter whether this one has reached the disk.
-fn remove_uncommitted(store: Path, catalog: Catalog) {
+fn remove_uncommitted(store: Locked, catalog: Catalog) {
   for number in folder.list_blocks(store) {
     if number >= catalog.next_number { folder.remove_block(store, number) }
   }
@@ -383,7 +391,7 @@ fn remove_uncommitted(store: Path, catalog: Catalog) {
 
 // Removes the files that the catalog doesn't name. It has to be safely on disk, or a power cut
 // could bring back an older one that needs them.
-fn remove_replaced(store: Path, catalog: Catalog) {
+fn remove_replaced(store: Locked, catalog: Catalog) {
   in_use = Set.of(catalog.versions.map((_, version) => Int(version.number)))
   for number in folder.list_blocks(store) {
     if not in_use.has(number) { folder.remove_block(store, number) }
@@ -397,17 +405,18 @@ spec fn wanted_from(key: BlockKey, block: Block, query: Query) -> [Reading] {
 }
 
 // Each read of the entry's file gave this block, and each record of its version is true of it.
-spec fn could_hold(store: Path, entry: Entry, block: Block, query: Query) -> Bool {
+spec fn could_hold(path: Path, entry: Entry, block: Block, query: Query) -> Bool {
   (every folder.read_block(_, asked) returned got { asked != entry or got == block })
     and (query.reads_every_block or every bounds: Bounds {
-      if folder.was_recorded(store, Record { version: entry.version, bounds }) {
+      if folder.was_recorded(path, Record { version: entry.version, bounds }) {
         covers(bounds, block.readings)
       }
     })
 }
 
 // Returns what each block has for the query, by sensor and then by time.
-pub fn search(store: Path, query: Query) -> List<Matches> {
+pub fn search(path: Path, query: Query) -> List<Matches> {
+  claim is_locked_once(path, shared: true)
   claim never uses files except [files.read, folder.lock]
 
   // It goes through all of the catalog's blocks. Whatever one holds, the search gives just what
@@ -417,7 +426,7 @@ pub fn search(store: Path, query: Query) -> List<Matches> {
       result.map(matches => matches.key) == catalog.entries().map(entry => entry.key)
         and every block: Block {
           every i, entry in catalog.entries() {
-            if could_hold(store, entry, block, query) {
+            if could_hold(path, entry, block, query) {
               result[i].readings == wanted_from(entry.key, block, query)
             }
           }
@@ -429,13 +438,13 @@ pub fn search(store: Path, query: Query) -> List<Matches> {
   claim fails
     == (folder.lock failed _ or folder.read_catalog failed _ or folder.read_block failed _)
 
-  _lock = folder.lock(store, shared: true)
+  store = folder.lock(path, shared: true)
   catalog = folder.read_catalog(store)
   known = if query.reads_every_block { Summaries() } else { folder.read_summaries(store, catalog) }
   search_blocks(store, catalog.entries(), known, query)
 }
 
-fn search_blocks(store: Path, entries: [Entry], known: Summaries, query: Query) -> List<Matches> {
+fn search_blocks(store: Locked, entries: [Entry], known: Summaries, query: Query) -> List<Matches> {
   // Whatever a block holds, if its summary is missing or true, then the search gives just what
   // reading that block would.
   claim if succeeds {
@@ -467,7 +476,7 @@ spec fn is_true_of(summary: Bounds?, block: Block) -> Bool {
   if summary is some(bounds) { covers(bounds, block.readings) } else { true }
 }
 
-fn search_block(store: Path, entry: Entry, summary: Bounds?, query: Query) -> Matches {
+fn search_block(store: Locked, entry: Entry, summary: Bounds?, query: Query) -> Matches {
   claim if succeeds { result.key == entry.key }
   claim before folder.read_block(_, asked) { asked == entry }
   claim every block: Block {
@@ -498,7 +507,9 @@ spec fn was_rechecked(entry: Entry, summary: Bounds?) -> Bool {
 }
 
 // Reads every block, and gives it its exact bounds. One that can't be read keeps its summary.
-pub fn rebuild(store: Path) -> Rebuilt {
+pub fn rebuild(path: Path) -> Rebuilt {
+  claim is_locked_once(path, shared: false)
+
   // No block is checked until the blocks and the catalog are safely on disk.
   claim before folder.read_block(_, entry) {
     (any folder.sync_blocks(_, synced) returned _ { synced.has(entry.version.number) })
@@ -517,7 +528,7 @@ pub fn rebuild(store: Path) -> Rebuilt {
     }
   }
 
-  claim before folder.save_summaries(_, catalog, saved) { are_justified(store, catalog, saved) }
+  claim before folder.save_summaries(_, catalog, saved) { are_justified(path, catalog, saved) }
 
   // No summary is dropped, and every block that can be read gets its exact bounds.
   claim if succeeds { folder.save_summaries returned _ }
@@ -551,7 +562,7 @@ pub fn rebuild(store: Path) -> Rebuilt {
     any folder.save_catalog(_, saved) returned _ { not names(saved, number) }
   }
 
-  _lock = folder.lock(store, shared: false)
+  store = folder.lock(path, shared: false)
   catalog = folder.read_catalog(store)
   entries = catalog.entries()
 
@@ -581,8 +592,10 @@ pub fn rebuild(store: Path) -> Rebuilt {
 }
 
 // Returns every block's entry and summary, by sensor and then by month.
-pub fn list(store: Path) -> List<Listing> {
-  _lock = folder.lock(store, shared: true)
+pub fn list(path: Path) -> List<Listing> {
+  claim is_locked_once(path, shared: true)
+
+  store = folder.lock(path, shared: true)
   catalog = folder.read_catalog(store)
   known = folder.read_summaries(store, catalog)
   catalog.entries().map(entry => Listing { entry, summary: known.get(entry.key) })

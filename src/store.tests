@@ -21,6 +21,8 @@ fn values(range: Range = Range {}) -> List<Value> {
   search(db, Query { range }).flat_map(found => found.readings.map(reading => reading.value))
 }
 
+fn block_files() -> List<Int> { folder.list_blocks(folder.lock(db, shared: true)) }
+
 fn fill_store() {
   create(db)
   write(db, :add, batch([(31, 20), (0, 1), (59, 30), (1, 9)]))
@@ -70,14 +72,14 @@ test "a write removes replaced and uncommitted blocks, and no other file" {
   fill_store()
   for name in ["00000004.block", "00000009.block", "9.block"] { io.save("db/{name}", "?") }
   write(db, :correct, batch([(0, 2)]))
-  expect folder.list_blocks(db) == [1, 3, 4] and io.exists("db/9.block")
+  expect block_files() == [1, 3, 4] and io.exists("db/9.block")
 }
 
 test "a write that fills the disk gives the room back" {
   fill_store()
   Fs.free_bytes = 100
   expect write(db, :correct, batch([(0, 2), (31, 2), (59, 2)])) fails io.Error { reason: :full, .. }
-  expect folder.list_blocks(db) == [1, 2, 3] and values() == [1, 9, 20, 30]
+  expect block_files() == [1, 2, 3] and values() == [1, 9, 20, 30]
 }
 
 test "creating a store again keeps its readings" {
@@ -91,14 +93,14 @@ test "a store that has lost its catalog isn't taken for an empty one" {
   io.remove("db/catalog")
   expect create(db) fails folder.Problem.not_empty
   expect write(db, :add, batch([(0, 1)])) fails folder.Problem.not_a_store
-  expect folder.list_blocks(db) == [1, 2, 3]
+  expect block_files() == [1, 2, 3]
 }
 
 fn visits(range: Range) -> List<Visit> { search(db, Query { range }).map(found => found.visit) }
 
 test "a search reads only the blocks that could match" {
   fill_store()
-  for number in [2, 3] { folder.remove_block(db, number) }
+  for number in [2, 3] { io.remove("db/{folder.block_name(number)}") }
   expect visits(Range { min: 10, max: 29 }) == [:skipped, :opened, :skipped]
 }
 

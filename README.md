@@ -62,6 +62,7 @@ A damaged block or catalog is noticed, but can't be repaired. Back up and restor
 - `saved` is printed only after a catalog is saved that has the whole batch. Every row that was
   parsed goes to the block of its sensor and month. That block either needed no change, or has a new
   file whose bytes read back as the old block with the batch applied. Other blocks stay as they were.
+- Nothing is written if a line was refused, or if reading the input failed partway.
 - Adding loses, changes and invents no reading. Correcting changes just the readings that it names,
   and the later of two lines wins.
 - The store refuses a batch only if a time would have two values or has nothing to correct, and then
@@ -92,8 +93,8 @@ A damaged block or catalog is noticed, but can't be repaired. Back up and restor
 - A command reaches the catalog, the blocks and the summaries only while it holds the store's lock,
   which it takes once. `create`, a write and a rebuild take it alone, and the others share it.
 - A catalog, a block and each summary record decode to what was encoded.
-- Only `create`, a write or a rebuild changes the store's files, and `create` never saves another
-  catalog over one that it could read.
+- Only `create`, a write or a rebuild changes the store's files, and `create` saves a new catalog
+  only if it found none and the folder was empty. A catalog is only ever replaced in one step.
 
 **Where the proofs stop.** Each is about one command's calls, and knows nothing of the disk. That a
 later command reads what an earlier one wrote, and so that no record ever becomes false, rests on

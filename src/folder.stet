@@ -47,6 +47,12 @@ fn lock_gate(store: Path, shared: Bool) -> io.Lock {
 
 // What a killed save leaves behind doesn't count.
 pub fn is_empty(store: Locked) -> Bool {
+  claim if succeeds {
+    any io.list_names(path) returned names {
+      path == store.path and result == every name in names { file_trees.is_unfinished(name) }
+    }
+  }
+
   io.list_names(store.path).all(name => file_trees.is_unfinished(name))
 }
 
@@ -70,6 +76,9 @@ pub fn read_catalog(store: Locked) -> Catalog {
 }
 
 pub fn save_catalog(store: Locked, catalog: Catalog) {
+  // It's replaced in one step, so there's never a moment without a whole catalog.
+  claim never uses files except [io.save]
+  claim io.save.calls.size <= 1
   claim if succeeds {
     any io.save(path, contents, durable) returned _ {
       path == catalog_path(store.path) and durable and contents == catalog.encode()
@@ -117,6 +126,7 @@ pub fn read_summaries(store: Locked, catalog: Catalog) -> Summaries {
 }
 
 pub fn save_summaries(store: Locked, catalog: Catalog, saved: Summaries) {
+  claim never uses files except [io.save]
   claim if succeeds { io.save returned _ }
   claim before io.save(path, contents, _) {
     path == summaries_path(store.path) and contents == summaries.encode(saved, catalog)
@@ -172,6 +182,7 @@ pub fn write_block(store: Locked, number: Int, contents: [u8]) {
 
 // Puts these blocks' contents and names safely on disk.
 pub fn sync_blocks(store: Locked, numbers: [Int]) {
+  claim never uses files except [io.sync_all, io.sync]
   claim if succeeds {
     any io.sync_all(paths) returned _ {
       every number in numbers { paths.has(block_path(store.path, number)) }
@@ -191,6 +202,7 @@ pub fn list_blocks(store: Locked) -> List<Int> {
 
 // A power cut may bring the file back, which does no harm.
 pub fn remove_block(store: Locked, number: Int) {
+  claim never uses files except [io.remove]
   claim before io.remove(path, _) { path == block_path(store.path, number) }
 
   io.remove(block_path(store.path, number), durable: false)

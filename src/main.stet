@@ -94,6 +94,13 @@ fn run(path: Path, command: Command) {
     if action is :add { command is :add(_) } else { command is :correct(_) }
   }
 
+  claim before search(from, options) { from == path and command == :search(options) }
+
+  // A command that only reads starts nothing that changes the store.
+  claim if command is :search(_) | :blocks {
+    store.create never called and store.write never called and store.rebuild never called
+  }
+
   match command {
     :create => store.create(path)
     :add(file) => write(path, :add, read_batch(file))
@@ -121,7 +128,8 @@ fn read_batch(file: cli.File?) -> Batch {
     }
   }
 
-  claim if succeeds { rows.parse never failed }
+  // Input that's bad or breaks off is never saved in part.
+  claim if succeeds { rows.parse never failed and io.Reader.each_line returned _ }
 
   var batch = Batch.empty(), number = 0
   io.reader_or_stdin(file?.path()).each_line(line => {

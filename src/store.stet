@@ -76,7 +76,9 @@ pub fn create(path: Path) {
   claim is_locked_once(path, shared: false)
   claim before folder.save_catalog(_, saved) {
     folder.read_catalog returned saved
-      or (folder.is_empty returned true and saved.versions.is_empty())
+      or (folder.read_catalog failed folder.Problem.not_a_store
+        and folder.is_empty returned true
+        and saved.versions.is_empty())
   }
 
   io.make_folders(path) catch io.Error { reason: :not_folder, .. } {
@@ -594,6 +596,7 @@ pub fn rebuild(path: Path) -> Rebuilt {
 // Returns every block's entry and summary, by sensor and then by month.
 pub fn list(path: Path) -> List<Listing> {
   claim is_locked_once(path, shared: true)
+  claim never uses files except [files.read, folder.lock]
 
   store = folder.lock(path, shared: true)
   catalog = folder.read_catalog(store)

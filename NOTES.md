@@ -5,6 +5,15 @@
   summaries. No crash can damage a block, but a bad disk can. For now, a search that has to open
   such a block fails, prints no readings and names the file to restore. A search whose range the
   block's summary rules out still succeeds, though reading every block would have met the damage.
+  With no backup, nothing drops the block, so searches that need it and writes to it fail for good.
+  Searches could instead print the rest and exit with 3, or a command could give the block up.
+- **Should a catalog that's older than its blocks be noticed?** If I restore only `catalog` from a
+  backup, the blocks written since look like a killed write's leftovers. The next write or rebuild
+  removes them, even if it then reports the older blocks missing. For now, README.md says to restore
+  the whole folder. They could instead be set aside, and take up room until someone looks at them.
+- **Should a last line with no line ending be refused?** For now it's accepted, as CSV allows. So if
+  the program that feeds `add` or `correct` dies after the `3` of `38.5`, then 3 is saved. Refusing
+  it would catch that, but would also refuse whole files that just end that way.
 
 ## Rules that must always hold
 1. A search gives me exactly the readings that reading every block would.
@@ -25,14 +34,15 @@
   month goes by UTC too. A leap second counts as the second after it.
 - A value is an exact decimal with up to 6 places, within about 9 trillion of zero. One that doesn't
   fit is refused and never rounded. There's no NaN, so leave a missing reading out.
-- A sensor's name is any text without control characters, and its case matters.
+- A sensor's name is any text without control characters, which include line separators and marks
+  that change the direction of text. Its case matters.
 - Spaces around a cell, blank lines and the line `sensor,time,value` are ignored in the input.
 - Only `create` makes a store, in a new or empty folder. On a store that exists, it changes no file.
 - A write that's on disk succeeds, with a warning, even if its summaries then can't be saved.
 - A write to a block with no usable summary leaves it without one. A search warns when it scans such
   blocks.
 - A rebuild goes on past a block that's damaged or can't be read, keeps that block's summary, names
-  it and exits with 3. If it can't sync the blocks, it changes no summary. A write to a damaged block
-  fails.
+  it and exits with 3. If it can't sync the blocks, it changes no summary. A write to a damaged
+  block fails.
 - Searches run side by side. A write or a rebuild waits its turn, and has the store to itself. Its
   turn comes when the searches under way have ended, and searches that start later wait for it.

@@ -41,7 +41,8 @@ roof,2024-07,00000003.block,19,38.5
 
 An `add` or a `correct` saves all of its input or none, and `saved` means that it's on disk. If one
 is interrupted, run it again. The exit code is 1 if the input was refused, 2 for a mistake on the
-command line, and 3 if the disk failed or the store is damaged.
+command line, and 3 if the disk failed or the store is damaged. It's 101 if `saved` or `rebuilt`
+couldn't be printed, though the work was done, 102 if memory ran out, and 141 for a closed pipe.
 
 With 10 million hourly readings in 15,000 blocks (150 MB, in the disk cache), adding them all took
 3 s and 480 MB of memory. A search for hot hours read 250 blocks in 0.03 s, against 0.25 s for a
@@ -86,12 +87,12 @@ A damaged block or catalog is noticed, but can't be repaired. Back up and restor
 - A write never narrows the bounds that it read, and gives none to an existing block that had none.
 - A rebuild syncs the blocks and the catalog before it reads any block. It gives each block that it
   can read its exact bounds, changes no other summary, and saves the catalog that it found. It
-  fails only if it can't lock, sync or save the store or read its catalog. It has something to report
-  just when it couldn't read a block.
+  gives up only if it can't lock, sync or save the store or read its catalog. It has something to
+  report just when it couldn't read a block.
 
 **Files**
-- A command reaches the catalog, the blocks and the summaries only while it holds the store's lock,
-  which it takes once. `create`, a write and a rebuild take it alone, and the others share it.
+- The calls that read and change the catalog, the blocks and the summaries can't be made without a
+  lock. Each operation locks its store once, and only a search or a list shares the lock.
 - A catalog, a block and each summary record decode to what was encoded.
 - Only `create`, a write or a rebuild changes the store's files, and `create` saves a new catalog
   only if it found none and the folder was empty. A catalog is only ever replaced in one step.
@@ -107,9 +108,10 @@ are also checked to be in order, and a catalog's numbers to be ones that it has 
 
 ## What's only tested
 - That this order of steps survives kills, power cuts and failing disks, and that the system's lock
-  keeps commands apart. These are simulated at each file operation, and the built program is also really
-  killed.
-- That a writer gets its turn, however searches overlap.
+  keeps commands apart. These are simulated at each file operation, and the built program is also
+  really killed.
+- That a writer gets its turn, however searches overlap, and that damage which lengthens the
+  summaries' file doesn't make a command read more.
 - That a checksum notices damage, that an undamaged store can be read, and that a search does skip
   the blocks that it could.
 - The command line, splitting the input into lines, reading and printing CSV, naming the files, and

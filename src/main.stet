@@ -128,7 +128,7 @@ fn read_batch(file: cli.File?) -> Batch {
     }
   }
 
-  // Input that's bad or breaks off is never saved in part.
+  // Nothing is saved from an input that has a bad line, or whose read fails partway.
   claim if succeeds { rows.parse never failed and io.Reader.each_line returned _ }
 
   var batch = Batch.empty(), number = 0

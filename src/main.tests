@@ -1,7 +1,7 @@
 // These tests run the real main on a simulated machine.
 import server/scenarios {
-  CommandResult, check_all_or_nothing, check_concurrent, power_loss, remove_file, run_command,
-  start_command, write_file,
+  CommandResult, check_all_or_nothing, check_concurrent, power_loss, read_file_bytes, remove_file,
+  run_command, start_command, write_file,
 }
 
 const header = "sensor,time,value\n"
@@ -267,4 +267,42 @@ test "two commands at once act as if one ran after the other" with scenarios {
   first = each(Job.all)
   second = each(Job.all)
   with_jobs(() => check_concurrent(first.arguments, second.arguments, reads: searches))
+}
+
+// The rest of this file is about recovering from damage.
+const january = "roof,2024-01-05T03:00:00Z,-7\n"
+const july = "roof,2024-07-01T14:00:00Z,38.5\n"
+const august = "roof,2024-08-01T14:00:00Z,40\n"
+const saved_one = CommandResult { stdout: "saved 1 reading\n" }
+
+// Runs a scene on a store whose blocks 1 and 2 are January and July.
+fn with_two_months(scene: fn()) {
+  scenarios.run(main, autostart: false, () => {
+    expect run_command("db create") == CommandResult {}
+    expect run_command("db add", input: "{january}{july}").exit_code == 0
+    scene()
+  })
+}
+
+fn contents(path: Str) -> List<u8> { read_file_bytes(path) else panic("the file is missing") }
+
+// Adds August and puts the older catalog back. Returns the bytes of August's file, which is
+// block 3.
+fn strand_august() -> List<u8> {
+  backup = contents("db/catalog")
+  expect run_command("db add", input: august) == saved_one
+  write_file("db/catalog", backup)
+  contents("db/00000003.block")
+}
+
+const moved_one = "readings: warning: moved 1 file that the catalog doesn't name to db/set-aside\n"
+
+test "a rebuild sets aside a block that's newer than the catalog" with scenarios {
+  with_two_months(() => {
+    file = strand_august()
+    rebuilt = CommandResult { stdout: "rebuilt 2 summaries\n" }
+    expect run_command("db rebuild") == CommandResult { ..rebuilt, stderr: moved_one }
+    expect run_command("db rebuild") == rebuilt
+    expect contents("db/set-aside/00000003.block") == file
+  })
 }

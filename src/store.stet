@@ -132,11 +132,13 @@ pub fn write(path: Path, action: Action, batch: Batch) {
     after folder.write_block(_, _, _) returned _ { folder.remove_block never called }
   }
 
+  // A file is only removed if a saved write has replaced it, or this one has just made it.
   claim before folder.remove_block(_, number) {
     if folder.save_catalog called {
-      any folder.save_catalog(_, saved) returned _ { not names(saved, number) }
+      any folder.save_catalog(_, saved) returned _ { has_replaced(saved, number) }
     } else {
-      any folder.read_catalog(_) returned found { number >= found.next_number }
+      folder.write_block(_, number, _) called
+        and any folder.read_catalog(_) returned found { number >= found.next_number }
     }
   }
 
@@ -219,8 +221,9 @@ spec fn are_justified(path: Path, catalog: Catalog, saved: Summaries) -> Bool {
   }
 }
 
-spec fn names(catalog: Catalog, number: Int) -> Bool {
-  any _, version in catalog.versions { version.number == number }
+// The catalog gave this number out, and no block has it any more.
+spec fn has_replaced(catalog: Catalog, number: Int) -> Bool {
+  number < catalog.next_number and every _, version in catalog.versions { version.number != number }
 }
 
 fn warn(what: LogLine, error: io.Error) { Log.line("readings: warning: {what}: {error}") }
@@ -561,7 +564,7 @@ pub fn rebuild(path: Path) -> Rebuilt {
   // It changes no reading.
   claim before folder.save_catalog(_, saved) { folder.read_catalog returned saved }
   claim before folder.remove_block(_, number) {
-    any folder.save_catalog(_, saved) returned _ { not names(saved, number) }
+    any folder.save_catalog(_, saved) returned _ { has_replaced(saved, number) }
   }
 
   store = folder.lock(path, shared: false)

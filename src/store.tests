@@ -527,3 +527,55 @@ test "after any history, a search gives what a plain table would" (
     }
   }
 }
+
+// These histories are about the files. A step may put back the catalog that an earlier one found.
+type FileStep = work(Work, Fault) | restore(u8)
+type FileSteps = List<FileStep> where it.size <= 15
+type Files = Map<Text, List<u8>>
+
+fn files_in(place: Path) -> Files {
+  names = io.list_names(place) catch io.Error { reason: :missing, .. } { [] }
+  Map.of(
+    names.filter(name => name.ends_with(".block")),
+    name => (copy name, io.read("{place}/{name}")),
+  )
+}
+
+fn current_catalog() -> Catalog { folder.read_catalog(folder.lock(db, shared: true)) }
+
+// Returns the block whose current version is these bytes.
+fn owner(catalog: Catalog, file: [u8]) -> BlockKey? {
+  entries = catalog.entries()
+  entry = try entries.first_where(entry => catalogs.decode_block(entry, file) is not none)
+  entry.key
+}
+
+test "however a command ends, a block's file is only destroyed once a saved write has replaced it" (
+  world: World,
+  start: Start,
+  steps: FileSteps,
+) {
+  _ = fill_to_start(world, start)
+  var backups = List<List<u8>>(), replaced = Set<List<u8>>()
+  for step in steps {
+    backups.push(io.read("db/catalog"))
+    match step {
+      :restore(at) => {
+        backups.truncate(Int(at) % backups.size + 1)
+        io.save("db/catalog", backups[backups.size - 1])
+      }
+      :work(work, fault) => {
+        (had, had_aside, catalog) = (files_in(db), files_in("db/set-aside"), current_catalog())
+        _ = attempt(world, work, fault)
+        (has, has_aside, saved) = (files_in(db), files_in("db/set-aside"), current_catalog())
+
+        for name, file in had {
+          if owner(catalog, file) is not none and owner(saved, file) is none { replaced.add(file) }
+          expect has.get(name) == file or has_aside.values().has(file) or replaced.has(file)
+        }
+
+        for name, file in had_aside { expect has_aside.get(name) == file }
+      }
+    }
+  }
+}

@@ -7,10 +7,6 @@
   block's summary rules out still succeeds, though reading every block would have met the damage.
   With no backup, nothing drops the block, so searches that need it and writes to it fail for good.
   Searches could instead print the rest and exit with 3, or a command could give the block up.
-- **Should a catalog that's older than its blocks be noticed?** If I restore only `catalog` from a
-  backup, the blocks written since look like a killed write's leftovers. The next write or rebuild
-  removes them, even if it then reports the older blocks missing. For now, README.md says to restore
-  the whole folder. They could instead be set aside, and take up room until someone looks at them.
 - **Should a last line with no line ending be refused?** For now it's accepted, as CSV allows. So if
   the program that feeds `add` or `correct` dies after the `3` of `38.5`, then 3 is saved. Refusing
   it would catch that, but would also refuse whole files that just end that way.
@@ -24,6 +20,8 @@
    disk and all of it has been read back and checked.
 6. A missing or damaged summary costs me time and never a reading: its block is scanned until I
    rebuild.
+7. No command destroys a block's file, unless a saved write has replaced it or that same command has
+   just made it, however the command ends. Nothing in `set-aside` is replaced, removed or searched.
 
 ## Other rules
 - A reading is known by its sensor and time. Adding one again with the same value does nothing, and
@@ -46,3 +44,4 @@
   block fails.
 - Searches run side by side. A write or a rebuild waits its turn, and has the store to itself. Its
   turn comes when the searches under way have ended, and searches that start later wait for it.
+- If some files can't be moved to `set-aside`, the others still are, and the first error is given.

@@ -55,6 +55,11 @@ scan. A write holds its input and the blocks that it changes in memory, and a se
   it describes. A block whose record is missing, damaged or out of date is scanned until a rebuild.
 - `gate` is an empty folder, which a waiting writer locks so that new searches can't keep it out.
   Any writer makes it if it's missing, even one that's then refused.
+- `set-aside` gets each block file whose number the catalog never gave out. That's a killed write's
+  leftover, or a block that's newer than the catalog. A write or a rebuild moves it there unchanged,
+  and warns. If it can't, a write saves nothing and exits with 3, and a rebuild warns and goes on.
+  A second `N.block` is named `N-2.block`. Nothing there is ever replaced, removed or searched, and
+  you may delete it.
 
 A damaged block or catalog is noticed, but can't be repaired. Back up and restore the whole folder.
 
@@ -69,8 +74,7 @@ A damaged block or catalog is noticed, but can't be repaired. Back up and restor
 - The store refuses a batch only if a time would have two values or has nothing to correct, and then
   it has changed no file.
 - A write replaces the catalog at most once, after each new block's file and the folder are synced.
-  It removes a block's file only if the catalog that it has saved doesn't name it, or the catalog
-  that it found had never given out that number, and never between writing a block and committing it.
+  It removes no file between writing a block and committing it.
 
 **Searches**
 - A search goes through every block in the catalog, by sensor and then time, and gives exactly what
@@ -89,6 +93,12 @@ A damaged block or catalog is noticed, but can't be repaired. Back up and restor
   can read its exact bounds, changes no other summary, and saves the catalog that it found. It
   gives up only if it can't lock, sync or save the store or read its catalog. It has something to
   report just when it couldn't read a block.
+
+**Recovery**
+- A write or a rebuild removes a block's file only if the catalog that it has saved gave that number
+  out and no longer uses it, or if the number is new and this write has just tried to make the file.
+- They set aside no file that the catalog names, and a write makes no block if a move has failed.
+  A file is set aside only by a rename that can't replace another.
 
 **Files**
 - The calls that read and change the catalog, the blocks and the summaries can't be made without a

@@ -1,9 +1,10 @@
 // The files in a store's folder, which can only be reached while its lock is held.
 //
-//     catalog    which file holds each block. Replacing it is what commits a write.
-//     N.block    one version of one block, which is never changed
-//     summaries  each block's bounds. Losing this costs only time.
-//     gate/      an empty folder, which a writer locks to keep new readers out while it waits
+//     catalog     which file holds each block. Replacing it is what commits a write.
+//     N.block     one version of one block, which is never changed
+//     summaries   each block's bounds. Losing this costs only time.
+//     gate/       an empty folder, which a writer locks to keep new readers out while it waits
+//     set-aside/  block files that are no part of the store, kept for its owner to look at
 import file_trees
 import io
 import ./blocks { Block }
@@ -206,6 +207,44 @@ pub fn remove_block(store: Locked, number: Int) {
   claim before io.remove(path, _) { path == block_path(store.path, number) }
 
   io.remove(block_path(store.path, number), durable: false)
+}
+
+pub fn set_aside_path(store: Path) -> Path { "{store}/set-aside" }
+
+// Call this before `set_aside`, or a power cut could take the folder and all that's in it.
+pub fn make_set_aside(store: Locked) { io.make_folders(set_aside_path(store.path)) }
+
+// Moves a block's file out of the store. A power cut may bring it back until `sync_set_aside`.
+// An older catalog gives numbers out again, so a second N.block is named N-2.block, and so on.
+pub fn set_aside(store: Locked, number: Int) {
+  // The file is only renamed, and never over another.
+  claim never uses files except [io.rename_new]
+  claim before io.rename_new(from, _, _) { from == block_path(store.path, number) }
+  claim if succeeds { io.rename_new returned _ }
+
+  var name = block_name(number), tries = 1
+  loop {
+    to: Path = "{set_aside_path(store.path)}/{name}"
+    io.rename_new(block_path(store.path, number), to, durable: false) catch e {
+      if e.reason is not :exists { fail e }
+      tries += 1
+      name = "{number.zero_pad(8)}-{tries}.block"
+      continue
+    }
+
+    return
+  }
+}
+
+// Puts the moves safely on disk, the new names first.
+pub fn sync_set_aside(store: Locked) {
+  claim never uses files except [io.sync]
+  claim if succeeds {
+    io.sync(set_aside_path(store.path)) returned _ and io.sync(store.path) returned _
+  }
+
+  io.sync(set_aside_path(store.path))
+  io.sync(store.path)
 }
 
 // So no two versions share a file.

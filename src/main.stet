@@ -52,11 +52,14 @@ claim never uses files except [
   folder.write_block,
   folder.sync_blocks,
   folder.remove_block,
+  folder.set_aside,
+  folder.sync_set_aside,
 ]
 
 claim never uses folder.save_catalog except [store.create, store.write, store.rebuild]
 claim never uses folder.save_summaries except [store.write, store.rebuild]
 claim never uses folder.remove_block except [store.write, store.rebuild]
+claim never uses folder.set_aside except [store.write, store.rebuild]
 claim never uses folder.write_block except [store.write]
 
 fn main() -> u8 {

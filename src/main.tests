@@ -273,6 +273,8 @@ test "two commands at once act as if one ran after the other" with scenarios {
 const january = "roof,2024-01-05T03:00:00Z,-7\n"
 const july = "roof,2024-07-01T14:00:00Z,38.5\n"
 const august = "roof,2024-08-01T14:00:00Z,40\n"
+const september = "roof,2024-09-01T14:00:00Z,36\n"
+const october = "roof,2024-10-01T14:00:00Z,20\n"
 const saved_one = CommandResult { stdout: "saved 1 reading\n" }
 
 // Runs a scene on a store whose blocks 1 and 2 are January and July.
@@ -304,5 +306,38 @@ test "a rebuild sets aside a block that's newer than the catalog" with scenarios
     expect run_command("db rebuild") == CommandResult { ..rebuilt, stderr: moved_one }
     expect run_command("db rebuild") == rebuilt
     expect contents("db/set-aside/00000003.block") == file
+  })
+}
+
+test "writes set aside two files of the same name, and keep both" with scenarios {
+  with_two_months(() => {
+    backup = contents("db/catalog")
+    first = strand_august()
+    warned = CommandResult { ..saved_one, stderr: moved_one }
+    expect run_command("db add", input: september) == warned
+    second = contents("db/00000003.block")
+    write_file("db/catalog", backup)
+    expect run_command("db add", input: october) == warned
+
+    expect contents("db/set-aside/00000003.block") == first
+    expect contents("db/set-aside/00000003-2.block") == second
+    expect run_command("db search") == CommandResult { stdout: "{header}{january}{july}{october}" }
+  })
+}
+
+test "with a file in the way of set-aside, a write saves nothing and a rebuild warns"
+    with scenarios {
+  with_two_months(() => {
+    file = strand_august()
+    write_file("db/set-aside", "")
+    error = `"db/set-aside": it isn't a folder`
+    expect run_command("db add", input: september) == failure(3, error)
+    expect run_command("db rebuild") == CommandResult {
+      stdout: "rebuilt 2 summaries\n",
+      stderr: "readings: warning: a file wasn't moved to set-aside: {error}\n",
+    }
+
+    expect contents("db/00000003.block") == file
+    expect run_command("db search").stdout == "{header}{january}{july}"
   })
 }

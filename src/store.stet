@@ -4,6 +4,7 @@
 // replaces the catalog in one step. So a crash at any point leaves the old store or the new one.
 // The summaries are saved last. If a crash comes first, the changed blocks have none.
 import io
+import system
 import ./blocks { Block, Reading }
 import ./bounds { Bounds, Range, covers, is_wanted }
 import ./catalogs { BlockKey, Catalog, Entry }
@@ -87,7 +88,7 @@ pub fn create(path: Path) {
 
   store = folder.lock(path, shared: false)
   catalog = folder.read_catalog(store) catch folder.Problem.not_a_store {
-    // These may be the blocks of a store that has lost its catalog, which a write would remove.
+    // These may be the blocks of a store that has lost its catalog.
     if not folder.is_empty(store) { fail folder.Problem.not_empty }
     Catalog.empty()
   }
@@ -109,6 +110,7 @@ pub fn write(path: Path, action: Action, batch: Batch) {
     folder.write_block never called
       and folder.save_catalog never called
       and folder.remove_block never called
+      and folder.set_aside never called
   }
 
   // Each block that the batch has readings for is saved with them, and the others stay as they
@@ -142,6 +144,14 @@ pub fn write(path: Path, action: Action, batch: Batch) {
     }
   }
 
+  // No file that's in use is set aside, and nothing is written if a stray couldn't be.
+  claim before folder.set_aside(_, number) {
+    folder.write_block never called
+      and any folder.read_catalog(_) returned found { not names(found, number) }
+  }
+
+  claim before write_drafts(_, _, _) { set_aside_strays returned _ }
+
   // The summaries are true of the blocks that were written.
   claim before folder.save_summaries(_, catalog, saved) {
     any write_drafts(_, _, written) returned committed {
@@ -164,12 +174,8 @@ pub fn write(path: Path, action: Action, batch: Batch) {
   before = folder.read_catalog(store)
   drafts = draft_blocks(store, before, action, batch)
 
-  remove_uncommitted(store, before)
-  after = write_drafts(store, before, drafts) catch e {
-    // Give back the room, in case the disk is full. The first failure is the one to report.
-    remove_uncommitted(store, before) catch _ {}
-    fail e
-  }
+  set_aside_strays(store, before)
+  after = write_drafts(store, before, drafts)
 
   // This is saved even if nothing changed, since the run that made the same change may have been
   // killed before its catalog reached the disk.
@@ -221,9 +227,13 @@ spec fn are_justified(path: Path, catalog: Catalog, saved: Summaries) -> Bool {
   }
 }
 
+spec fn names(catalog: Catalog, number: Int) -> Bool {
+  any _, version in catalog.versions { version.number == number }
+}
+
 // The catalog gave this number out, and no block has it any more.
 spec fn has_replaced(catalog: Catalog, number: Int) -> Bool {
-  number < catalog.next_number and every _, version in catalog.versions { version.number != number }
+  number < catalog.next_number and not names(catalog, number)
 }
 
 fn warn(what: LogLine, error: io.Error) { Log.line("readings: warning: {what}: {error}") }
@@ -373,33 +383,72 @@ fn write_drafts(store: Locked, before: Catalog, drafts: Drafts) -> Catalog {
     }
   }
 
-  var catalog = copy before, written = List<Int>()
-  for key, block in drafts {
-    contents = catalogs.encode_block(key, block)
-    version = catalog.put(key, contents)
-    proof catalogs.a_block_reads_back(Entry { key, version }, block)
-    folder.write_block(store, version.number, contents)
-    written.push(version.number)
+  claim before folder.remove_block(_, number) {
+    number >= before.next_number and folder.write_block(_, number, _) called
   }
 
-  folder.sync_blocks(store, written)
+  var catalog = copy before, made = List<Int>()
+  {
+    for key, block in drafts {
+      invariant catalog.next_number >= before.next_number
+      invariant every number in made { number >= before.next_number }
+
+      contents = catalogs.encode_block(key, block)
+      version = catalog.put(key, contents)
+      proof catalogs.a_block_reads_back(Entry { key, version }, block)
+      made.push(version.number)
+      folder.write_block(store, version.number, contents)
+    }
+
+    folder.sync_blocks(store, made)
+  } catch e {
+    if e.reason is :exists { _ = made.pop() }  // That file is someone else's.
+
+    // Give back the room, in case the disk is full. The first failure is the one to report.
+    for number in made {
+      folder.remove_block(store, number) catch _ {}
+    }
+
+    fail e
+  }
+
   catalog
 }
 
-// Removes the files of writes that never committed. No older catalog names them either, so it
-// doesn't matter whether this one has reached the disk.
-fn remove_uncommitted(store: Locked, catalog: Catalog) {
-  for number in folder.list_blocks(store) {
-    if number >= catalog.next_number { folder.remove_block(store, number) }
+// A stray is a file whose number the catalog never gave out. It may be a killed write's leftover,
+// or the only copy of readings that were saved under a newer catalog. This moves all that it can,
+// and fails if any is left.
+fn set_aside_strays(store: Locked, catalog: Catalog) {
+  claim if succeeds { folder.set_aside never failed }
+
+  strays = folder.list_blocks(store).filter(number => number >= catalog.next_number)
+  if strays.is_empty() { return }
+
+  folder.make_set_aside(store)
+  var errors = List<io.Error>()
+  for number in strays {
+    folder.set_aside(store, number) catch e { errors.push(e) }
   }
+
+  if errors.size < strays.size { warn_of_moves(store, strays.size - errors.size) }
+  folder.sync_set_aside(store)
+  if errors.first() is some(error) { fail error }
 }
 
-// Removes the files that the catalog doesn't name. It has to be safely on disk, or a power cut
+fn warn_of_moves(store: Locked, count: Int) {
+  place = folder.set_aside_path(store.path).display()
+  message = "moved {count.with_noun("file", "files")} that the catalog doesn't name to {place}"
+  Log.line("readings: warning: {system.unquoted_line(message)}")
+}
+
+// Removes the versions that the catalog has replaced. It has to be safely on disk, or a power cut
 // could bring back an older one that needs them.
 fn remove_replaced(store: Locked, catalog: Catalog) {
   in_use = Set.of(catalog.versions.map((_, version) => Int(version.number)))
   for number in folder.list_blocks(store) {
-    if not in_use.has(number) { folder.remove_block(store, number) }
+    if number < catalog.next_number and not in_use.has(number) {
+      folder.remove_block(store, number)
+    }
   }
 }
 
@@ -567,6 +616,10 @@ pub fn rebuild(path: Path) -> Rebuilt {
     any folder.save_catalog(_, saved) returned _ { has_replaced(saved, number) }
   }
 
+  claim before folder.set_aside(_, number) {
+    any folder.save_catalog(_, saved) returned _ { not names(saved, number) }
+  }
+
   store = folder.lock(path, shared: false)
   catalog = folder.read_catalog(store)
   entries = catalog.entries()
@@ -574,6 +627,7 @@ pub fn rebuild(path: Path) -> Rebuilt {
   // What can be read may not be on disk yet, after a killed write or in a store that was copied.
   folder.sync_blocks(store, entries.map(entry => Int(entry.version.number)))
   folder.save_catalog(store, catalog)
+  set_aside_strays(store, catalog) catch e { warn("a file wasn't moved to set-aside", e) }
   remove_replaced(store, catalog) catch e { warn("old blocks weren't removed", e) }
 
   var rebuilt = folder.read_summaries(store, catalog), unchecked = List<Unchecked>()

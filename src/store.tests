@@ -62,17 +62,41 @@ test "of two corrections to one reading, the later wins" {
 
 test "a batch with one bad reading changes no file" {
   fill_store()
+  io.save("db/00000009.block", "?")
   files = copy Fs.files
   expect write(db, :add, batch([(2, 5), (31, 21)])) fails Refused { .. }
   expect write(db, :correct, batch([(0, 5), (90, 21)])) fails Refused { .. }
   expect Fs.files == files
 }
 
-test "a write removes replaced and uncommitted blocks, and no other file" {
+test "a write removes replaced blocks, sets strays aside, and touches no other file" {
   fill_store()
   for name in ["00000004.block", "00000009.block", "9.block"] { io.save("db/{name}", "?") }
   write(db, :correct, batch([(0, 2)]))
   expect block_files() == [1, 3, 4] and io.exists("db/9.block")
+  expect io.list_names("db/set-aside") == ["00000004.block", "00000009.block"]
+}
+
+test "a stray that can't be moved stays put, and stops a write but not a rebuild" {
+  fill_store()
+  for name in ["00000005.block", "00000009.block"] { io.save("db/{name}", "?") }
+  Fs.denied = ["db/00000005.block"]
+  expect write(db, :correct, batch([(0, 2)])) fails io.Error { reason: :denied, .. }
+  expect rebuild(db) == Rebuilt { count: 3, unchecked: [] }
+  expect block_files() == [1, 2, 3, 5] and values() == [1, 9, 20, 30]
+  expect io.list_names("db/set-aside") == ["00000009.block"]
+}
+
+test "a stray outlasts a fault at any step of its move, the next write and a power cut" {
+  fill_store()
+  io.save("db/00000004.block", "?")
+  world = World { era: :early_1970, scale: :whole }
+  step = each(0..=12)
+  fault: Fault = each(:disk_error(step), :power_cut(step, 0), :power_cut(step, 1))
+  _ = attempt(world, each(Work.add([]), Work.rebuild), fault)
+  if each(true, false) { write(db, :correct, batch([(0, 2)])) }
+  Disk.restart(each(0..3))
+  expect (files_in(db).values() + files_in("db/set-aside").values()).has(copy "?".bytes)
 }
 
 test "a write that fills the disk gives the room back" {
@@ -80,6 +104,15 @@ test "a write that fills the disk gives the room back" {
   Fs.free_bytes = 100
   expect write(db, :correct, batch([(0, 2), (31, 2), (59, 2)])) fails io.Error { reason: :full, .. }
   expect block_files() == [1, 2, 3] and values() == [1, 9, 20, 30]
+  expect not io.exists("db/set-aside")
+}
+
+test "a write that finds its new file's name taken leaves that file alone" {
+  fill_store()
+  Fs.ignores_case = true
+  io.save("db/00000005.BLOCK", "?")
+  expect write(db, :correct, batch([(0, 2), (31, 2)])) fails io.Error { reason: :exists, .. }
+  expect block_files() == [1, 2, 3] and io.exists("db/00000005.BLOCK")
 }
 
 test "creating a store again keeps its readings" {

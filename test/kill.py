@@ -51,6 +51,7 @@ for value in range(1, 41):
         rebuilder.kill()
         rebuilder.wait()
 
-# Nothing that the kills left behind outlasts a rebuild.
+# A rebuild removes all that the kills left behind, or sets it aside.
 run("rebuild")
-assert len(os.listdir("db")) == len(PLACES) + len(["catalog", "summaries", "gate"]), os.listdir("db")
+names = set(os.listdir("db")) - {"set-aside"}
+assert len(names) == len(PLACES) + len(["catalog", "summaries", "gate"]), names

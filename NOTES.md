@@ -45,3 +45,5 @@
 - Searches run side by side. A write or a rebuild waits its turn, and has the store to itself. Its
   turn comes when the searches under way have ended, and searches that start later wait for it.
 - If some files can't be moved to `set-aside`, the others still are, and the first error is given.
+- `salvage` doesn't look at the store or wait for it. A file isn't a whole block if it has bytes left
+  over, times out of order or outside its month, or a name that no sensor can have.

@@ -38,6 +38,7 @@ roof,2024-07,00000003.block,19,38.5
 | `search` | Prints the readings from `--min` to `--max`, both included and both optional, by sensor and then time. `--sensor NAME` keeps to one sensor, `--scan` ignores the summaries, and `--stats` says how many blocks were read |
 | `rebuild` | Rechecks every block, and gives it an exact summary |
 | `blocks` | Lists each block's file and bounds, which are blank if it has no usable summary |
+| `salvage FILE` | Prints the readings in one block's file, as a search would, and changes nothing. If FILE can't be read as a whole block, it prints nothing and exits with 3 |
 
 An `add` or a `correct` saves all of its input or none, and `saved` means that it's on disk. If one
 is interrupted, run it again. The exit code is 1 if the input was refused, 2 for a mistake on the
@@ -61,7 +62,17 @@ scan. A write holds its input and the blocks that it changes in memory, and a se
   A second `N.block` is named `N-2.block`. Nothing there is ever replaced, removed or searched, and
   you may delete it.
 
-A damaged block or catalog is noticed, but can't be repaired. Back up and restore the whole folder.
+## Recovering from damage
+A damaged block or catalog is noticed, but can't be repaired. It's best to back up and restore the
+whole folder.
+
+**If you've put back an older `catalog`,** searches go by the catalog that's there, even an old one.
+They leave out what was saved since, with no warning, and report a block that has changed since as
+missing. To get those readings back:
+1. Run `readings db rebuild`, which moves the newer files into db/set-aside.
+2. Look each over with `readings db salvage db/set-aside/00000003.block`. No checksum vouches for
+   them, and a file may be from a killed write, which was never saved.
+3. Pipe those that you want into `readings db add`.
 
 ## What's proved
 **Writes**
@@ -99,10 +110,14 @@ A damaged block or catalog is noticed, but can't be repaired. Back up and restor
   out and no longer uses it, or if the number is new and this write has just tried to make the file.
 - They set aside no file that the catalog names, and a write makes no block if a move has failed.
   A file is set aside only by a rename that can't replace another.
+- `salvage` changes no file. It prints the header and the lines of the block that it decoded, or
+  nothing if it couldn't. An undamaged file decodes to its readings, if they're in its month and its
+  sensor's name is allowed.
 
 **Files**
 - The calls that read and change the catalog, the blocks and the summaries can't be made without a
-  lock. Each operation locks its store once, and only a search or a list shares the lock.
+  lock, apart from the read that `salvage` makes. Each other operation locks its store once, and only
+  a search or a list shares the lock.
 - A catalog, a block and each summary record decode to what was encoded.
 - Only `create`, a write or a rebuild changes the store's files, and `create` saves a new catalog
   only if it found none and the folder was empty. A catalog is only ever replaced in one step.

@@ -13,6 +13,10 @@ pub Block is Bytes
 
 pub type Refusal = two_values(kept: Reading, offered: Reading) | nothing_to_correct(Moment)
 
+pub fn is_sensor_name(name: Str) -> Bool {
+  not name.is_empty() and name.chars.all(c => not c.is_unsafe_to_print())
+}
+
 pub fn Block.empty() -> Block { Block {} }
 
 // Returns this block with the readings added, which may come in any order. One that's already

@@ -23,7 +23,7 @@ pub type Catalog {
 pub Catalog is Bytes { is_saved = true }
 
 // The key is saved with the readings, so that a block's file makes sense without the catalog.
-data BlockFile { key: BlockKey, block: Block }
+pub data BlockFile { key: BlockKey, block: Block }
 
 BlockFile is Bytes { is_saved = true }
 
@@ -95,6 +95,17 @@ pub fn decode_block(entry: Entry, file: [u8]) -> Block? {
   saved.block
 }
 
+// Returns none unless the file is a whole block. With no checksum, a changed value goes unnoticed.
+pub fn decode_unvouched(file: [u8]) -> BlockFile? {
+  saved = try bytes.try_decode<BlockFile>(file)
+  if not blocks.is_sensor_name(saved.key.sensor) { return none }
+  for reading in saved.block.readings {
+    if BlockKey.of(saved.key.sensor, reading.time) != saved.key { return none }
+  }
+
+  saved
+}
+
 pub proof fn a_catalog_reads_back(catalog: Catalog) {
   claim Catalog.decode(catalog.encode()) == catalog
 }
@@ -102,5 +113,12 @@ pub proof fn a_catalog_reads_back(catalog: Catalog) {
 pub proof fn a_block_reads_back(entry: Entry, block: Block) {
   claim if entry.version.checksum == crc.crc64(0, encode_block(entry.key, block)) {
     decode_block(entry, encode_block(entry.key, block)) == block
+  }
+}
+
+pub proof fn a_block_can_be_salvaged(key: BlockKey, block: Block) {
+  require every reading in block.readings { key == BlockKey.of(key.sensor, reading.time) }
+  claim if blocks.is_sensor_name(key.sensor) {
+    decode_unvouched(encode_block(key, block)) == BlockFile { key, block }
   }
 }

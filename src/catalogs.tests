@@ -51,3 +51,11 @@ test "a flipped bit or a cut anywhere in a block is noticed" {
     expect decode_block(entry, damaged) is none and decode_block(entry, file[..at]) is none
   }
 }
+
+test "a file whose name or month can't be its readings' isn't salvaged" {
+  block = Block.empty().with_added([Reading { time: Moment.epoch(), value: 21.5 }])
+  expect decode_unvouched(sample().1)?.block == block
+  for wrong in [key("roof", "1970-02-01T00:00:00Z"), key("ro\nf", "1970-01-01T00:00:00Z")] {
+    expect decode_unvouched(encode_block(wrong, block)) is none
+  }
+}

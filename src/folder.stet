@@ -8,10 +8,12 @@
 import file_trees
 import io
 import ./blocks { Block }
-import ./catalogs { Catalog, Entry }
+import ./catalogs { BlockFile, Catalog, Entry }
 import ./summaries { Record, Summaries }
 
 pub type Problem = not_a_folder | not_a_store | not_empty | damaged_catalog | damaged_block(Entry)
+
+pub data NotABlock { path: Text }
 
 // A store that's locked until this is dropped. Only `lock` makes one.
 pub type Locked { pub readonly path: Path, _lock: io.Lock }
@@ -163,6 +165,18 @@ pub fn read_block(store: Locked, entry: Entry) -> Block {
   }
 
   catalogs.decode_block(entry, file) else fail Problem.damaged_block(entry)
+}
+
+// Reads a block's file from anywhere, with no catalog to check it against. Such a file is never
+// changed, so this needs no lock.
+pub fn read_unvouched(path: Path) -> BlockFile {
+  claim if succeeds {
+    any io.read(from, _) returned file {
+      from == path and catalogs.decode_unvouched(file) == result
+    }
+  }
+
+  catalogs.decode_unvouched(io.read(path)) else fail NotABlock { path: path.display() }
 }
 
 // The file isn't safe from a power cut until `sync_blocks`.

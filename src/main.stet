@@ -19,6 +19,7 @@ type Command =
   | search(Search)            // print the readings whose values are in a range
   | rebuild                   // recheck every block, and give it an exact summary
   | blocks                    // print each block's file and summary
+  | salvage(file: cli.File)   // print the readings in a block's file, such as one in set-aside
 
 data Search {
   min: Value?,    // the lowest value to print
@@ -78,6 +79,7 @@ fn main() -> u8 {
           "{partly.unchecked.size.with_noun("block", "blocks")} couldn't be checked",
         )
       }
+      folder.NotABlock(file) => (exit_store_failed, "{file.path} isn't a whole block")
       io.Error(error) => (exit_store_failed, "{error}")
     }
 
@@ -100,7 +102,7 @@ fn run(path: Path, command: Command) {
   claim before search(from, options) { from == path and command == :search(options) }
 
   // A command that only reads starts nothing that changes the store.
-  claim if command is :search(_) | :blocks {
+  claim if command is :search(_) | :blocks | :salvage(_) {
     store.create never called and store.write never called and store.rebuild never called
   }
 
@@ -111,6 +113,7 @@ fn run(path: Path, command: Command) {
     :search(options) => search(path, options)
     :rebuild => rebuild(path)
     :blocks => list_blocks(path)
+    :salvage(file) => salvage(file.path())
   }
 }
 
@@ -219,6 +222,26 @@ fn list_blocks(path: Path) {
       add(rows.line([key.sensor, "{key.month}", file, low, high]))
     }
   })
+}
+
+fn salvage(file: Path) {
+  claim never uses files except [files.read]
+  claim if folder.read_unvouched failed _ { io.printed() == "" }
+  claim if succeeds {
+    any folder.read_unvouched(from) returned saved {
+      from == file
+        and io.printed()
+          == rows.line(rows.header).bytes + rows.lines(saved.key.sensor, saved.block.readings).bytes
+    }
+  }
+
+  saved = folder.read_unvouched(file)
+  io.with_stdout(add => {
+    add(rows.line(rows.header))
+    add(rows.lines(saved.key.sensor, saved.block.readings))
+  })
+
+  io.print_error("readings: warning: no checksum vouches for these readings, so look them over")
 }
 
 fn describe_refusal(refused: store.Refused) -> Text {

@@ -321,6 +321,8 @@ test "writes set aside two files of the same name, and keep both" with scenarios
 
     expect contents("db/set-aside/00000003.block") == first
     expect contents("db/set-aside/00000003-2.block") == second
+    expect run_command("db salvage db/set-aside/00000003.block") == salvaged(august)
+    expect run_command("db salvage db/set-aside/00000003-2.block") == salvaged(september)
     expect run_command("db search") == CommandResult { stdout: "{header}{january}{july}{october}" }
   })
 }
@@ -339,5 +341,45 @@ test "with a file in the way of set-aside, a write saves nothing and a rebuild w
 
     expect contents("db/00000003.block") == file
     expect run_command("db search").stdout == "{header}{january}{july}"
+  })
+}
+
+fn salvaged(lines: Str) -> CommandResult {
+  CommandResult {
+    stdout: "{header}{lines}",
+    stderr: "readings: warning: no checksum vouches for these readings, so look them over\n",
+  }
+}
+
+test "a block that was set aside can be salvaged and added again" with scenarios {
+  with_two_months(() => {
+    file = strand_august()
+    expect run_command("db rebuild").exit_code == 0
+    listed = run_command("db salvage db/set-aside/00000003.block")
+    expect listed == salvaged(august)
+    expect run_command("db add", input: listed.stdout) == saved_one
+    expect run_command("db search --min 35") == CommandResult { stdout: "{header}{july}{august}" }
+    expect run_command("db rebuild") == CommandResult { stdout: "rebuilt 3 summaries\n" }
+    expect contents("db/set-aside/00000003.block") == file
+  })
+}
+
+test "salvage prints nothing of a file that isn't a whole block" with scenarios {
+  with_two_months(() => {
+    file = contents("db/00000002.block")
+    for damaged in List.filled_by(file.size, at => copy file[..at]) + [concat([file, "?"])] {
+      write_file("copy", damaged)
+      expect run_command("db salvage copy") == failure(3, "copy isn't a whole block")
+    }
+
+    expect run_command("db salvage x") == failure(3, `"x": no such file or folder`)
+  })
+}
+
+test "salvage needs no catalog, and no store" with scenarios {
+  with_two_months(() => {
+    write_file("db/catalog", "junk")
+    expect run_command("db salvage db/00000002.block") == salvaged(july)
+    expect run_command("bd salvage db/00000002.block") == salvaged(july)
   })
 }

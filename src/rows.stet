@@ -33,7 +33,7 @@ fn parse_strict(text: Str) -> Row? {
   if every at, title in header { reader.row[at].trim() == title } { return none }
 
   sensor = name.trim()
-  if sensor.is_empty() or sensor.chars.any(c => c.is_unsafe_to_print()) { fail Mistake.bad_sensor }
+  if not blocks.is_sensor_name(sensor) { fail Mistake.bad_sensor }
   reading = Reading {
     time: time.parse(moment.trim()) else fail Mistake.bad_time,
     value: Value.read(number.trim()) else fail Mistake.bad_value,

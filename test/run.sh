@@ -29,3 +29,13 @@ truncate -s 1T db/summaries
 [ "$(echo roof,2024-08-01T14:00:00Z,31 | "$PROGRAM" db add)" = "saved 1 reading" ]
 truncate -s 1T db/summaries
 [ "$("$PROGRAM" db rebuild)" = "rebuilt 3 summaries" ]
+
+# A block or a catalog that's longer than memory is damaged like any other.
+truncate -s 1T db/00000003.block
+rm db/summaries
+"$PROGRAM" db rebuild > out 2> errors || echo "exit $?" >> out
+printf 'rebuilt 2 summaries\nexit 3\n' | diff - out
+grep -q 00000003.block errors
+truncate -s 1T db/catalog
+"$PROGRAM" db search > out 2>&1 || echo "exit $?" >> out
+printf 'readings: db/catalog is damaged\nexit 3\n' | diff - out

@@ -22,6 +22,7 @@
    rebuild.
 7. No command destroys a block's file, unless a saved write has replaced it or that same command has
    just made it, however the command ends. Nothing in `set-aside` is replaced, removed or searched.
+8. One damaged block, whatever its length, never stops the other summaries from being rebuilt.
 
 ## Other rules
 - A reading is known by its sensor and time. Adding one again with the same value does nothing, and

@@ -137,6 +137,8 @@ are also checked to be in order, and a catalog's numbers to be ones that it has 
   really killed.
 - That a writer gets its turn, however searches overlap, and that damage which lengthens the
   summaries' file doesn't make a command read more.
+- That a block or catalog that damage has lengthened, by up to a terabyte, is reported like any other
+  damage. One over 64 MiB is only read into memory once its contents are found to end where it does.
 - That a checksum notices damage, that an undamaged store can be read, and that a search does skip
   the blocks that it could.
 - The command line, splitting the input into lines, reading and printing CSV, naming the files, and

@@ -68,6 +68,8 @@ pub fn Catalog.put(edit self, key: BlockKey, file: [u8]) -> Version {
 }
 
 // The catalog's file starts with a checksum of the rest.
+pub const checksum_size = 8
+
 pub fn Catalog.encode(self) -> List<u8> {
   body = bytes.encode(self)
   var file = List<u8>()
@@ -79,8 +81,8 @@ pub fn Catalog.encode(self) -> List<u8> {
 // Returns none if the file is damaged.
 pub fn Catalog.decode(file: [u8]) -> Catalog? {
   checksum = try file.le64(0)
-  if crc.crc64(0, file[8..]) != checksum { return none }
-  bytes.try_decode<Catalog>(file[8..])
+  if crc.crc64(0, file[checksum_size..]) != checksum { return none }
+  bytes.try_decode<Catalog>(file[checksum_size..])
 }
 
 pub fn encode_block(key: BlockKey, block: Block) -> List<u8> {

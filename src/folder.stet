@@ -9,6 +9,7 @@ import file_trees
 import io
 import ./blocks { Block }
 import ./catalogs { BlockFile, Catalog, Entry }
+import ./extents
 import ./summaries { Record, Summaries }
 
 pub type Problem = not_a_folder | not_a_store | not_empty | damaged_catalog | damaged_block(Entry)
@@ -59,6 +60,33 @@ pub fn is_empty(store: Locked) -> Bool {
   io.list_names(store.path).all(name => file_trees.is_unfinished(name))
 }
 
+// A longer file is measured before it's read. A month of readings for every second is half as long.
+const max_unmeasured_size = 64 * 1024 * 1024
+
+// Reads a file that should have one saved value, from `start` to its end. Damage can make it longer
+// than memory, so this returns none for a long file whose value doesn't end where it does.
+fn read_saved(path: Path, start: Size = 0) -> List<u8>? {
+  claim if succeeds and result is some(contents) { io.read(path, _) returned contents }
+  claim before io.read(_, max_bytes) {
+    max_bytes <= max_unmeasured_size
+      or any extents.is_one_value(_, end, _) returned true { max_bytes == end }
+  }
+
+  io.read(path, max_unmeasured_size) catch io.Error { reason: :too_large, .. } {
+    file = io.open(path)
+    end = file.size()
+    if not extents.is_one_value(start, end, (at, size) => read_piece(file, at, size)) {
+      return none
+    }
+
+    io.read(path, end)
+  }
+}
+
+fn read_piece(file: io.File, at: Int, size: Int) -> List<u8> {
+  file.read_exact(at, size) else fail file.error(:changed)
+}
+
 fn catalog_path(store: Path) -> Path { "{store}/catalog" }
 
 pub fn read_catalog(store: Locked) -> Catalog {
@@ -69,12 +97,14 @@ pub fn read_catalog(store: Locked) -> Catalog {
   }
 
   // A catalog that's damaged or unreadable isn't taken for a missing one, which `create` replaces.
-  claim if fails Problem.not_a_store { io.read failed io.Error { reason: :missing, .. } }
+  claim if fails Problem.not_a_store { read_saved failed io.Error { reason: :missing, .. } }
 
-  file = io.read(catalog_path(store.path)) catch io.Error { reason: :missing, .. } {
+  path = catalog_path(store.path)
+  found = read_saved(path, catalogs.checksum_size) catch io.Error { reason: :missing, .. } {
     fail Problem.not_a_store
   }
 
+  file = found else fail Problem.damaged_catalog
   Catalog.decode(file) else fail Problem.damaged_catalog
 }
 
@@ -109,7 +139,7 @@ fn read_start(path: Path, max_bytes: Int) -> List<u8> {
   }
 
   file = io.open(path)
-  file.read_exact(0, min(file.size(), max_bytes)) else fail file.error(:changed)
+  read_piece(file, 0, min(file.size(), max_bytes))
 }
 
 // Whatever is wrong with this file, scanning the blocks gives the right answer.
@@ -158,12 +188,9 @@ pub fn read_block(store: Locked, entry: Entry) -> Block {
     }
   }
 
-  file = io.read(
-    block_path(store.path, entry.version.number)
-  ) catch io.Error { reason: :missing, .. } {
-    fail Problem.damaged_block(entry)
-  }
-
+  path = block_path(store.path, entry.version.number)
+  found = read_saved(path) catch io.Error { reason: :missing, .. } { none }
+  file = found else fail Problem.damaged_block(entry)
   catalogs.decode_block(entry, file) else fail Problem.damaged_block(entry)
 }
 
@@ -176,7 +203,8 @@ pub fn read_unvouched(path: Path) -> BlockFile {
     }
   }
 
-  catalogs.decode_unvouched(io.read(path)) else fail NotABlock { path: path.display() }
+  file = read_saved(path) else fail NotABlock { path: path.display() }
+  catalogs.decode_unvouched(file) else fail NotABlock { path: path.display() }
 }
 
 // The file isn't safe from a power cut until `sync_blocks`.

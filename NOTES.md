@@ -1,12 +1,6 @@
 # Notes
 
 ## Open questions
-- **What should a search do about a block that is itself damaged?** SPEC.md only speaks of damaged
-  summaries. No crash can damage a block, but a bad disk can. For now, a search that has to open
-  such a block fails, prints no readings and names the file to restore. A search whose range the
-  block's summary rules out still succeeds, though reading every block would have met the damage.
-  With no backup, nothing drops the block, so searches that need it and writes to it fail for good.
-  Searches could instead print the rest and exit with 3, or a command could give the block up.
 - **Should a last line with no line ending be refused?** For now it's accepted, as CSV allows. So if
   the program that feeds `add` or `correct` dies after the `3` of `38.5`, then 3 is saved. Refusing
   it would catch that, but would also refuse whole files that just end that way.
@@ -23,10 +17,12 @@
 7. No command destroys a block's file, unless a saved write has replaced it or that same command has
    just made it, however the command ends. Nothing in `set-aside` is replaced, removed or searched.
 8. One damaged block, whatever its length, never stops the other summaries from being rebuilt.
+9. Giving up a block never takes out a sound one, and changes no other block's readings or bounds.
 
 ## Other rules
 - A reading is known by its sensor and time. Adding one again with the same value does nothing, and
-  with another value is refused. Correcting one that isn't there is refused. Nothing is ever deleted.
+  with another value is refused. Correcting one that isn't there is refused. Only `give-up` takes
+  readings out.
 - If one input corrects a reading twice, the later line wins.
 - `saved N readings` counts the input's readings, including those that changed nothing.
 - A time is RFC 3339, with its offset. It's kept to the microsecond and printed in UTC, and a block's
@@ -43,8 +39,11 @@
 - A rebuild goes on past a block that's damaged or can't be read, keeps that block's summary, names
   it and exits with 3. If it can't sync the blocks, it changes no summary. A write to a damaged
   block fails.
-- Searches run side by side. A write or a rebuild waits its turn, and has the store to itself. Its
-  turn comes when the searches under way have ended, and searches that start later wait for it.
+- Searches run side by side. A write, a rebuild or a give-up waits its turn, and has the store to
+  itself. Its turn comes when the searches under way have ended, and later searches wait for it.
 - If some files can't be moved to `set-aside`, the others still are, and the first error is given.
 - `salvage` doesn't look at the store or wait for it. A file isn't a whole block if it has bytes left
   over, times out of order or outside its month, or a name that no sensor can have.
+- `give-up` counts a block as unreadable if two reads in a row fail, even for lack of permission. If
+  the system is only busy, or the file can't be moved, it gives nothing up and exits with 3.
+- `give-up` moves no other file. If a given-up file is put back, a write or a rebuild sets it aside.

@@ -39,6 +39,7 @@ roof,2024-07,00000003.block,19,38.5
 | `rebuild` | Rechecks every block, and gives it an exact summary |
 | `blocks` | Lists each block's file and bounds, which are blank if it has no usable summary |
 | `salvage FILE` | Prints the readings in one block's file, as a search would, and changes nothing. If FILE can't be read as a whole block, it prints nothing and exits with 3 |
+| `give-up SENSOR MONTH` | Takes a block that's missing, damaged or unreadable out of the store. MONTH is as `blocks` prints it, and a SENSOR that starts with `-` needs `--` before it. A block that's sound, or that the store doesn't have, is refused with 1 |
 
 An `add` or a `correct` saves all of its input or none, and `saved` means that it's on disk. If one
 is interrupted, run it again. The exit code is 1 if the input was refused, 2 for a mistake on the
@@ -52,6 +53,8 @@ scan. A write holds its input and the blocks that it changes in memory, and a se
 ## The files
 - `N.block` is one version of one block, and never changes. A write makes new files and syncs them.
 - `catalog` names each block's current file and its CRC-64. Replacing it is what commits a write.
+  It also lists the files that were given up. Older stores still open, but a build from before
+  `give-up` can't read a catalog that this one has saved.
 - `summaries` is saved last. Each record has its own CRC-64, and names the version of the block that
   it describes. A block whose record is missing, damaged or out of date is scanned until a rebuild.
 - `gate` is an empty folder, which a waiting writer locks so that new searches can't keep it out.
@@ -65,6 +68,12 @@ scan. A write holds its input and the blocks that it changes in memory, and a se
 ## Recovering from damage
 A damaged block or catalog is noticed, but can't be repaired. It's best to back up and restore the
 whole folder.
+
+**If a block is damaged,** a search that has to open it prints nothing and names its file. One whose
+range the block's summary rules out succeeds. If you have no backup of that file:
+1. Run `readings db give-up roof 2024-07`. The file goes to db/set-aside, and the month is as if it
+   had never been written. If that's interrupted, the block is given up or is still damaged.
+2. Add the month's readings again, if you have them.
 
 **If you've put back an older `catalog`,** searches go by the catalog that's there, even an old one.
 They leave out what was saved since, with no warning, and report a block that has changed since as
@@ -107,9 +116,14 @@ missing. To get those readings back:
 
 **Recovery**
 - A write or a rebuild removes a block's file only if the catalog that it has saved gave that number
-  out and no longer uses it, or if the number is new and this write has just tried to make the file.
+  out, no longer uses it and didn't give it up, or if the number is new and this write has just tried
+  to make the file.
 - They set aside no file that the catalog names, and a write makes no block if a move has failed.
   A file is set aside only by a rename that can't replace another.
+- `give-up` moves a file or changes the catalog only if it tried to read that block and no read
+  succeeded. It takes out no other block, moves no other file, removes none and saves no summaries.
+- `gave up` is printed only after any move is synced, and then a catalog without the block is saved.
+  A block is refused only if it's absent or was read whole, and then no file has changed.
 - `salvage` changes no file. It prints the header and the lines of the block that it decoded, or
   nothing if it couldn't. An undamaged file decodes to its readings, if they're in its month and its
   sensor's name is allowed.
@@ -119,8 +133,8 @@ missing. To get those readings back:
   lock, apart from the read that `salvage` makes. Each other operation locks its store once, and only
   a search or a list shares the lock.
 - A catalog, a block and each summary record decode to what was encoded.
-- Only `create`, a write or a rebuild changes the store's files, and `create` saves a new catalog
-  only if it found none and the folder was empty. A catalog is only ever replaced in one step.
+- Only `create`, a write, a rebuild or a give-up changes the store's files, and `create` saves a new
+  catalog only if it found none and the folder was empty. A catalog is only ever replaced in one step.
 
 **Where the proofs stop.** Each is about one command's calls, and knows nothing of the disk. That a
 later command reads what an earlier one wrote, and so that no record ever becomes false, rests on
@@ -139,6 +153,7 @@ are also checked to be in order, and a catalog's numbers to be ones that it has 
   summaries' file doesn't make a command read more.
 - That a block or catalog that damage has lengthened, by up to a terabyte, is reported like any other
   damage. One over 64 MiB is only read into memory once its contents are found to end where it does.
+- That the other blocks' summaries are still found after a give-up.
 - That a checksum notices damage, that an undamaged store can be read, and that a search does skip
   the blocks that it could.
 - The command line, splitting the input into lines, reading and printing CSV, naming the files, and

@@ -16,6 +16,7 @@ pub data Entry { key: BlockKey, version: Version }
 pub type Catalog {
   pub readonly versions: Map<BlockKey, Version> = Map(),
   pub readonly next_number: Size = 1,
+  pub readonly given_up: Set<Size> = Set(),  // numbers that went out of use with no replacement
 }
   // So a new file never replaces one that's in use.
   claim every _, version in @versions { version.number < @next_number }
@@ -65,6 +66,18 @@ pub fn Catalog.put(edit self, key: BlockKey, file: [u8]) -> Version {
   @next_number += 1
   @versions[key] = version
   version
+}
+
+// Takes a block out, as if it had never been written. Its number is never given out again.
+pub fn Catalog.give_up(edit self, entry: Entry) {
+  claim not @versions.has(entry.key) and @next_number == old @next_number
+  claim @given_up.has(entry.version.number) and @given_up.has_all(old @given_up)
+  claim every other: BlockKey {
+    other == entry.key or @versions.get(other) == (old @versions).get(other)
+  }
+
+  @versions.retain((key, _) => key != entry.key)
+  @given_up.add(entry.version.number)
 }
 
 // The catalog's file starts with a checksum of the rest.

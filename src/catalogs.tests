@@ -1,3 +1,4 @@
+import codec
 import ./blocks { Reading }
 
 fn key(sensor: Str, moment: Str) -> BlockKey {
@@ -58,4 +59,12 @@ test "a file whose name or month can't be its readings' isn't salvaged" {
   for wrong in [key("roof", "1970-02-01T00:00:00Z"), key("ro\nf", "1970-01-01T00:00:00Z")] {
     expect decode_unvouched(encode_block(wrong, block)) is none
   }
+}
+
+test "a catalog that was saved before blocks could be given up still opens" {
+  hex = "0b8e4ae810d632d2821a985fe96482cdb57fd044726f6f6647323032342d303182766b87ab011f9c17"
+    + "91ba0d8a6d5482cdb57fd044726f6f6647323032342d303782766b87ab021f1c782240a44b552803"
+  catalog = Catalog.decode(codec.from_hex(hex) else panic("that's hex")) else panic("it's refused")
+  expect catalog.entries().map(entry => "{entry.key.month}") == ["2024-01", "2024-07"]
+  expect catalog.next_number == 3 and catalog.given_up.is_empty()
 }

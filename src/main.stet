@@ -2,6 +2,7 @@
 import cli
 import io
 import system
+import time
 import ./blocks { Reading, Value }
 import ./bounds { Range }
 import ./catalogs { BlockKey, Entry }
@@ -13,13 +14,14 @@ import ./store { Action, Batch }
 data Options { store: cli.File, command: Command }
 
 type Command =
-  | create                    // make an empty store
-  | add(file: cli.File?)      // add sensor,time,value lines, from a file or standard input
+  | create  // make an empty store
+  | add(file: cli.File?)  // add sensor,time,value lines, from a file or standard input
   | correct(file: cli.File?)  // replace the values of readings, from the same kind of lines
-  | search(Search)            // print the readings whose values are in a range
-  | rebuild                   // recheck every block, and give it an exact summary
-  | blocks                    // print each block's file and summary
-  | salvage(file: cli.File)   // print the readings in a block's file, such as one in set-aside
+  | search(Search)  // print the readings whose values are in a range
+  | rebuild  // recheck every block, and give it an exact summary
+  | blocks  // print each block's file and summary
+  | salvage(file: cli.File)  // print the readings in a block's file, such as one in set-aside
+  | give_up(sensor: Text, month: time.YearMonth)  // take a damaged block out of the store
 
 data Search {
   min: Value?,    // the lowest value to print
@@ -57,10 +59,16 @@ claim never uses files except [
   folder.sync_set_aside,
 ]
 
-claim never uses folder.save_catalog except [store.create, store.write, store.rebuild]
+claim never uses folder.save_catalog except [
+  store.create,
+  store.write,
+  store.rebuild,
+  store.give_up,
+]
+
 claim never uses folder.save_summaries except [store.write, store.rebuild]
 claim never uses folder.remove_block except [store.write, store.rebuild]
-claim never uses folder.set_aside except [store.write, store.rebuild]
+claim never uses folder.set_aside except [store.write, store.rebuild, store.give_up]
 claim never uses folder.write_block except [store.write]
 
 fn main() -> u8 {
@@ -70,6 +78,7 @@ fn main() -> u8 {
     (code, message) = match failure {
       BadLine(bad) => (exit_refused, "nothing was saved: line {bad.number}: {bad.mistake.message}")
       store.Refused(refused) => (exit_refused, "nothing was saved: {describe_refusal(refused)}")
+      store.NotGivenUp(why) => (exit_refused, "nothing was given up: {describe_kept(why)}")
       UnreadableInput(input) => (exit_usage, "{input.error}")
       folder.Problem(problem) => describe_problem(name, problem)
       PartlyRebuilt(partly) => {
@@ -101,9 +110,16 @@ fn run(path: Path, command: Command) {
 
   claim before search(from, options) { from == path and command == :search(options) }
 
+  claim before store.give_up(from, key) {
+    from == path and command is :give_up(sensor, month) and key == BlockKey { sensor, month }
+  }
+
   // A command that only reads starts nothing that changes the store.
   claim if command is :search(_) | :blocks | :salvage(_) {
-    store.create never called and store.write never called and store.rebuild never called
+    store.create never called
+      and store.write never called
+      and store.rebuild never called
+      and store.give_up never called
   }
 
   match command {
@@ -114,6 +130,7 @@ fn run(path: Path, command: Command) {
     :rebuild => rebuild(path)
     :blocks => list_blocks(path)
     :salvage(file) => salvage(file.path())
+    :give_up(sensor, month) => give_up(path, BlockKey { sensor, month })
   }
 }
 
@@ -242,6 +259,20 @@ fn salvage(file: Path) {
   })
 
   io.print_error("readings: warning: no checksum vouches for these readings, so look them over")
+}
+
+fn give_up(path: Path, key: BlockKey) {
+  claim before Console.print(_) { store.give_up(path, key) returned _ }
+
+  store.give_up(path, key)
+  Console.print("gave up {key.sensor} {key.month}")
+}
+
+fn describe_kept(why: store.NotGivenUp) -> Text {
+  match why {
+    :absent(key) => "the store has no block for {key.sensor} {key.month}"
+    :sound(key) => "the block for {key.sensor} {key.month} is sound"
+  }
 }
 
 fn describe_refusal(refused: store.Refused) -> Text {

@@ -128,7 +128,15 @@ test "a mistake on the command line exits with 2" with scenarios {
 test "every command exits with 2 for a place that can't be a store" with scenarios {
   place = each("in.csv", "in.csv/db", "db/catalog", ".")
   with_store(() => {
-    for command in ["create", "add", "correct", "search", "rebuild", "blocks"] {
+    for command in [
+      "create",
+      "add",
+      "correct",
+      "search",
+      "rebuild",
+      "blocks",
+      "give-up roof 2024-07",
+    ] {
       outcome = run_command("{place} {command}", input: pier_july)
       expect outcome.exit_code == 2 and outcome.stdout == ""
     }
@@ -381,5 +389,68 @@ test "salvage needs no catalog, and no store" with scenarios {
     write_file("db/catalog", "junk")
     expect run_command("db salvage db/00000002.block") == salvaged(july)
     expect run_command("bd salvage db/00000002.block") == salvaged(july)
+  })
+}
+
+const give_up_july = "db give-up roof 2024-07"
+const gave_up_july = CommandResult { stdout: "gave up roof 2024-07\n" }
+
+test "a damaged block can be given up, and its month added again" with scenarios {
+  with_two_months(() => {
+    write_file("db/00000002.block", "junk")
+    expect run_command("db search --min 35")
+      == failure(3, "db/00000002.block (roof, 2024-07) is missing or damaged")
+    expect run_command("db search --max 0") == CommandResult { stdout: "{header}{january}" }
+
+    expect run_command(give_up_july) == gave_up_july
+    power_loss()
+    expect contents("db/set-aside/00000002.block") == "junk".bytes
+    expect run_command("db search --scan") == CommandResult { stdout: "{header}{january}" }
+
+    again = "roof,2024-07-01T14:00:00Z,37\n"
+    expect run_command("db add", input: again) == saved_one
+    expect run_command("db blocks").stdout.ends_with("roof,2024-07,00000003.block,37,37\n")
+    expect run_command("db search --min 35") == CommandResult { stdout: "{header}{again}" }
+  })
+}
+
+test "a block that's sound or absent isn't given up" with scenarios {
+  with_two_months(() => {
+    if each(true, false) { remove_file("db/summaries") }
+    expect run_command(give_up_july)
+      == failure(1, "nothing was given up: the block for roof 2024-07 is sound")
+    for block in ["roof 2024-08", "Roof 2024-07", "roof 0000-01"] {
+      expect run_command("db give-up {block}")
+        == failure(1, "nothing was given up: the store has no block for {block}")
+    }
+
+    for month in ["2024-13", "2024-00", "2024-7", "2024-07-01", "+024-07", "2024/07", ""] {
+      expect run_command("db give-up roof {month}").exit_code == 2
+    }
+
+    expect run_command("db search").stdout == "{header}{january}{july}"
+  })
+}
+
+test "missing blocks are given up one at a time" with scenarios {
+  with_two_months(() => {
+    remove_file("db/00000001.block")
+    remove_file("db/00000002.block")
+    expect run_command(give_up_july) == gave_up_july
+    expect run_command(give_up_july).exit_code == 1
+    expect run_command("db search")
+      == failure(3, "db/00000001.block (roof, 2024-01) is missing or damaged")
+    expect run_command("db give-up roof 2024-01").exit_code == 0
+    expect run_command("db search") == CommandResult { stdout: header }
+  })
+}
+
+test "a give-up and another command at once act as if one ran after the other" with scenarios {
+  set_time_limit(120s)
+  other = each(give_up_july, "db add more.csv", "db rebuild", "db search")
+  with_two_months(() => {
+    write_file("db/00000002.block", "junk")
+    write_file("more.csv", august)
+    check_concurrent(give_up_july, other, reads: searches)
   })
 }

@@ -38,6 +38,9 @@ pub type Unchecked = problem(folder.Problem) | error(io.Error)
 
 pub data Rebuilt { count: Int, unchecked: List<Unchecked> }
 
+// Why a block wasn't given up.
+pub type NotGivenUp = absent(BlockKey) | sound(BlockKey)
+
 // The new contents of blocks, which haven't been written yet.
 type Drafts = Map<BlockKey, Block>
 
@@ -231,9 +234,9 @@ spec fn names(catalog: Catalog, number: Int) -> Bool {
   any _, version in catalog.versions { version.number == number }
 }
 
-// The catalog gave this number out, and no block has it any more.
+// The catalog gave this number out, and it's neither in use nor given up.
 spec fn has_replaced(catalog: Catalog, number: Int) -> Bool {
-  number < catalog.next_number and not names(catalog, number)
+  number < catalog.next_number and not names(catalog, number) and not catalog.given_up.has(number)
 }
 
 fn warn(what: LogLine, error: io.Error) { Log.line("readings: warning: {what}: {error}") }
@@ -415,13 +418,27 @@ fn write_drafts(store: Locked, before: Catalog, drafts: Drafts) -> Catalog {
   catalog
 }
 
-// A stray is a file whose number the catalog never gave out. It may be a killed write's leftover,
-// or the only copy of readings that were saved under a newer catalog. This moves all that it can,
-// and fails if any is left.
+// A file whose number the catalog never gave out may be a killed write's leftover, or the only copy
+// of readings that were saved under a newer catalog. One that was given up may have been put back.
+fn is_stray(catalog: Catalog, number: Int) -> Bool {
+  number >= catalog.next_number or catalog.given_up.has(number)
+}
+
+// Returns the numbers of the block files that the catalog doesn't name.
+fn list_unused(store: Locked, catalog: Catalog) -> List<Int> {
+  claim if succeeds {
+    every number in result { not names(catalog, number) }
+  }
+
+  in_use = Set.of(catalog.versions.map((_, version) => Int(version.number)))
+  folder.list_blocks(store).filter(number => not in_use.has(number))
+}
+
+// Moves all the strays that it can, and fails if any is left.
 fn set_aside_strays(store: Locked, catalog: Catalog) {
   claim if succeeds { folder.set_aside never failed }
 
-  strays = folder.list_blocks(store).filter(number => number >= catalog.next_number)
+  strays = list_unused(store, catalog).filter(number => is_stray(catalog, number))
   if strays.is_empty() { return }
 
   folder.make_set_aside(store)
@@ -444,11 +461,8 @@ fn warn_of_moves(store: Locked, count: Int) {
 // Removes the versions that the catalog has replaced. It has to be safely on disk, or a power cut
 // could bring back an older one that needs them.
 fn remove_replaced(store: Locked, catalog: Catalog) {
-  in_use = Set.of(catalog.versions.map((_, version) => Int(version.number)))
-  for number in folder.list_blocks(store) {
-    if number < catalog.next_number and not in_use.has(number) {
-      folder.remove_block(store, number)
-    }
+  for number in list_unused(store, catalog) {
+    if not is_stray(catalog, number) { folder.remove_block(store, number) }
   }
 }
 
@@ -648,6 +662,91 @@ pub fn rebuild(path: Path) -> Rebuilt {
 
   folder.save_summaries(store, catalog, rebuilt)
   Rebuilt { count: entries.size - unchecked.size, unchecked }
+}
+
+// Takes a block that's missing, damaged or unreadable out of the store, and sets its file aside.
+// That's safely on disk if this returns. The next write or rebuild drops its summary's record.
+pub fn give_up(path: Path, key: BlockKey) {
+  claim is_locked_once(path, shared: false)
+  claim succeeds == (folder.save_catalog returned _)
+
+  // It's only refused for a reason, and before any file has changed.
+  claim if fails NotGivenUp(_) {
+    folder.read_block returned _
+      or any folder.read_catalog(_) returned found { not found.versions.has(key) }
+  }
+
+  claim if fails NotGivenUp(_) {
+    folder.make_set_aside never called
+      and folder.set_aside never called
+      and folder.save_catalog never called
+  }
+
+  // Only this block's file is moved, and only this block leaves the catalog, if it can't be read.
+  claim before folder.set_aside(_, number) {
+    any folder.read_catalog(_) returned found {
+      was_unreadable(found, key) and found.versions.get(key)?.number == number
+    }
+  }
+
+  claim before folder.save_catalog(_, saved) {
+    any folder.read_catalog(_) returned found {
+      was_unreadable(found, key) and not saved.versions.has(key) and every other: BlockKey {
+        other == key or saved.versions.get(other) == found.versions.get(other)
+      }
+    }
+  }
+
+  // No file becomes one that a later command may remove.
+  claim before folder.save_catalog(_, saved) {
+    any folder.read_catalog(_) returned found {
+      every number: Size {
+        has_replaced(found, number) or not has_replaced(saved, number)
+      }
+    }
+  }
+
+  claim before folder.save_catalog(_, _) {
+    folder.set_aside never failed
+      and after folder.set_aside(_, _) returned _ { folder.sync_set_aside returned _ }
+  }
+
+  store = folder.lock(path, shared: false)
+  var catalog = folder.read_catalog(store)
+  version = catalog.versions.get(key) else fail NotGivenUp.absent(key)
+  entry = Entry { key, version }
+
+  // It gets a second try, so that one slip of the disk doesn't cost a sound block.
+  for _ in 0..2 {
+    if can_read(store, entry) { fail NotGivenUp.sound(key) }
+  }
+
+  if folder.list_blocks(store).has(version.number) {
+    folder.make_set_aside(store)
+    folder.set_aside(store, version.number)
+  }
+
+  // A file that's missing may have been moved by a run that was killed before this sync.
+  folder.sync_set_aside(store)
+  catalog.give_up(entry)
+  folder.save_catalog(store, catalog)
+}
+
+// Reading the catalog's version of the block was tried, and no read succeeded.
+spec fn was_unreadable(catalog: Catalog, key: BlockKey) -> Bool {
+  catalog.versions.get(key) is some(version)
+    and folder.read_block(_, Entry { key, version }) failed _
+    and not folder.read_block returned _
+}
+
+// Fails if the error says nothing about the block, as when too many files are open.
+fn can_read(store: Locked, entry: Entry) -> Bool {
+  _ = folder.read_block(store, entry) catch failure {
+    if failure is io.Error(e) and (e.reason.is_transient() or e.reason is :changed) { fail e }
+    return false
+  }
+
+  true
 }
 
 // Returns every block's entry and summary, by sensor and then by month.

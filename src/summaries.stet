@@ -79,8 +79,10 @@ pub fn after_write(
   after
 }
 
-// A block has at most one record, and is never dropped, so an older catalog's file fits too.
-pub fn max_file_size(catalog: Catalog) -> Int { catalog.versions.size * record_size }
+// A block has at most one record. Those that were given up count, so an older catalog's file fits.
+pub fn max_file_size(catalog: Catalog) -> Int {
+  (catalog.versions.size + catalog.given_up.size) * record_size
+}
 
 // Ties each summary to the version that its block has in the catalog.
 pub fn encode(summaries: Summaries, catalog: Catalog) -> List<u8> {

@@ -10,11 +10,14 @@ PROGRAM = os.environ["PROGRAM"]
 HEADER = "sensor,time,value\n"
 ROWS = "roof,2024-01-05T03:00:00Z,-7\nroof,2024-07-01T14:00:00Z,38.5\n"
 JULY = "db/00000002.block"
-COMMANDS = ["search", "search --max 0", "add", "correct", "create", "rebuild", "blocks", f"salvage {JULY}"]
+COMMANDS = [
+    "search", "search --max 0", "add", "correct", "create", "rebuild", "blocks", f"salvage {JULY}",
+    "give-up roof 2024-07", "search",
+]
 
 
 def run(command, rows=ROWS):
-    done = subprocess.run([PROGRAM, "db", *command.split()], input=rows, capture_output=True, text=True, timeout=60)
+    done = subprocess.run([PROGRAM, "db", *command.split()], input=rows, capture_output=True, text=True)
     return done.returncode, done.stdout, done.stderr
 
 

@@ -454,3 +454,19 @@ test "a give-up and another command at once act as if one ran after the other" w
     check_concurrent(give_up_july, other, reads: searches)
   })
 }
+
+test "going back to the newer catalog keeps what was saved under the older one" with scenarios {
+  with_two_months(() => {
+    older = contents("db/catalog")
+    expect run_command("db add", input: august) == saved_one
+    expect run_command("db correct", input: "roof,2024-08-01T14:00:00Z,41") == saved_one
+    newer = contents("db/catalog")
+
+    // September becomes block 3, which to the newer catalog is August's replaced version.
+    write_file("db/catalog", older)
+    expect run_command("db add", input: september).exit_code == 0
+    write_file("db/catalog", newer)
+    expect run_command("db rebuild").stderr.starts_with(moved_one)
+    expect run_command("db salvage db/set-aside/00000003.block") == salvaged(september)
+  })
+}

@@ -627,7 +627,7 @@ test "after any history, a search gives what a plain table would" (
   }
 }
 
-// These histories are about the files. A step may put back the catalog that an earlier one found.
+// These histories are about the files. A step may put back the catalog that any earlier one found.
 type FileStep = work(Work, Fault) | restore(u8)
 type FileSteps = List<FileStep> where it.size <= 15
 type Files = Map<Text, List<u8>>
@@ -649,20 +649,20 @@ fn owner(catalog: Catalog, file: [u8]) -> BlockKey? {
   entry.key
 }
 
-test "however a command ends, a block's file is only destroyed once a saved write has replaced it" (
-  world: World,
-  start: Start,
-  steps: FileSteps,
-) {
+// What isn't a whole block, and has a number that the catalog has replaced, goes by that number.
+fn is_torn_leftover(catalog: Catalog, name: Str, file: [u8]) -> Bool {
+  catalogs.decode_unvouched(file) is none
+    and name < folder.block_name(catalog.next_number)
+    and catalog.entries().all(entry => folder.block_name(entry.version.number) != name)
+}
+
+fn expect_no_file_lost(world: World, start: Start, steps: [FileStep]) {
   _ = fill_to_start(world, start)
   var backups = List<List<u8>>(), replaced = Set<List<u8>>()
   for step in steps {
     backups.push(io.read("db/catalog"))
     match step {
-      :restore(at) => {
-        backups.truncate(Int(at) % backups.size + 1)
-        io.save("db/catalog", backups[backups.size - 1])
-      }
+      :restore(at) => io.save("db/catalog", backups[Int(at) % backups.size])
       :work(work, fault) => {
         (had, had_aside, catalog) = (files_in(db), files_in("db/set-aside"), current_catalog())
         _ = attempt(world, work, fault)
@@ -670,6 +670,7 @@ test "however a command ends, a block's file is only destroyed once a saved writ
 
         for name, file in had {
           if owner(catalog, file) is not none and owner(saved, file) is none { replaced.add(file) }
+          if is_torn_leftover(catalog, name, file) { continue }
           expect has.get(name) == file or has_aside.values().has(file) or replaced.has(file)
         }
 
@@ -677,4 +678,36 @@ test "however a command ends, a block's file is only destroyed once a saved writ
       }
     }
   }
+}
+
+test "however a command ends, a block's file is only destroyed once a saved write has replaced it" (
+  world: World,
+  start: Start,
+  steps: FileSteps,
+) {
+  expect_no_file_lost(world, start, steps)
+}
+
+// Adds each row and then corrects it, so that most of them save something.
+fn steps_of(rows: Rows) -> List<FileStep> {
+  var steps = List<FileStep>()
+  for (place, level) in rows {
+    steps.push(:work(:add([(place, 0)]), :no_fault))
+    steps.push(:work(:correct([(place, level)]), :no_fault))
+  }
+
+  steps
+}
+
+test "no file is lost when two histories branch from one catalog, and share its numbers" (
+  world: World,
+  start: Start,
+  first: Rows,
+  second: Rows,
+  last: Work,
+) {
+  back_to_start: List<FileStep> = [:restore(0)]
+  back_to_first: List<FileStep> = [:restore(u8(steps_of(first).size)), :work(last, :no_fault)]
+  steps = steps_of(first) + back_to_start + steps_of(second) + back_to_first
+  expect_no_file_lost(world, start, steps)
 }

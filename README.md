@@ -63,7 +63,7 @@ scan. A write holds its input and the blocks that it changes in memory, and a se
   leftover, or a block that's newer than the catalog. A write or a rebuild moves it there unchanged,
   and warns. If it can't, a write saves nothing and exits with 3, and a rebuild warns and goes on.
   A second `N.block` is named `N-2.block`. Nothing there is ever replaced, removed or searched, and
-  you may delete it.
+  you may delete it. NOTES.md has the rarer leftovers that go there too.
 
 ## Recovering from damage
 A damaged block or catalog is noticed, but can't be repaired. It's best to back up and restore the
@@ -130,8 +130,8 @@ missing. To get those readings back:
 
 **Files**
 - The calls that read and change the catalog, the blocks and the summaries can't be made without a
-  lock, apart from the read that `salvage` makes. Each other operation locks its store once, and only
-  a search or a list shares the lock.
+  lock, apart from reading a block by its path. Each operation but `salvage` locks its store once,
+  and only a search or a list shares the lock.
 - A catalog, a block and each summary record decode to what was encoded.
 - Only `create`, a write, a rebuild or a give-up changes the store's files, and `create` saves a new
   catalog only if it found none and the folder was empty. A catalog is only ever replaced in one step.
@@ -153,6 +153,8 @@ are also checked to be in order, and a catalog's numbers to be ones that it has 
   summaries' file doesn't make a command read more.
 - That a block or catalog that damage has lengthened, by up to a terabyte, is reported like any other
   damage. One over 64 MiB is only read into memory once its contents are found to end where it does.
+- That a file whose number was replaced really is the replaced version, after catalogs have been
+  swapped back and forth. NOTES.md says where that can't be told.
 - That the other blocks' summaries are still found after a give-up.
 - That a checksum notices damage, that an undamaged store can be read, and that a search does skip
   the blocks that it could.

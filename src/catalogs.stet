@@ -54,6 +54,11 @@ pub fn Catalog.entries(self) -> List<Entry> {
   entries
 }
 
+// Returns true if the number is that of a block's current version, or of one that it replaced.
+pub fn Catalog.accounts_for(self, number: Int) -> Bool {
+  number < @next_number and not @given_up.has(number)
+}
+
 // Makes these bytes the block's current version, under a number that no version has had.
 pub fn Catalog.put(edit self, key: BlockKey, file: [u8]) -> Version {
   claim result.number == old @next_number and @next_number == result.number + 1

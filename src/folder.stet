@@ -170,7 +170,7 @@ pub fn save_summaries(store: Locked, catalog: Catalog, saved: Summaries) {
 
 pub fn block_name(number: Int) -> Text { "{number.zero_pad(8)}.block" }
 
-fn block_path(store: Path, number: Int) -> Path { "{store}/{block_name(number)}" }
+pub fn block_path(store: Path, number: Int) -> Path { "{store}/{block_name(number)}" }
 
 // Returns none for any name that `block_name` doesn't give, so other people's files are left alone.
 fn block_number(name: Str) -> Int? {
@@ -188,10 +188,14 @@ pub fn read_block(store: Locked, entry: Entry) -> Block {
     }
   }
 
+  read_if_sound(store, entry) else fail Problem.damaged_block(entry)
+}
+
+// Returns none if the block is missing or damaged.
+pub fn read_if_sound(store: Locked, entry: Entry) -> Block? {
   path = block_path(store.path, entry.version.number)
-  found = read_saved(path) catch io.Error { reason: :missing, .. } { none }
-  file = found else fail Problem.damaged_block(entry)
-  catalogs.decode_block(entry, file) else fail Problem.damaged_block(entry)
+  file = read_saved(path) catch io.Error { reason: :missing, .. } { none }
+  catalogs.decode_block(entry, try file)
 }
 
 // Reads a block's file from anywhere, with no catalog to check it against. Such a file is never

@@ -177,7 +177,7 @@ pub fn write(path: Path, action: Action, batch: Batch) {
   before = folder.read_catalog(store)
   drafts = draft_blocks(store, before, action, batch)
 
-  set_aside_strays(store, before)
+  set_aside_strays(store, find_strays(store, before))
   after = write_drafts(store, before, drafts)
 
   // This is saved even if nothing changed, since the run that made the same change may have been
@@ -418,12 +418,6 @@ fn write_drafts(store: Locked, before: Catalog, drafts: Drafts) -> Catalog {
   catalog
 }
 
-// A file whose number the catalog never gave out may be a killed write's leftover, or the only copy
-// of readings that were saved under a newer catalog. One that was given up may have been put back.
-fn is_stray(catalog: Catalog, number: Int) -> Bool {
-  number >= catalog.next_number or catalog.given_up.has(number)
-}
-
 // Returns the numbers of the block files that the catalog doesn't name.
 fn list_unused(store: Locked, catalog: Catalog) -> List<Int> {
   claim if succeeds {
@@ -434,11 +428,41 @@ fn list_unused(store: Locked, catalog: Catalog) -> List<Int> {
   folder.list_blocks(store).filter(number => not in_use.has(number))
 }
 
+// A stray is an unused file that no saved write has replaced. It may be a killed write's leftover,
+// a given-up file that was put back, or the only copy of what was saved under another catalog.
+fn find_strays(store: Locked, catalog: Catalog) -> Set<Int> {
+  claim if succeeds {
+    every number in result { not names(catalog, number) }
+  }
+
+  var strays = Set<Int>()
+  for number in list_unused(store, catalog) {
+    if not catalog.accounts_for(number) or may_be_unreplaced(store, catalog, number) {
+      strays.add(number)
+    }
+  }
+
+  strays
+}
+
+// While an older catalog is back, it gives out numbers that this one has used and replaced. So a
+// leftover that's a whole block only counts as replaced if a later version has all of its times.
+fn may_be_unreplaced(store: Locked, catalog: Catalog, number: Int) -> Bool {
+  {
+    leftover = folder.read_unvouched(folder.block_path(store.path, number))
+    version = catalog.versions.get(leftover.key) else return true
+    current = folder.read_if_sound(store, Entry { key: leftover.key, version }) else return true
+    times = Set.of(current.readings.map(reading => reading.time))
+    version.number < number or leftover.block.readings.any(reading => not times.has(reading.time))
+  } catch failure {
+    failure is not folder.NotABlock(_)
+  }
+}
+
 // Moves all the strays that it can, and fails if any is left.
-fn set_aside_strays(store: Locked, catalog: Catalog) {
+fn set_aside_strays(store: Locked, strays: Set<Int>) {
   claim if succeeds { folder.set_aside never failed }
 
-  strays = list_unused(store, catalog).filter(number => is_stray(catalog, number))
   if strays.is_empty() { return }
 
   folder.make_set_aside(store)
@@ -460,10 +484,17 @@ fn warn_of_moves(store: Locked, count: Int) {
 
 // Removes the versions that the catalog has replaced. It has to be safely on disk, or a power cut
 // could bring back an older one that needs them.
-fn remove_replaced(store: Locked, catalog: Catalog) {
+fn remove_replaced(store: Locked, catalog: Catalog, kept: Set<Int> = Set()) {
   for number in list_unused(store, catalog) {
-    if not is_stray(catalog, number) { folder.remove_block(store, number) }
+    if catalog.accounts_for(number) and not kept.has(number) { folder.remove_block(store, number) }
   }
+}
+
+// A rebuild gives out no numbers, so it can leave a stray that can't be moved.
+fn clear_unused(store: Locked, catalog: Catalog) {
+  strays = find_strays(store, catalog)
+  set_aside_strays(store, strays) catch e { warn("a file wasn't moved to set-aside", e) }
+  remove_replaced(store, catalog, kept: strays)
 }
 
 // What a search that read this block would take from it.
@@ -641,8 +672,7 @@ pub fn rebuild(path: Path) -> Rebuilt {
   // What can be read may not be on disk yet, after a killed write or in a store that was copied.
   folder.sync_blocks(store, entries.map(entry => Int(entry.version.number)))
   folder.save_catalog(store, catalog)
-  set_aside_strays(store, catalog) catch e { warn("a file wasn't moved to set-aside", e) }
-  remove_replaced(store, catalog) catch e { warn("old blocks weren't removed", e) }
+  clear_unused(store, catalog) catch e { warn("old blocks weren't removed", e) }
 
   var rebuilt = folder.read_summaries(store, catalog), unchecked = List<Unchecked>()
   for at, entry in entries {

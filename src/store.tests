@@ -77,6 +77,20 @@ test "a write removes replaced blocks, sets strays aside, and touches no other f
   expect io.list_names("db/set-aside") == ["00000004.block", "00000009.block"]
 }
 
+test "a leftover with a replaced number is only removed if a later version has replaced it" {
+  fill_store()
+  replaced = io.read("db/00000002.block")
+  write(db, :correct, batch([(0, 2)]))
+  other = Block.empty().with_added([Reading { time: Moment.epoch() + 1h, value: 5 }])
+  unreplaced = catalogs.encode_block(BlockKey.of("roof", Moment.epoch()), other)
+
+  is_replaced = each(true, false)
+  io.save("db/00000002.block", if is_replaced { replaced } else { unreplaced })
+  io.save("db/set-aside", "?")
+  _ = rebuild(db)
+  expect block_files().has(2) != is_replaced
+}
+
 test "a stray that can't be moved stays put, and stops a write but not a rebuild" {
   fill_store()
   for name in ["00000005.block", "00000009.block"] { io.save("db/{name}", "?") }

@@ -7,9 +7,6 @@
   the store has a later, sound version of it with all of its times, and is otherwise set aside. One
   that differs only in its values, or isn't a whole block, can't be told from a replaced version and
   is still deleted. Keeping those too would also keep the replaced versions that any crash leaves.
-- **Should a last line with no line ending be refused?** For now it's accepted, as CSV allows. So if
-  the program that feeds `add` or `correct` dies after the `3` of `38.5`, then 3 is saved. Refusing
-  it would catch that, but would also refuse whole files that just end that way.
 
 ## Rules that must always hold
 1. A search gives me exactly the readings that reading every block would.

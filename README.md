@@ -46,6 +46,9 @@ is interrupted, run it again. The exit code is 1 if the input was refused, 2 for
 command line, and 3 if the disk failed or the store is damaged. It's 101 if `saved` or `rebuilt`
 couldn't be printed, though the work was done, 102 if memory ran out, and 141 for a closed pipe.
 
+The input's last line needs no line ending. So input that's cut inside its last value is saved as it
+came: if the program that feeds `add` dies after the `3` of `38.5`, then 3 is saved.
+
 With 10 million hourly readings in 15,000 blocks (150 MB, in the disk cache), adding them all took
 3 s and 480 MB of memory. A search for hot hours read 250 blocks in 0.03 s, against 0.25 s for a
 scan. A write holds its input and the blocks that it changes in memory, and a search its results.

@@ -470,3 +470,11 @@ test "going back to the newer catalog keeps what was saved under the older one" 
     expect run_command("db salvage db/set-aside/00000003.block") == salvaged(september)
   })
 }
+
+test "a last line with no line ending is saved as it came" with scenarios {
+  with_two_months(() => {
+    cut = "roof,2024-07-03T14:00:00Z,3"
+    expect run_command("db add", input: cut) == saved_one
+    expect run_command("db search --min 3 --max 3") == CommandResult { stdout: "{header}{cut}\n" }
+  })
+}

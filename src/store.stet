@@ -289,8 +289,6 @@ fn draft_blocks(store: Locked, catalog: Catalog, action: Action, batch: Batch) -
     }
 
     if block != was { drafts[key] = block }
-    prove was_found(catalog, key, was)
-      and is_applied(action, readings, was, drafts.get(key) else was)
   }
 
   drafts

@@ -43,8 +43,9 @@ roof,2024-07,00000003.block,19,38.5
 
 An `add` or a `correct` saves all of its input or none, and `saved` means that it's on disk. If one
 is interrupted, run it again. The exit code is 1 if the input was refused, 2 for a mistake on the
-command line, and 3 if the disk failed or the store is damaged. It's 101 if `saved` or `rebuilt`
-couldn't be printed, though the work was done, 102 if memory ran out, and 141 for a closed pipe.
+command line, and 3 if the disk failed or the store is damaged. It's 101 if `saved`, `rebuilt` or
+`gave up` couldn't be printed, though the work was done, 102 if memory ran out, and 141 for a closed
+pipe.
 
 The input's last line needs no line ending. So input that's cut inside its last value is saved as it
 came: if the program that feeds `add` dies after the `3` of `38.5`, then 3 is saved.
@@ -84,7 +85,8 @@ missing. To get those readings back:
 1. Run `readings db rebuild`, which moves the newer files into db/set-aside.
 2. Look each over with `readings db salvage db/set-aside/00000003.block`. No checksum vouches for
    them, and a file may be from a killed write, which was never saved.
-3. Pipe those that you want into `readings db add`.
+3. `give-up` any block that the rebuild reported missing, since a write to it would fail.
+4. Pipe the files that you want from `salvage` into `readings db add`.
 
 ## What's proved
 **Writes**

@@ -1,12 +1,7 @@
 # Notes
 
 ## Open questions
-- **Should every leftover be set aside?** If I put back an older catalog, write, and then return to
-  the newer one, that write's file can have a number that the newer one has replaced. Going by the
-  number alone would break rule 7. So a whole block that an earlier command left is only deleted if
-  the store has a later, sound version of it with all of its times, and is otherwise set aside. One
-  that differs only in its values, or isn't a whole block, can't be told from a replaced version and
-  is still deleted. Keeping those too would also keep the replaced versions that any crash leaves.
+None.
 
 ## Rules that must always hold
 1. A search gives me exactly the readings that reading every block would.
@@ -19,6 +14,9 @@
    rebuild.
 7. No command destroys a block's file, unless a saved write has replaced it or that same command has
    just made it, however the command ends. Nothing in `set-aside` is replaced, removed or searched.
+   There's one limit. If I put back an older catalog, write, and then return to the newer one, that
+   write's file can have a number that the newer one has replaced. It's then deleted if it isn't a
+   whole block, or if a later, sound version has all of its times, even with other values.
 8. One damaged block, whatever its length, never stops the other summaries from being rebuilt.
 9. Giving up a block never takes out a sound one, and changes no other block's readings or bounds.
 

@@ -67,7 +67,7 @@ scan. A write holds its input and the blocks that it changes in memory, and a se
   leftover, or a block that's newer than the catalog. A write or a rebuild moves it there unchanged,
   and warns. If it can't, a write saves nothing and exits with 3, and a rebuild warns and goes on.
   A second `N.block` is named `N-2.block`. Nothing there is ever replaced, removed or searched, and
-  you may delete it. NOTES.md has the rarer leftovers that go there too.
+  you may delete it. The next section has the rarer leftovers that go there too.
 
 ## Recovering from damage
 A damaged block or catalog is noticed, but can't be repaired. It's best to back up and restore the
@@ -87,6 +87,11 @@ missing. To get those readings back:
    them, and a file may be from a killed write, which was never saved.
 3. `give-up` any block that the rebuild reported missing, since a write to it would fail.
 4. Pipe the files that you want from `salvage` into `readings db add`.
+
+**If you write under an older `catalog` and then return to the newer one,** that write's files can
+have numbers that the newer one has replaced. The next write or rebuild deletes such a file if it
+isn't a whole block, or if the store has a later, sound version with all of its times, and otherwise
+sets it aside. So a file that differs only in its values is lost: `salvage` it first if you want it.
 
 ## What's proved
 **Writes**
@@ -159,7 +164,7 @@ are also checked to be in order, and a catalog's numbers to be ones that it has 
 - That a block or catalog that damage has lengthened, by up to a terabyte, is reported like any other
   damage. One over 64 MiB is only read into memory once its contents are found to end where it does.
 - That a file whose number was replaced really is the replaced version, after catalogs have been
-  swapped back and forth. NOTES.md says where that can't be told.
+  swapped back and forth. "Recovering from damage" says where that can't be told.
 - That the other blocks' summaries are still found after a give-up.
 - That a checksum notices damage, that an undamaged store can be read, and that a search does skip
   the blocks that it could.

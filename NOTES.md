@@ -4,7 +4,8 @@
 None.
 
 ## Rules that must always hold
-1. A search gives me exactly the readings that reading every block would.
+1. A search gives me exactly the readings that reading every block would, for any period or season,
+   and `spells` exactly the spells, even when summaries are wide, missing or damaged.
 2. Once I'm told that a write is saved, no kill or power cut takes it away.
 3. A write that's refused or interrupted is there whole or not at all.
 4. Adding never changes a reading that I already have, and correcting changes only those that I name.
@@ -19,6 +20,12 @@ None.
    whole block, or if a later, sound version has all of its times, even with other values.
 8. One damaged block, whatever its length, never stops the other summaries from being rebuilt.
 9. Giving up a block never takes out a sound one, and changes no other block's readings or bounds.
+10. Before `--at-least` is applied, every match is in exactly one spell. No spell runs across a
+    break, and none stops short of one.
+11. `spells` changes no file, and opens only the blocks that the same search would. Neither opens a
+    block unless some moment of its month meets `--from`, `--until` and `--months` together.
+12. Every block has at least one reading, and all of them are in its month. That's how a block that
+    isn't opened is known to break a spell, or to be outside a period.
 
 ## Other rules
 - A reading is known by its sensor and time. Adding one again with the same value does nothing, and
@@ -48,3 +55,9 @@ None.
 - `give-up` counts a block as unreadable if two reads in a row fail, even for lack of permission. If
   the system is only busy, or the file can't be moved, it gives nothing up and exits with 3.
 - `give-up` moves no other file. If a given-up file is put back, a write or a rebuild sets it aside.
+- `--offset` takes whatever can end a time: `Z`, `-08:00`, `-0800` or `-08`. It doesn't move a
+  `--from` or `--until` that's a time, which has its own offset and is kept to the microsecond.
+- The numbers in `--months`, `--gap` and `--at-least` are plain digits, with no sign or spaces. The
+  last two have no upper limit. A `d` is 24 hours. If an option is given twice, the later one wins.
+- An offset can put a reading on the day before the year 0 or after 9999. Those days are in December
+  and January, and print as `-0001-12-31` and `10000-01-01`.

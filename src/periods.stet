@@ -1,0 +1,50 @@
+// The times that a search asks for, by the site's own days and months. Nothing here touches a file.
+import time { Date, Month, Offset, YearMonth }
+
+// `from` is included and `until` isn't. A limit that's missing rules nothing out.
+pub data Period {
+  from: Moment? = none,
+  until: Moment? = none,
+  months: List<Month>? = none,
+  offset: Offset = 0,
+}
+
+const micros_per_minute = 60_000_000
+const micros_per_day = 86_400_000_000
+
+// Returns the site's day at this moment, counted from 1970-01-01.
+pub fn day_of(moment: Moment, offset: Offset) -> Int {
+  (moment.micros() + offset * micros_per_minute).floor_div(micros_per_day)
+}
+
+pub fn start_of_day(date: Date, offset: Offset) -> Moment { date.start_of_day() - 1m * offset }
+
+// An offset can reach one day before the year 0, and one after 9999. Those have no Date.
+fn month_of(day: Int) -> Month {
+  number = time.DayNumber.of(day) else return if day < 0 { 12 } else { 1 }
+  Date.from_day_number(number).month
+}
+
+pub fn Period.is_all_time(self) -> Bool { @from is none and @until is none and @months is none }
+
+pub fn Period.has(self, moment: Moment) -> Bool {
+  if @from is some(from) and moment < from { return false }
+  if @until is some(until) and moment >= until { return false }
+  @is_in_season(day_of(moment, @offset))
+}
+
+// Returns true if some moment of this month, which is a UTC one, meets all of the limits.
+pub fn Period.touches(self, month: YearMonth) -> Bool {
+  if @is_all_time() { return true }
+
+  var first = month.first_day().start_of_day(), end = month.last_day().start_of_day() + 24h
+  if @from is some(from) { first = max(first, from) }
+  if @until is some(until) { end = min(end, until) }
+  first < end
+    and any day in day_of(first, @offset)..=day_of(end - 1us, @offset) { @is_in_season(day) }
+}
+
+fn Period.is_in_season(self, day: Int) -> Bool {
+  months = @months else return true
+  months.has(month_of(day))
+}

@@ -3,14 +3,16 @@ import cli
 import io
 import system
 import time
+import ./arguments { Months, SiteOffset, When }
 import ./blocks { Reading, Value }
 import ./bounds { Range }
 import ./catalogs { BlockKey, Entry }
 import ./folder
+import ./periods { Period }
 import ./rows
 import ./store { Action, Batch }
 
-// Keeps sensor readings in the folder STORE, and searches them by value.
+// Keeps sensor readings in the folder STORE, and searches them by value and time.
 data Options { store: cli.File, command: Command }
 
 type Command =
@@ -24,17 +26,51 @@ type Command =
   | give_up(sensor: Text, month: time.YearMonth)  // take a damaged block out of the store
 
 data Search {
-  min: Value?,    // the lowest value to print
-  max: Value?,    // the highest value to print
-  sensor: Text?,  // print only this sensor's readings
-  scan: Bool,     // ignore the summaries, and read every block
-  stats: Bool,    // say how many blocks were read, on standard error
-} where (min else max else 0) <= (max else min else 0), "--min is above --max"
+  min: Value?,                         // the lowest value to match
+  max: Value?,                         // the highest value to match
+  sensor: Text?,                       // match only this sensor's readings
+  from: When?,                         // the date or time to start at
+  until: When?,                        // the date or time to stop before
+  months: Months?,                     // keep to these months of every year, such as 12,1,2
+  offset: SiteOffset = SiteOffset {},  // the site's offset from UTC, for its days and months
+  scan: Bool,                          // ignore the summaries, and read every block
+  stats: Bool,                         // say how many blocks were read, on standard error
+}
+  where (min else max else 0) <= (max else min else 0), "--min is above --max",
+    is_in_order(from, until, offset), "--from isn't before --until"
+
+fn is_in_order(from: When?, until: When?, offset: SiteOffset) -> Bool {
+  (some(start), some(end)) = (from, until) else return true
+  start.moment(offset.minutes) < end.moment(offset.minutes)
+}
 
 Options is cli.Cli { store as "STORE", command as "COMMAND" }
 
 Search is cli.Cli {
-  min as "--min VALUE", max as "--max VALUE", sensor as "--sensor NAME"
+  min as "--min VALUE",
+  max as "--max VALUE",
+  sensor as "--sensor NAME",
+  from as "--from WHEN",
+  until as "--until WHEN",
+  months as "--months LIST",
+  offset as "--offset OFFSET"
+}
+
+fn Search.query(self) -> store.Query {
+  claim result.range.min == @min and result.range.max == @max
+  claim result.sensor == @sensor and result.reads_every_block == @scan
+  claim result.period.from == @from?.moment(@offset.minutes)
+  claim result.period.until == @until?.moment(@offset.minutes)
+  claim result.period.months == @months?.numbers and result.period.offset == @offset.minutes
+
+  offset = @offset.minutes
+  (from, until) = (@from?.moment(offset), @until?.moment(offset))
+  store.Query {
+    range: Range { min: @min, max: @max },
+    period: Period { from, until, months: @months?.numbers, offset },
+    sensor: @sensor,
+    reads_every_block: @scan,
+  }
 }
 
 data BadLine { number: Int, mistake: rows.Mistake }
@@ -175,13 +211,7 @@ fn write(path: Path, action: Action, batch: Batch) {
 
 // Nothing is printed until the search is over, so a failure can't leave a part that looks whole.
 fn search(path: Path, options: Search) {
-  claim before store.search(from, query) {
-    from == path
-      and query.range.min == options.min
-      and query.range.max == options.max
-      and query.sensor == options.sensor
-      and query.reads_every_block == options.scan
-  }
+  claim before store.search(from, query) { from == path and query == options.query() }
 
   claim if succeeds {
     any store.search(_, _) returned found { io.printed() == listing(found) }
@@ -189,9 +219,7 @@ fn search(path: Path, options: Search) {
 
   claim if store.search failed _ { io.printed() == "" }
 
-  range = Range { min: options.min, max: options.max }
-  query = store.Query { range, sensor: options.sensor, reads_every_block: options.scan }
-  found = store.search(path, query)
+  found = store.search(path, options.query())
   print_matches(found)
 
   scanned = found.count(matches => matches.visit is :scanned)

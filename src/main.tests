@@ -277,7 +277,7 @@ test "two commands at once act as if one ran after the other" with scenarios {
   with_jobs(() => check_concurrent(first.arguments, second.arguments, reads: searches))
 }
 
-// The rest of this file is about recovering from damage.
+// The next tests are about recovering from damage.
 const january = "roof,2024-01-05T03:00:00Z,-7\n"
 const july = "roof,2024-07-01T14:00:00Z,38.5\n"
 const august = "roof,2024-08-01T14:00:00Z,40\n"
@@ -476,5 +476,90 @@ test "a last line with no line ending is saved as it came" with scenarios {
     cut = "roof,2024-07-03T14:00:00Z,3"
     expect run_command("db add", input: cut) == saved_one
     expect run_command("db search --min 3 --max 3") == CommandResult { stdout: "{header}{cut}\n" }
+  })
+}
+
+// The rest of this file is about periods, seasons and spells.
+const hot_year = """
+  pier,2023-12-31T23:00:00Z,36
+  pier,2024-01-01T00:00:00Z,37
+  pier,2024-02-10T12:00:00Z,20
+  pier,2024-03-01T12:00:00Z,35
+  pier,2024-05-01T12:00:00Z,38
+  roof,2024-06-30T22:00:00Z,34.9
+  roof,2024-06-30T23:00:00Z,36
+  roof,2024-07-01T00:00:00Z,38.5
+  roof,2024-07-01T01:00:00Z,35
+  roof,2024-07-01T03:00:00Z,35.5
+  roof,2024-07-01T12:00:00Z,19
+  roof,2024-07-01T22:00:00Z,37
+  roof,2024-07-03T01:00:00Z,36.5
+  roof,2024-07-04T22:00:00Z,39
+  """
+
+// Runs a scene on a store whose block 3 is the pier's cool February.
+fn with_hot_year(scene: fn()) {
+  scenarios.run(main, autostart: false, () => {
+    expect run_command("db create") == CommandResult {}
+    expect run_command("db add", input: "{header}{hot_year}\n")
+      == CommandResult { stdout: "saved 14 readings\n" }
+    scene()
+  })
+}
+
+test "a search keeps to a period and a season, by the site's months" with scenarios {
+  with_hot_year(() => {
+    period = "--from 2023-12-31T16:00:00-08:00 --until 2024-07-01T03:00:00Z"
+    outcome = run_command("db search --min 35 --months 12,6 --offset -08:00 {period} --stats")
+    expect outcome.exit_code == 0 and outcome.stderr == "read 3 of 7 blocks\n"
+    expect outcome.stdout.lines() == [
+      "sensor,time,value",
+      "pier,2024-01-01T00:00:00Z,37",
+      "roof,2024-06-30T23:00:00Z,36",
+      "roof,2024-07-01T00:00:00Z,38.5",
+      "roof,2024-07-01T01:00:00Z,35",
+    ]
+  })
+}
+
+test "a block outside the period is passed over, even with --scan, no summary or damage"
+    with scenarios {
+  limits = each("--months 3", "--from 2024-03-01 --until 2024-05-01")
+  with_hot_year(() => {
+    write_file("db/00000003.block", "junk")
+    remove_file("db/summaries")
+    stdout = "{header}pier,2024-03-01T12:00:00Z,35\n"
+    expect run_command("db search {limits} --scan --stats")
+      == CommandResult { stdout, stderr: "read 1 of 7 blocks\n" }
+    expect run_command("db search {limits}") == CommandResult {
+      stdout,
+      stderr: "readings: warning: scanned 1 block with no usable summary; run `rebuild`\n",
+    }
+  })
+}
+
+// The message has to name the first of the options.
+fn expect_usage_error(command: Str, options: Str) {
+  outcome = run_command("db {command} {options}")
+  expect outcome.exit_code == 2 and outcome.stdout == ""
+  expect outcome.stderr.contains(options.cut(' ').0)
+}
+
+test "a malformed or empty period exits with 2" with scenarios {
+  command = "search"
+  with_hot_year(() => {
+    mixed = "--from 2024-07-01 --until 2024-07-01T08:00:00Z"
+    expect run_command("db {command} {mixed} --offset -07:59").exit_code == 0
+    for options in [
+      "--from 2024-07",
+      "--until 2024-07-01T00:00:00",
+      "--months 13",
+      "--offset 8",
+      "--from 2024-07-02 --until 2024-07-01",
+      "--from 2024-07-01 --until 2024-07-01",
+      "{mixed} --offset -08:00",
+    ] {
+      expect_usage_error(command, options)
+    }
   })
 }

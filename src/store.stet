@@ -9,6 +9,7 @@ import ./blocks { Block, Reading }
 import ./bounds { Bounds, Range, covers, is_wanted }
 import ./catalogs { BlockKey, Catalog, Entry }
 import ./folder { Locked }
+import ./periods { Period }
 import ./summaries { Record, Summaries }
 
 // Readings to write together, grouped by the block that each belongs in.
@@ -21,7 +22,12 @@ pub type Action = add | correct
 
 pub data Refused { sensor: Text, reason: blocks.Refusal }
 
-pub data Query { range: Range, sensor: Text? = none, reads_every_block: Bool = false }
+pub data Query {
+  range: Range,
+  period: Period = Period {},
+  sensor: Text? = none,
+  reads_every_block: Bool = false,  // of those that the sensor and the period allow
+}
 
 pub type Visit =
   | skipped  // it couldn't match
@@ -498,7 +504,9 @@ fn clear_unused(store: Locked, catalog: Catalog) {
 // What a search that read this block would take from it.
 spec fn wanted_from(key: BlockKey, block: Block, query: Query) -> [Reading] {
   if query.sensor is some(sensor) and sensor != key.sensor { return [] }
-  block.readings.filter(reading => is_wanted(query.range, reading.value))
+  block.readings.filter(
+    reading => is_wanted(query.range, reading.value) and query.period.has(reading.time)
+  )
 }
 
 // Each read of the entry's file gave this block, and each record of its version is true of it.
@@ -587,11 +595,22 @@ fn search_block(store: Locked, entry: Entry, summary: Bounds?, query: Query) -> 
   visit = plan_visit(entry.key, summary, query)
   if visit is :skipped { return Matches { key: entry.key, visit, readings: [] } }
   block = folder.read_block(store, entry)
-  Matches { key: entry.key, visit, readings: query.range.select(block.readings) }
+  Matches { key: entry.key, visit, readings: query.select(block.readings) }
+}
+
+fn Query.has(self, reading: Reading) -> Bool {
+  @range.has(reading.value) and @period.has(reading.time)
+}
+
+fn Query.select(self, readings: [Reading]) -> List<Reading> {
+  // A search by value alone doesn't pay to look at each time.
+  if @period.is_all_time() { return @range.select(readings) }
+  readings.filter(reading => @has(reading))
 }
 
 fn plan_visit(key: BlockKey, summary: Bounds?, query: Query) -> Visit {
   if query.sensor is some(sensor) and sensor != key.sensor { return :skipped }
+  if not query.period.touches(key.month) { return :skipped }
   bounds = summary else return :scanned
   if bounds.may_match(query.range) { :opened } else { :skipped }
 }

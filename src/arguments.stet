@@ -63,3 +63,32 @@ pub SiteOffset is FromText {
     SiteOffset { minutes }
   }
 }
+
+// A number that's too large to hold acts just as the largest does, since no spell comes near
+// either.
+fn read_count(digits: Str) -> Size? {
+  count = try digits.parse_size_clamped()
+  if count > 0 { count } else { none }
+}
+
+pub data Gap { length: Duration }
+
+table Unit | length: Duration {
+  s        | 1s
+  m        | 1m
+  h        | 1h
+  d        | 24h
+}
+
+pub Gap is Shown {
+  fn text(self) -> Text { "{@length.seconds()}s" }
+}
+
+pub Gap is FromText {
+  misfit = "has to be a whole number above zero followed by s, m, h or d, such as 90m"
+
+  fn read(text: Str) -> Gap? {
+    unit = try Unit.all.first_where(unit => text.ends_with(unit.name))
+    Gap { length: unit.length * try read_count(text.trim_suffix(unit.name)) }
+  }
+}

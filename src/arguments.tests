@@ -22,3 +22,15 @@ test "an offset is written as in a time" {
 }
 
 test "every offset reads back" (offset: SiteOffset) { expect SiteOffset.read("{offset}") == offset }
+
+test "a gap is a whole number above zero, and one unit" {
+  for text in ["172800s", "2880m", "048h", "2d"] { expect Gap.read(text)?.length == 48h }
+  for text in ["", "h", "1", "0h", "-1h", "+1h", "1.5h", "1h30m", "1hh", "1ms", "1w", "1H", "1 h"] {
+    expect Gap.read(text) is none
+  }
+}
+
+test "a gap may be longer than all of time" {
+  gap = Gap.read("{"9".repeat(40)}{each("s", "d")}") else panic("that's a gap")
+  expect gap.length.ms() > time.max_millis - time.min_millis
+}

@@ -3,13 +3,14 @@ import cli
 import io
 import system
 import time
-import ./arguments { Months, SiteOffset, When }
+import ./arguments { Gap, Months, SiteOffset, When }
 import ./blocks { Reading, Value }
 import ./bounds { Range }
 import ./catalogs { BlockKey, Entry }
 import ./folder
 import ./periods { Period }
 import ./rows
+import ./spells { Rule, Spell }
 import ./store { Action, Batch }
 
 // Keeps sensor readings in the folder STORE, and searches them by value and time.
@@ -20,6 +21,7 @@ type Command =
   | add(file: cli.File?)  // add sensor,time,value lines, from a file or standard input
   | correct(file: cli.File?)  // replace the values of readings, from the same kind of lines
   | search(Search)  // print the readings whose values are in a range
+  | spells(Search, Grouping)  // print the unbroken runs of the readings that a search would
   | rebuild  // recheck every block, and give it an exact summary
   | blocks  // print each block's file and summary
   | salvage(file: cli.File)  // print the readings in a block's file, such as one in set-aside
@@ -72,6 +74,14 @@ fn Search.query(self) -> store.Query {
     reads_every_block: @scan,
   }
 }
+
+data Grouping {
+  gap: Gap?,  // the longest time from one match to the next, such as 90m or 2d (1h by default)
+}
+
+Grouping is cli.Cli { gap as "--gap GAP" }
+
+fn Grouping.rule(self) -> Rule { :within(@gap?.length else 1h) }
 
 data BadLine { number: Int, mistake: rows.Mistake }
 data UnreadableInput { error: io.Error }
@@ -145,13 +155,16 @@ fn run(path: Path, command: Command) {
   }
 
   claim before search(from, options) { from == path and command == :search(options) }
+  claim before list_spells(from, options, grouping) {
+    from == path and command == :spells(options, grouping)
+  }
 
   claim before store.give_up(from, key) {
     from == path and command is :give_up(sensor, month) and key == BlockKey { sensor, month }
   }
 
   // A command that only reads starts nothing that changes the store.
-  claim if command is :search(_) | :blocks | :salvage(_) {
+  claim if command is :search(_) | :spells(_, _) | :blocks | :salvage(_) {
     store.create never called
       and store.write never called
       and store.rebuild never called
@@ -163,6 +176,7 @@ fn run(path: Path, command: Command) {
     :add(file) => write(path, :add, read_batch(file))
     :correct(file) => write(path, :correct, read_batch(file))
     :search(options) => search(path, options)
+    :spells(options, grouping) => list_spells(path, options, grouping)
     :rebuild => rebuild(path)
     :blocks => list_blocks(path)
     :salvage(file) => salvage(file.path())
@@ -221,16 +235,19 @@ fn search(path: Path, options: Search) {
 
   found = store.search(path, options.query())
   print_matches(found)
+  report_visits(found.map(matches => matches.visit), options)
+}
 
-  scanned = found.count(matches => matches.visit is :scanned)
+fn report_visits(visits: [store.Visit], options: Search) {
+  scanned = visits.count(visit => visit is :scanned)
   if scanned > 0 and not options.scan {
     blocks = scanned.with_noun("block", "blocks")
     io.print_error("readings: warning: scanned {blocks} with no usable summary; run `rebuild`")
   }
 
   if options.stats {
-    opened = found.count(matches => matches.visit is not :skipped)
-    io.print_error("read {opened.with_commas()} of {found.size.with_noun("block", "blocks")}")
+    opened = visits.count(visit => visit is not :skipped)
+    io.print_error("read {opened.with_commas()} of {visits.size.with_noun("block", "blocks")}")
   }
 }
 
@@ -245,6 +262,21 @@ fn print_matches(found: [store.Matches]) {
   io.with_stdout(add => {
     add(rows.line(rows.header))
     for matches in found { add(rows.lines(matches.key.sensor, matches.readings)) }
+  })
+}
+
+fn list_spells(path: Path, options: Search, grouping: Grouping) {
+  claim if store.find_spells failed _ { io.printed() == "" }
+
+  found = store.find_spells(path, options.query(), grouping.rule())
+  print_spells(found.spells)
+  report_visits(found.visits, options)
+}
+
+fn print_spells(found: [Spell]) {
+  io.with_stdout(add => {
+    add(rows.line(rows.spell_header))
+    for spell in found { add(rows.spell_line(spell)) }
   })
 }
 

@@ -133,6 +133,7 @@ test "every command exits with 2 for a place that can't be a store" with scenari
       "add",
       "correct",
       "search",
+      "spells",
       "rebuild",
       "blocks",
       "give-up roof 2024-07",
@@ -546,7 +547,7 @@ fn expect_usage_error(command: Str, options: Str) {
 }
 
 test "a malformed or empty period exits with 2" with scenarios {
-  command = "search"
+  command = each("search", "spells")
   with_hot_year(() => {
     mixed = "--from 2024-07-01 --until 2024-07-01T08:00:00Z"
     expect run_command("db {command} {mixed} --offset -07:59").exit_code == 0
@@ -562,4 +563,63 @@ test "a malformed or empty period exits with 2" with scenarios {
       expect_usage_error(command, options)
     }
   })
+}
+
+fn spells_output(lines: [Str], stderr: Str = "") -> CommandResult {
+  stdout = "sensor,start,end,length,low,high\n" + lines.map(line => "{line}\n").join("")
+  CommandResult { stdout, stderr }
+}
+
+test "a spell runs on from hour to hour, over the end of a month or a year" with scenarios {
+  with_hot_year(() => {
+    expect run_command("db spells --min 35") == spells_output([
+      "pier,2023-12-31T23:00:00Z,2024-01-01T00:00:00Z,2,36,37",
+      "pier,2024-03-01T12:00:00Z,2024-03-01T12:00:00Z,1,35,35",
+      "pier,2024-05-01T12:00:00Z,2024-05-01T12:00:00Z,1,38,38",
+      "roof,2024-06-30T23:00:00Z,2024-07-01T01:00:00Z,3,35,38.5",
+      "roof,2024-07-01T03:00:00Z,2024-07-01T03:00:00Z,1,35.5,35.5",
+      "roof,2024-07-01T22:00:00Z,2024-07-01T22:00:00Z,1,37,37",
+      "roof,2024-07-03T01:00:00Z,2024-07-03T01:00:00Z,1,36.5,36.5",
+      "roof,2024-07-04T22:00:00Z,2024-07-04T22:00:00Z,1,39,39",
+    ])
+
+    expect run_command("db spells --min 40") == spells_output([])
+  })
+}
+
+test "a block that isn't opened breaks a spell, and an unwritten month doesn't" with scenarios {
+  with_hot_year(() => {
+    expect run_command("db spells --min 35 --gap 90d --stats") == spells_output(
+      [
+        "pier,2023-12-31T23:00:00Z,2024-01-01T00:00:00Z,2,36,37",
+        "pier,2024-03-01T12:00:00Z,2024-05-01T12:00:00Z,2,35,38",
+        "roof,2024-06-30T23:00:00Z,2024-07-01T03:00:00Z,4,35,38.5",
+        "roof,2024-07-01T22:00:00Z,2024-07-04T22:00:00Z,3,36.5,39",
+      ],
+      "read 6 of 7 blocks\n",
+    )
+  })
+}
+
+test "a damaged month fails spells if it's opened, and breaks them until it's given up"
+    with scenarios {
+  command = "db spells --sensor pier --gap 90d {each("--min 35", "--months 12,1,3,5 --scan")}"
+  with_hot_year(() => {
+    write_file("db/00000003.block", "junk")
+    expect run_command("db spells")
+      == failure(3, "db/00000003.block (pier, 2024-02) is missing or damaged")
+    expect run_command(command) == spells_output([
+      "pier,2023-12-31T23:00:00Z,2024-01-01T00:00:00Z,2,36,37",
+      "pier,2024-03-01T12:00:00Z,2024-05-01T12:00:00Z,2,35,38",
+    ])
+
+    expect run_command("db give-up pier 2024-02").exit_code == 0
+    expect run_command(command)
+      == spells_output(["pier,2023-12-31T23:00:00Z,2024-05-01T12:00:00Z,4,35,38"])
+  })
+}
+
+test "spells and a write at once act as if one ran after the other" with scenarios {
+  set_time_limit(120s)
+  with_jobs(() => check_concurrent("db spells --min 39", Job.correct.arguments, reads: searches))
 }

@@ -1,9 +1,11 @@
-// Readings as the CSV that people give to the command and get from it.
+// Readings and spells, as the CSV that people give to the command and get from it.
 import csv
 import time
 import ./blocks { Reading, Value }
+import ./spells { Spell }
 
 pub const header: List<Text> = ["sensor", "time", "value"]
+pub const spell_header: List<Text> = ["sensor", "start", "end", "length", "low", "high"]
 
 pub data Row { sensor: Text, reading: Reading }
 
@@ -63,4 +65,9 @@ pub fn lines(sensor: Str, readings: [Reading]) -> Text {
   }
 
   writer.take_text()
+}
+
+pub fn spell_line(spell: Spell) -> Text {
+  (start, end) = (time_text(spell.start), time_text(spell.end))
+  line([spell.sensor, start, end, "{spell.count}", value_text(spell.low), value_text(spell.high)])
 }

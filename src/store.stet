@@ -10,6 +10,7 @@ import ./bounds { Bounds, Range, covers, is_wanted }
 import ./catalogs { BlockKey, Catalog, Entry }
 import ./folder { Locked }
 import ./periods { Period }
+import ./spells { Finder, Rule, Spell }
 import ./summaries { Record, Summaries }
 
 // Readings to write together, grouped by the block that each belongs in.
@@ -36,6 +37,9 @@ pub type Visit =
 
 // The readings of one block that a search asked for.
 pub data Matches { key: BlockKey, visit: Visit, readings: List<Reading> }
+
+// The spells among a search's matches, and what that search did with each block.
+pub data FoundSpells { spells: List<Spell>, visits: List<Visit> }
 
 pub data Listing { entry: Entry, summary: Bounds? }
 
@@ -545,8 +549,11 @@ pub fn search(path: Path, query: Query) -> List<Matches> {
 
   store = folder.lock(path, shared: true)
   catalog = folder.read_catalog(store)
-  known = if query.reads_every_block { Summaries() } else { folder.read_summaries(store, catalog) }
-  search_blocks(store, catalog.entries(), known, query)
+  search_blocks(store, catalog.entries(), summaries_for(store, catalog, query), query)
+}
+
+fn summaries_for(store: Locked, catalog: Catalog, query: Query) -> Summaries {
+  if query.reads_every_block { Summaries() } else { folder.read_summaries(store, catalog) }
 }
 
 fn search_blocks(store: Locked, entries: [Entry], known: Summaries, query: Query) -> List<Matches> {
@@ -613,6 +620,58 @@ fn plan_visit(key: BlockKey, summary: Bounds?, query: Query) -> Visit {
   if not query.period.touches(key.month) { return :skipped }
   bounds = summary else return :scanned
   if bounds.may_match(query.range) { :opened } else { :skipped }
+}
+
+// Returns the spells among the query's matches, by sensor and then by start.
+pub fn find_spells(path: Path, query: Query, rule: Rule) -> FoundSpells {
+  claim is_locked_once(path, shared: true)
+  claim never uses files except [files.read, folder.lock]
+  claim fails
+    == (folder.lock failed _ or folder.read_catalog failed _ or folder.read_block failed _)
+
+  store = folder.lock(path, shared: true)
+  catalog = folder.read_catalog(store)
+  spells_in_blocks(store, catalog.entries(), summaries_for(store, catalog, query), query, rule)
+}
+
+fn spells_in_blocks(
+  store: Locked,
+  entries: [Entry],
+  known: Summaries,
+  query: Query,
+  rule: Rule,
+) -> FoundSpells {
+  var finder = Finder(rule), visits = List<Visit>()
+  for entry in entries {
+    visits.push(feed_block(edit finder, store, entry, known.get(entry.key), query))
+  }
+
+  FoundSpells { spells: finder.finish(), visits }
+}
+
+fn feed_block(
+  edit finder: Finder,
+  store: Locked,
+  entry: Entry,
+  summary: Bounds?,
+  query: Query,
+) -> Visit {
+  visit = plan_visit(entry.key, summary, query)
+  if visit is :skipped {
+    finder.add_misses()  // No block is empty, and this one has no match.
+    return visit
+  }
+
+  block = folder.read_block(store, entry)
+  for reading in block.readings {
+    if query.has(reading) {
+      finder.add_match(entry.key.sensor, reading)
+    } else {
+      finder.add_misses()
+    }
+  }
+
+  visit
 }
 
 // The block was read and has exactly these bounds, or else reading it failed.

@@ -1,0 +1,41 @@
+// Groups a search's matches into spells. Nothing here touches a file.
+import ./blocks { Reading, Value }
+
+// What makes a match part of the same spell as the one before it.
+pub type Rule =
+  | within(gap: Duration)  // it's the very next reading, and at most this much later
+
+// A run of `count` matches, from the one at `start` to the one at `end`.
+pub data Spell { sensor: Text, start: Moment, end: Moment, count: Int, low: Value, high: Value }
+
+// It's told of the readings by sensor and then time. A miss is a reading that isn't a match.
+pub type Finder { rule: Rule, spells: List<Spell> = [], follows_miss: Bool = false }
+
+pub fn Finder.new(rule: Rule) -> Finder { Finder { rule } }
+
+pub fn Finder.add_match(edit self, sensor: Str, reading: Reading) {
+  Reading { time, value } = reading
+  if edit @spells.last() is some(spell)
+      and spell.sensor == sensor
+      and @rule.joins(spell.end, time, @follows_miss) {
+    spell.end = time
+    spell.count += 1
+    spell.low = min(spell.low, value)
+    spell.high = max(spell.high, value)
+  } else {
+    @spells.push(Spell { sensor, start: time, end: time, count: 1, low: value, high: value })
+  }
+
+  @follows_miss = false
+}
+
+// Notes that one or more misses come next.
+pub fn Finder.add_misses(edit self) { @follows_miss = true }
+
+pub fn Finder.finish(take self) -> List<Spell> { @spells }
+
+fn Rule.joins(self, earlier: Moment, later: Moment, has_miss_between: Bool) -> Bool {
+  match self {
+    :within(gap) => not has_miss_between and later - earlier <= gap
+  }
+}

@@ -92,3 +92,15 @@ pub Gap is FromText {
     Gap { length: unit.length * try read_count(text.trim_suffix(unit.name)) }
   }
 }
+
+pub data Length { count: Size = 1 }
+
+pub Length is Shown {
+  fn text(self) -> Text { "{@count}" }
+}
+
+pub Length is FromText {
+  misfit = "has to be a whole number above zero"
+
+  fn read(text: Str) -> Length? { Length { count: try read_count(text) } }
+}

@@ -3,7 +3,7 @@ import cli
 import io
 import system
 import time
-import ./arguments { Gap, Months, SiteOffset, When }
+import ./arguments { Gap, Length, Months, SiteOffset, When }
 import ./blocks { Reading, Value }
 import ./bounds { Range }
 import ./catalogs { BlockKey, Entry }
@@ -77,11 +77,15 @@ fn Search.query(self) -> store.Query {
 
 data Grouping {
   gap: Gap?,  // the longest time from one match to the next, such as 90m or 2d (1h by default)
+  days: Bool,  // find runs of days that each have a match
+  at_least: Length = Length {},  // print only the spells of at least N matches, or days
+} where gap is none or not days, "--gap can't be used with --days"
+
+Grouping is cli.Cli { gap as "--gap GAP", at_least as "--at-least N" }
+
+fn Grouping.rule(self, offset: SiteOffset) -> Rule {
+  if @days { :days(offset.minutes) } else { :within(@gap?.length else 1h) }
 }
-
-Grouping is cli.Cli { gap as "--gap GAP" }
-
-fn Grouping.rule(self) -> Rule { :within(@gap?.length else 1h) }
 
 data BadLine { number: Int, mistake: rows.Mistake }
 data UnreadableInput { error: io.Error }
@@ -268,15 +272,18 @@ fn print_matches(found: [store.Matches]) {
 fn list_spells(path: Path, options: Search, grouping: Grouping) {
   claim if store.find_spells failed _ { io.printed() == "" }
 
-  found = store.find_spells(path, options.query(), grouping.rule())
-  print_spells(found.spells)
+  rule = grouping.rule(options.offset)
+  found = store.find_spells(path, options.query(), rule)
+  print_spells(found.spells, rule, grouping.at_least.count)
   report_visits(found.visits, options)
 }
 
-fn print_spells(found: [Spell]) {
+fn print_spells(found: [Spell], rule: Rule, at_least: Int) {
   io.with_stdout(add => {
     add(rows.line(rows.spell_header))
-    for spell in found { add(rows.spell_line(spell)) }
+    for spell in found {
+      if spell.length(rule) >= at_least { add(rows.spell_line(spell, rule)) }
+    }
   })
 }
 

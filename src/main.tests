@@ -623,3 +623,62 @@ test "spells and a write at once act as if one ran after the other" with scenari
   set_time_limit(120s)
   with_jobs(() => check_concurrent("db spells --min 39", Job.correct.arguments, reads: searches))
 }
+
+test "--days finds runs of days, and --at-least goes by their length once they're cut"
+    with scenarios {
+  with_hot_year(() => {
+    expect run_command("db spells --min 35 --days --at-least 2 --from 2024-01-01")
+      == spells_output([
+        "roof,2024-06-30,2024-07-01,2,35,38.5",
+        "roof,2024-07-03,2024-07-04,2,36.5,39",
+      ])
+
+    expect run_command("db spells --min 35 --days --at-least 3") == spells_output([])
+    expect run_command("db spells --min 35 --at-least 3")
+      == spells_output(["roof,2024-06-30T23:00:00Z,2024-07-01T01:00:00Z,3,35,38.5"])
+    expect run_command("db spells --at-least {"9".repeat(40)}") == spells_output([])
+  })
+}
+
+test "the offset decides where a spell's days begin" with scenarios {
+  with_hot_year(() => {
+    limits = "--months 12,6,7 --offset -08:00 --until 2024-07-03"
+    expect run_command("db spells --min 35 --days {limits}") == spells_output([
+      "pier,2023-12-31,2023-12-31,1,36,37",
+      "roof,2024-06-30,2024-07-02,3,35,38.5",
+    ])
+  })
+}
+
+test "a spell's days go on past both ends of the calendar, and its sensor is quoted"
+    with scenarios {
+  with_hot_year(() => {
+    for day in ["0000-01-01", "9999-12-31"] {
+      input = "\"a,b\",{day}T00:00:00Z,50\n\"a,b\",{day}T23:00:00Z,51\n"
+      expect run_command("db add", input: input).exit_code == 0
+    }
+
+    expect run_command("db spells --min 50 --days --offset -08:00") == spells_output([
+      `"a,b",-0001-12-31,0000-01-01,2,50,51`,
+      `"a,b",9999-12-30,9999-12-31,2,50,51`,
+    ])
+    expect run_command("db spells --min 50 --days --offset +08:00") == spells_output([
+      `"a,b",0000-01-01,0000-01-02,2,50,51`,
+      `"a,b",9999-12-31,10000-01-01,2,50,51`,
+    ])
+  })
+}
+
+test "a malformed option of spells exits with 2, as does --gap with --days" with scenarios {
+  with_hot_year(() => {
+    expect_usage_error("spells --min 35 --days", "--gap 2h")
+    for options in [
+      "--gap 1h --days", "--gap 0h", "--gap 5", "--at-least 0", "--at-least -1", "--at-least 1.5",
+      "--min 2 --max 1",
+    ] {
+      expect_usage_error("spells", options)
+    }
+
+    for options in ["--gap 1h", "--days", "--at-least 1"] { expect_usage_error("search", options) }
+  })
+}

@@ -25,6 +25,11 @@ fn month_of(day: Int) -> Month {
   Date.from_day_number(number).month
 }
 
+pub fn day_text(day: Int) -> Text {
+  number = time.DayNumber.of(day) else return if day < 0 { "-0001-12-31" } else { "10000-01-01" }
+  "{Date.from_day_number(number)}"
+}
+
 pub fn Period.is_all_time(self) -> Bool { @from is none and @until is none and @months is none }
 
 pub fn Period.has(self, moment: Moment) -> Bool {

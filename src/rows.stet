@@ -2,7 +2,8 @@
 import csv
 import time
 import ./blocks { Reading, Value }
-import ./spells { Spell }
+import ./periods
+import ./spells { Rule, Spell }
 
 pub const header: List<Text> = ["sensor", "time", "value"]
 pub const spell_header: List<Text> = ["sensor", "start", "end", "length", "low", "high"]
@@ -67,7 +68,15 @@ pub fn lines(sensor: Str, readings: [Reading]) -> Text {
   writer.take_text()
 }
 
-pub fn spell_line(spell: Spell) -> Text {
-  (start, end) = (time_text(spell.start), time_text(spell.end))
-  line([spell.sensor, start, end, "{spell.count}", value_text(spell.low), value_text(spell.high)])
+pub fn spell_line(spell: Spell, rule: Rule) -> Text {
+  (start, end) = (spell_time_text(spell.start, rule), spell_time_text(spell.end, rule))
+  length = "{spell.length(rule)}"
+  line([spell.sensor, start, end, length, value_text(spell.low), value_text(spell.high)])
+}
+
+fn spell_time_text(moment: Moment, rule: Rule) -> Text {
+  match rule {
+    :within(_) => time_text(moment)
+    :days(offset) => periods.day_text(periods.day_of(moment, offset))
+  }
 }

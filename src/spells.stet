@@ -1,12 +1,22 @@
 // Groups a search's matches into spells. Nothing here touches a file.
+import time { Offset }
 import ./blocks { Reading, Value }
+import ./periods { day_of }
 
 // What makes a match part of the same spell as the one before it.
 pub type Rule =
   | within(gap: Duration)  // it's the very next reading, and at most this much later
+  | days(Offset)           // it's on the same day or the next, whatever comes between
 
 // A run of `count` matches, from the one at `start` to the one at `end`.
 pub data Spell { sensor: Text, start: Moment, end: Moment, count: Int, low: Value, high: Value }
+
+pub fn Spell.length(self, rule: Rule) -> Int {
+  match rule {
+    :within(_) => @count
+    :days(offset) => day_of(@end, offset) - day_of(@start, offset) + 1
+  }
+}
 
 // It's told of the readings by sensor and then time. A miss is a reading that isn't a match.
 pub type Finder { rule: Rule, spells: List<Spell> = [], follows_miss: Bool = false }
@@ -14,16 +24,16 @@ pub type Finder { rule: Rule, spells: List<Spell> = [], follows_miss: Bool = fal
 pub fn Finder.new(rule: Rule) -> Finder { Finder { rule } }
 
 pub fn Finder.add_match(edit self, sensor: Str, reading: Reading) {
-  Reading { time, value } = reading
+  Reading { time: now, value } = reading
   if edit @spells.last() is some(spell)
       and spell.sensor == sensor
-      and @rule.joins(spell.end, time, @follows_miss) {
-    spell.end = time
+      and @rule.joins(spell.end, now, @follows_miss) {
+    spell.end = now
     spell.count += 1
     spell.low = min(spell.low, value)
     spell.high = max(spell.high, value)
   } else {
-    @spells.push(Spell { sensor, start: time, end: time, count: 1, low: value, high: value })
+    @spells.push(Spell { sensor, start: now, end: now, count: 1, low: value, high: value })
   }
 
   @follows_miss = false
@@ -37,5 +47,6 @@ pub fn Finder.finish(take self) -> List<Spell> { @spells }
 fn Rule.joins(self, earlier: Moment, later: Moment, has_miss_between: Bool) -> Bool {
   match self {
     :within(gap) => not has_miss_between and later - earlier <= gap
+    :days(offset) => day_of(later, offset) - day_of(earlier, offset) <= 1
   }
 }

@@ -31,3 +31,10 @@ test "a spell has the ends and the extremes of one sensor's matches" {
     Spell { sensor: "roof", start: hour(4), end: hour(4), count: 1, low: 40, high: 40 },
   ]
 }
+
+test "a run of days is only broken by a day of the site's that has no match" {
+  start = hour(each(0, -24, -48))
+  expect counts(:days(0), [start, none, start + 48h - 1us]) == [2]
+  expect counts(:days(0), [start - 1us, start + 24h]) == [1, 1]
+  expect counts(:days(1), [start - 1us, start + 24h]) == [2]
+}

@@ -682,3 +682,161 @@ test "a malformed option of spells exits with 2, as does --gap with --days" with
     for options in ["--gap 1h", "--days", "--at-least 1"] { expect_usage_error("search", options) }
   })
 }
+
+// Generated readings and limits cluster where days and months begin, around the turn of 1970.
+const midnights: [Str; 6] = [
+  "1969-11-30", "1969-12-01", "1970-01-01", "1970-01-02", "1970-02-01", "1970-04-01",
+]
+
+const nudges: [Duration; 5] = [-330m, -1us, 0s, 1h, 8h]
+
+const site_offsets: [(Str, time.Offset); 4] = [
+  ("Z", 0),
+  ("-08:00", -480),
+  ("+05:30", 330),
+  ("+23:59", 1439),
+]
+
+const gaps: [(Str, Duration); 4] = [("1s", 1s), ("60m", 1h), ("24h", 24h), ("200d", 4800h)]
+
+type Slot = Int where 0 <= it < 30  // a midnight and a nudge
+type Choice = Int where 0 <= it <= 3
+type Table = [[Choice?; 30]; 2]  // the value in each slot, for the sensors s0 and s1
+type Wear = exact | wide | missing | flipped(at: u8)
+data Stored { sensor: Int, time: Moment, value: Int }
+
+data Question {
+  min: Choice,
+  spread: Choice?,
+  sensor: Choice?,
+  from: Slot?,
+  until: Slot?,
+  months_left_out: [Bool; 12]?,
+  offset: Choice,
+  scan: Bool,
+  gap: Choice?,  // or else --days
+  extra_length: Choice?,
+}
+
+type Questions = List<Question> where 1 <= it.size <= 4
+
+fn slot_time(slot: Int) -> Moment {
+  (time.parse("{midnights[slot / 5]}T00:00:00Z") else panic("that's a time")) + nudges[slot % 5]
+}
+
+fn stored_lines(readings: [Stored]) -> Text {
+  readings.map(row => "s{row.sensor},{time.Timestamp.of(row.time)},{row.value}\n").join("")
+}
+
+fn Question.date(self, moment: Moment) -> time.Date {
+  local = time.Timestamp.of(moment).format_with_offset(site_offsets[@offset].1)
+  time.Date.parse(local[..10]) else panic("that's a date")
+}
+
+// July has no readings, and keeps the list from being empty.
+fn Question.months(self) -> List<Int>? {
+  left_out = try @months_left_out
+  List.filled_by(12, at => at + 1).filter(month => month == 7 or not left_out[month - 1])
+}
+
+fn Question.search_options(self) -> Text {
+  var options = "--stats --min {@min} --offset {site_offsets[@offset].0}"
+  if @spread is some(spread) { options += " --max {@min + spread}" }
+  if @sensor is some(number) { options += " --sensor s{number}" }
+  if @from is some(slot) { options += " --from {slot_time(slot)}" }
+  if @until is some(slot) { options += " --until {slot_time(slot)}" }
+  if @months() is some(months) { options += " --months {months.map(n => "{n}").join(",")}" }
+  if @scan { options += " --scan" }
+  options
+}
+
+fn Question.matches(self, row: Stored) -> Bool {
+  @min <= row.value <= @min + (@spread else 3)
+    and (@sensor else row.sensor) == row.sensor
+    and not (@from is some(first) and row.time < slot_time(first))
+    and not (@until is some(end) and row.time >= slot_time(end))
+    and not (@months() is some(months) and not months.has(@date(row.time).month))
+}
+
+// The ticket's words: the matches are cut wherever something breaks a run.
+fn Question.runs(self, stored: [Stored]) -> List<List<Stored>> {
+  var runs = List<List<Stored>>()
+  for sensor in 0..2 {
+    own = stored.filter(row => row.sensor == sensor)
+    matches = own.filter(row => @matches(row))
+    for at, row in matches {
+      if at == 0 or @is_broken(own, matches[at - 1].time, row.time) { runs.push([]) }
+      runs[runs.size - 1].push(row)
+    }
+  }
+
+  runs
+}
+
+fn Question.is_broken(self, own: [Stored], earlier: Moment, later: Moment) -> Bool {
+  gap = @gap else return @date(earlier).through(@date(later)).size > 2
+  later > earlier + gaps[gap].1 or own.any(row => earlier < row.time < later)
+}
+
+fn Question.spell_line(self, run: [Stored]) -> Text? {
+  (start, end) = (run[0].time, run[run.size - 1].time)
+  (ends, length) = match @gap {
+    some(_) => ("{time.Timestamp.of(start)},{time.Timestamp.of(end)}", run.size)
+    none => ("{@date(start)},{@date(end)}", Set.of(run.map(row => @date(row.time))).size)
+  }
+
+  if length <= (@extra_length else 0) { return none }
+  values = run.map(row => row.value).sorted()
+  "s{run[0].sensor},{ends},{length},{values[0]},{values[values.size - 1]}\n"
+}
+
+fn fill_worn_store(stored: [Stored], wear: Wear) {
+  first =
+    stored.map(row => if wear is :wide { Stored { ..row, value: 3 - row.value } } else { row })
+  expect run_command("db create").exit_code == 0
+  expect run_command("db add", input: stored_lines(first)).exit_code == 0
+  match wear {
+    :exact => {}
+    :wide => expect run_command("db correct", input: stored_lines(stored)).exit_code == 0
+    :missing => remove_file("db/summaries")
+    :flipped(at) => {
+      var file = contents("db/summaries")
+      if at < file.size { file[at] ^= 1 }
+      write_file("db/summaries", file)
+    }
+  }
+}
+
+test "searches and spells give what a plain table would, whatever the summaries are like" (
+  values: Table,
+  wear: Wear,
+  questions: Questions,
+) with scenarios {
+  var stored = List<Stored>()
+  for sensor, slots in values {
+    for slot, cell in slots {
+      if cell is some(value) { stored.push(Stored { sensor, time: slot_time(slot), value }) }
+    }
+  }
+
+  scenarios.run(main, autostart: false, () => {
+    fill_worn_store(stored, wear)
+    for question in questions {
+      rule = question.gap.map(gap => "--gap {gaps[gap].0}") else "--days"
+      at_least = question.extra_length.map(extra => " --at-least {extra + 1}") else ""
+      searched = run_command("db search {question.search_options()}")
+      grouped = run_command("db spells {question.search_options()} {rule}{at_least}")
+      if (question.from else -1) >= (question.until else 30) {
+        expect searched.exit_code == 2 and grouped.exit_code == 2
+        continue
+      }
+
+      // Both give the same warning, and read as many blocks.
+      stderr = searched.stderr
+      matches = stored_lines(stored.filter(row => question.matches(row)))
+      lines = question.runs(stored).filter_map(run => question.spell_line(run)).join("")
+      expect searched == CommandResult { stdout: header + matches, stderr }
+      expect grouped == CommandResult { stdout: spells_output([]).stdout + lines, stderr }
+    }
+  })
+}

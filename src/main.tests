@@ -1,4 +1,5 @@
 // These tests run the real main on a simulated machine.
+import arrays
 import server/scenarios {
   CommandResult, check_all_or_nothing, check_concurrent, power_loss, read_file_bytes, remove_file,
   run_command, start_command, write_file,
@@ -706,19 +707,28 @@ type Wear = exact | wide | missing | flipped(at: u8)
 data Stored { sensor: Int, time: Moment, value: Int }
 
 data Question {
-  min: Choice,
-  spread: Choice?,
-  sensor: Choice?,
-  from: Slot?,
-  until: Slot?,
-  months_left_out: [Bool; 12]?,
-  offset: Choice,
-  scan: Bool,
-  gap: Choice?,  // or else --days
-  extra_length: Choice?,
+  min: Choice = 0,
+  spread: Choice? = none,
+  sensor: Choice? = none,
+  from: Slot? = none,
+  until: Slot? = none,
+  months_left_out: [Bool; 12]? = none,
+  offset: Choice = 0,
+  scan: Bool = false,
+  gap: Choice? = none,  // or else --days
+  extra_length: Choice? = none,
 }
 
 type Questions = List<Question> where 1 <= it.size <= 4
+
+// Few drawn questions have a gap that spans a whole block which isn't opened.
+const long_gaps: List<Question> = [
+  Question { min: 3, gap: 3 },
+  Question {
+    gap: 3,
+    months_left_out: arrays.map([1, 2, 3, 4, 5, 6, 7, 8, 9, 10, 11, 12], n => n == 12),
+  },
+]
 
 fn slot_time(slot: Int) -> Moment {
   (time.parse("{midnights[slot / 5]}T00:00:00Z") else panic("that's a time")) + nudges[slot % 5]
@@ -821,7 +831,7 @@ test "searches and spells give what a plain table would, whatever the summaries 
 
   scenarios.run(main, autostart: false, () => {
     fill_worn_store(stored, wear)
-    for question in questions {
+    for question in questions + long_gaps {
       rule = question.gap.map(gap => "--gap {gaps[gap].0}") else "--days"
       at_least = question.extra_length.map(extra => " --at-least {extra + 1}") else ""
       searched = run_command("db search {question.search_options()}")

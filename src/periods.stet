@@ -14,10 +14,17 @@ const micros_per_day = 86_400_000_000
 
 // Returns the site's day at this moment, counted from 1970-01-01.
 pub fn day_of(moment: Moment, offset: Offset) -> Int {
+  claim 0 <= moment.micros() + offset * 1m.micros() - result * 24h.micros() < 24h.micros()
+
   (moment.micros() + offset * micros_per_minute).floor_div(micros_per_day)
 }
 
-pub fn start_of_day(date: Date, offset: Offset) -> Moment { date.start_of_day() - 1m * offset }
+pub fn start_of_day(date: Date, offset: Offset) -> Moment {
+  claim day_of(result, offset) == date.day_number()
+  claim day_of(result - 1us, offset) == date.day_number() - 1
+
+  date.start_of_day() - 1m * offset
+}
 
 // An offset can reach one day before the year 0, and one after 9999. Those have no Date.
 fn month_of(day: Int) -> Month {
@@ -32,7 +39,20 @@ pub fn day_text(day: Int) -> Text {
 
 pub fn Period.is_all_time(self) -> Bool { @from is none and @until is none and @months is none }
 
+pub spec fn is_in_period(period: Period, moment: Moment) -> Bool {
+  not (period.from is some(from) and moment < from)
+    and not (period.until is some(until) and until <= moment)
+    and not (period.months is some(months)
+      and not months.has(month_of(day_of(moment, period.offset))))
+}
+
+pub spec fn is_in_month(month: YearMonth, moment: Moment) -> Bool {
+  month.first_day().day_number() <= day_of(moment, 0) <= month.last_day().day_number()
+}
+
 pub fn Period.has(self, moment: Moment) -> Bool {
+  claim result == is_in_period(self, moment)
+
   if @from is some(from) and moment < from { return false }
   if @until is some(until) and moment >= until { return false }
   @is_in_season(day_of(moment, @offset))
@@ -40,6 +60,8 @@ pub fn Period.has(self, moment: Moment) -> Bool {
 
 // Returns true if some moment of this month, which is a UTC one, meets all of the limits.
 pub fn Period.touches(self, month: YearMonth) -> Bool {
+  claim result == any moment: Moment { is_in_month(month, moment) and is_in_period(self, moment) }
+
   if @is_all_time() { return true }
 
   var first = month.first_day().start_of_day(), end = month.last_day().start_of_day() + 24h
@@ -52,4 +74,22 @@ pub fn Period.touches(self, month: YearMonth) -> Bool {
 fn Period.is_in_season(self, day: Int) -> Bool {
   months = @months else return true
   months.has(month_of(day))
+}
+
+spec fn has_date(moment: Moment) -> Bool { time.min_millis <= moment.ms() <= time.max_millis }
+
+pub proof fn seasons_go_by_the_sites_clock(moment: Moment, offset: Offset) {
+  require has_date(moment + 1m * offset)
+  claim month_of(day_of(moment, offset)) == time.date(moment + 1m * offset).month
+}
+
+// So the block that a write chooses for a reading is the one where a search looks for it.
+pub proof fn a_moment_is_in_its_dates_month(moment: Moment) {
+  require has_date(moment)
+  claim is_in_month(time.date(moment).year_month(), moment)
+
+  date = time.date(moment)
+  time.date_round_trip_from_day(day_of(moment, 0))
+  time.epoch_day_is_monotonic(date, date.year_month().first_day())
+  time.epoch_day_is_monotonic(date.year_month().last_day(), date)
 }

@@ -1,4 +1,6 @@
 // Groups a search's matches into spells. Nothing here touches a file.
+part proofs/spells
+
 import time { Offset }
 import ./blocks { Reading, Value }
 import ./periods { day_of }
@@ -19,11 +21,19 @@ pub fn Spell.length(self, rule: Rule) -> Int {
 }
 
 // It's told of the readings by sensor and then time. A miss is a reading that isn't a match.
-pub type Finder { rule: Rule, spells: List<Spell> = [], follows_miss: Bool = false }
+pub type Finder { pub readonly rule: Rule, spells: List<Spell> = [], follows_miss: Bool = false }
 
-pub fn Finder.new(rule: Rule) -> Finder { Finder { rule } }
+pub fn Finder.new(rule: Rule) -> Finder {
+  claim result.rule == rule and result.has_seen([])
+
+  Finder { rule }
+}
 
 pub fn Finder.add_match(edit self, sensor: Str, reading: Reading) {
+  claim every seen: List<Seen> {
+    if (old self).has_seen(seen) { @has_seen(seen + [Seen { sensor, reading, is_match: true }]) }
+  }
+
   Reading { time: now, value } = reading
   if edit @spells.last() is some(spell)
       and spell.sensor == sensor
@@ -40,9 +50,23 @@ pub fn Finder.add_match(edit self, sensor: Str, reading: Reading) {
 }
 
 // Notes that one or more misses come next.
-pub fn Finder.add_misses(edit self) { @follows_miss = true }
+pub fn Finder.add_misses(edit self) {
+  claim every seen: List<Seen> {
+    every misses: List<Seen> {
+      if (old self).has_seen(seen) and are_misses(misses) { @has_seen(seen + misses) }
+    }
+  }
 
-pub fn Finder.finish(take self) -> List<Spell> { @spells }
+  @follows_miss = true
+}
+
+pub fn Finder.finish(take self) -> List<Spell> {
+  claim every seen: List<Seen> {
+    if @has_seen(seen) { are_spells_of(result, matches_in(seen), @rule) }
+  }
+
+  @spells
+}
 
 fn Rule.joins(self, earlier: Moment, later: Moment, has_miss_between: Bool) -> Bool {
   match self {

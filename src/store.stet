@@ -9,8 +9,8 @@ import ./blocks { Block, Reading }
 import ./bounds { Bounds, Range, covers, is_wanted }
 import ./catalogs { BlockKey, Catalog, Entry }
 import ./folder { Locked }
-import ./periods { Period }
-import ./spells { Finder, Rule, Spell }
+import ./periods { Period, is_in_month, is_in_period }
+import ./spells { Finder, Rule, Seen, Spell, are_spells_of, matches_in }
 import ./summaries { Record, Summaries }
 
 // Readings to write together, grouped by the block that each belongs in.
@@ -505,17 +505,41 @@ fn clear_unused(store: Locked, catalog: Catalog) {
   remove_replaced(store, catalog, kept: strays)
 }
 
+spec fn is_match(query: Query, key: BlockKey, reading: Reading) -> Bool {
+  not (query.sensor is some(sensor) and sensor != key.sensor)
+    and is_wanted(query.range, reading.value)
+    and is_in_period(query.period, reading.time)
+}
+
 // What a search that read this block would take from it.
 spec fn wanted_from(key: BlockKey, block: Block, query: Query) -> [Reading] {
-  if query.sensor is some(sensor) and sensor != key.sensor { return [] }
-  block.readings.filter(
-    reading => is_wanted(query.range, reading.value) and query.period.has(reading.time)
-  )
+  block.readings.filter(reading => is_match(query, key, reading))
+}
+
+// A query that limits the time relies on the block's readings being in its month.
+spec fn fits_month(key: BlockKey, block: Block, query: Query) -> Bool {
+  (query.period.from is none and query.period.until is none and query.period.months is none)
+    or every reading in block.readings { is_in_month(key.month, reading.time) }
+}
+
+// The block is the right sensor's, and some moment of its month meets all of the limits.
+spec fn is_in_scope(key: BlockKey, query: Query) -> Bool {
+  not (query.sensor is some(sensor) and sensor != key.sensor) and any moment: Moment {
+    is_in_month(key.month, moment) and is_in_period(query.period, moment)
+  }
+}
+
+// Which blocks are opened, by a search and for spells alike.
+spec fn is_opened(key: BlockKey, summary: Bounds?, query: Query) -> Bool {
+  opaque
+
+  is_in_scope(key, query) and not (summary is some(bounds) and not bounds.may_match(query.range))
 }
 
 // Each read of the entry's file gave this block, and each record of its version is true of it.
 spec fn could_hold(path: Path, entry: Entry, block: Block, query: Query) -> Bool {
   (every folder.read_block(_, asked) returned got { asked != entry or got == block })
+    and fits_month(entry.key, block, query)
     and (query.reads_every_block or every bounds: Bounds {
       if folder.was_recorded(path, Record { version: entry.version, bounds }) {
         covers(bounds, block.readings)
@@ -567,12 +591,20 @@ fn search_blocks(store: Locked, entries: [Entry], known: Summaries, query: Query
     if succeeds {
       every i, entry in entries {
         if is_true_of(known.get(entry.key), block)
+            and fits_month(entry.key, block, query)
             and (every folder.read_block(_, asked) returned got {
               asked != entry or got == block
             }) {
           result[i].readings == wanted_from(entry.key, block, query)
         }
       }
+    }
+  }
+
+  claim before folder.read_block(_, entry) { is_opened(entry.key, known.get(entry.key), query) }
+  claim if succeeds {
+    every entry in entries {
+      if is_opened(entry.key, known.get(entry.key), query) { folder.read_block(_, entry) called }
     }
   }
 
@@ -594,6 +626,7 @@ fn search_block(store: Locked, entry: Entry, summary: Bounds?, query: Query) -> 
   claim every block: Block {
     if succeeds
         and is_true_of(summary, block)
+        and fits_month(entry.key, block, query)
         and (every folder.read_block(_, _) returned got { got == block }) {
       result.readings == wanted_from(entry.key, block, query)
     }
@@ -616,22 +649,75 @@ fn Query.select(self, readings: [Reading]) -> List<Reading> {
 }
 
 fn plan_visit(key: BlockKey, summary: Bounds?, query: Query) -> Visit {
+  claim (result is not :skipped) == is_opened(key, summary, query)
+
   if query.sensor is some(sensor) and sensor != key.sensor { return :skipped }
   if not query.period.touches(key.month) { return :skipped }
   bounds = summary else return :scanned
   if bounds.may_match(query.range) { :opened } else { :skipped }
 }
 
+spec fn seen_in(key: BlockKey, readings: [Reading], query: Query) -> [Seen] {
+  readings.map(reading => Seen {
+    sensor: key.sensor,
+    reading,
+    is_match: is_match(query, key, reading),
+  })
+}
+
+// Every reading in the store, in order, if its blocks hold these contents.
+spec fn all_seen(entries: [Entry], contents: [Block], query: Query) -> [Seen] {
+  last = entries.last() else return []
+  block = contents.get(entries.size - 1) else return []
+  all_seen(entries[..entries.size - 1], contents, query) + seen_in(last.key, block.readings, query)
+}
+
 // Returns the spells among the query's matches, by sensor and then by start.
 pub fn find_spells(path: Path, query: Query, rule: Rule) -> FoundSpells {
   claim is_locked_once(path, shared: true)
   claim never uses files except [files.read, folder.lock]
+
+  // Whatever the blocks hold, these are just the spells that reading all of them would give.
+  claim every contents: List<Block> {
+    if succeeds {
+      any folder.read_catalog(_) returned catalog {
+        if contents.size == catalog.entries().size
+            and (every i, entry in catalog.entries() {
+              could_hold(path, entry, contents[i], query) and contents[i].readings.size > 0
+            }) {
+          are_spells_of(
+            result.spells,
+            matches_in(all_seen(catalog.entries(), contents, query)),
+            rule,
+          )
+        }
+      }
+    }
+  }
+
   claim fails
     == (folder.lock failed _ or folder.read_catalog failed _ or folder.read_block failed _)
 
   store = folder.lock(path, shared: true)
   catalog = folder.read_catalog(store)
   spells_in_blocks(store, catalog.entries(), summaries_for(store, catalog, query), query, rule)
+}
+
+spec fn could_all_hold(
+  entries: [Entry],
+  contents: [Block],
+  known: Summaries,
+  query: Query,
+) -> Bool {
+  contents.size == entries.size and every i, entry in entries {
+    is_as_planned(entry.key, known.get(entry.key), contents[i], query)
+      and every folder.read_block(_, asked) returned got { asked != entry or got == contents[i] }
+  }
+}
+
+// What's taken for granted of a block that isn't opened for spells.
+spec fn is_as_planned(key: BlockKey, summary: Bounds?, block: Block, query: Query) -> Bool {
+  block.readings.size > 0 and is_true_of(summary, block) and fits_month(key, block, query)
 }
 
 fn spells_in_blocks(
@@ -641,8 +727,22 @@ fn spells_in_blocks(
   query: Query,
   rule: Rule,
 ) -> FoundSpells {
+  claim before folder.read_block(_, entry) { is_opened(entry.key, known.get(entry.key), query) }
+  claim every contents: List<Block> {
+    if succeeds and could_all_hold(entries, contents, known, query) {
+      are_spells_of(result.spells, matches_in(all_seen(entries, contents, query)), rule)
+    }
+  }
+
   var finder = Finder(rule), visits = List<Visit>()
-  for entry in entries {
+  for at, entry in entries {
+    invariant finder.rule == rule
+    invariant every contents: List<Block> {
+      if could_all_hold(entries, contents, known, query) {
+        finder.has_seen(all_seen(entries[..at], contents, query))
+      }
+    }
+
     visits.push(feed_block(edit finder, store, entry, known.get(entry.key), query))
   }
 
@@ -656,22 +756,47 @@ fn feed_block(
   summary: Bounds?,
   query: Query,
 ) -> Visit {
-  visit = plan_visit(entry.key, summary, query)
-  if visit is :skipped {
-    finder.add_misses()  // No block is empty, and this one has no match.
-    return visit
+  claim finder.rule == old finder.rule
+  claim before folder.read_block(_, asked) {
+    asked == entry and is_opened(entry.key, summary, query)
   }
 
-  block = folder.read_block(store, entry)
-  for reading in block.readings {
-    if query.has(reading) {
-      finder.add_match(entry.key.sensor, reading)
-    } else {
-      finder.add_misses()
+  claim every block: Block {
+    every seen: List<Seen> {
+      if succeeds
+          and (old finder).has_seen(seen)
+          and is_as_planned(entry.key, summary, block, query)
+          and (every folder.read_block(_, _) returned got { got == block }) {
+        finder.has_seen(seen + seen_in(entry.key, block.readings, query))
+      }
     }
   }
 
+  visit = plan_visit(entry.key, summary, query)
+  if visit is :skipped {
+    finder.add_misses()  // No block is empty, and this one has no match.
+  } else {
+    feed_readings(edit finder, entry.key, folder.read_block(store, entry).readings, query)
+  }
+
   visit
+}
+
+fn feed_readings(edit finder: Finder, key: BlockKey, readings: [Reading], query: Query) {
+  proved require not (query.sensor is some(sensor) and sensor != key.sensor)
+  claim finder.rule == old finder.rule
+  claim every seen: List<Seen> {
+    if (old finder).has_seen(seen) { finder.has_seen(seen + seen_in(key, readings, query)) }
+  }
+
+  for at, reading in readings {
+    invariant finder.rule == old finder.rule
+    invariant every seen: List<Seen> {
+      if (old finder).has_seen(seen) { finder.has_seen(seen + seen_in(key, readings[..at], query)) }
+    }
+
+    if query.has(reading) { finder.add_match(key.sensor, reading) } else { finder.add_misses() }
+  }
 }
 
 // The block was read and has exactly these bounds, or else reading it failed.

@@ -62,11 +62,21 @@ pub fn Period.has(self, moment: Moment) -> Bool {
 pub fn Period.touches(self, month: YearMonth) -> Bool {
   claim result == any moment: Moment { is_in_month(month, moment) and is_in_period(self, moment) }
 
+  prove is_in_month(month, month.first_day().start_of_day())
   if @is_all_time() { return true }
 
   var first = month.first_day().start_of_day(), end = month.last_day().start_of_day() + 24h
   if @from is some(from) { first = max(first, from) }
   if @until is some(until) { end = min(end, until) }
+
+  // Each of these days has a moment from `first` to `end`, which is `first` or the day's start.
+  prove every day in day_of(first, @offset)..=day_of(end - 1us, @offset) {
+    moment = max(first, Moment.epoch() + 24h * day - 1m * @offset)
+    if first < end and @is_in_season(day) {
+      is_in_month(month, moment) and is_in_period(self, moment)
+    }
+  }
+
   first < end
     and any day in day_of(first, @offset)..=day_of(end - 1us, @offset) { @is_in_season(day) }
 }

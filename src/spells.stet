@@ -30,8 +30,10 @@ pub fn Finder.new(rule: Rule) -> Finder {
 }
 
 pub fn Finder.add_match(edit self, sensor: Str, reading: Reading) {
-  claim every seen: List<Seen> {
-    if (old self).has_seen(seen) { @has_seen(seen + [Seen { sensor, reading, is_match: true }]) }
+  claim every past: History {
+    if (old self).has_seen(past.seen) {
+      @has_seen(past.seen + [Seen { sensor, reading, is_match: true }])
+    }
   }
 
   Reading { time: now, value } = reading
@@ -51,9 +53,9 @@ pub fn Finder.add_match(edit self, sensor: Str, reading: Reading) {
 
 // Notes that one or more misses come next.
 pub fn Finder.add_misses(edit self) {
-  claim every seen: List<Seen> {
+  claim every past: History {
     every misses: List<Seen> {
-      if (old self).has_seen(seen) and are_misses(misses) { @has_seen(seen + misses) }
+      if (old self).has_seen(past.seen) and are_misses(misses) { @has_seen(past.seen + misses) }
     }
   }
 
@@ -61,8 +63,8 @@ pub fn Finder.add_misses(edit self) {
 }
 
 pub fn Finder.finish(take self) -> List<Spell> {
-  claim every seen: List<Seen> {
-    if @has_seen(seen) { are_spells_of(result, matches_in(seen), @rule) }
+  claim every past: History {
+    if @has_seen(past.seen) { are_spells_of(result, matches_in(past.seen), @rule) }
   }
 
   @spells

@@ -10,7 +10,7 @@ import ./bounds { Bounds, Range, covers, is_wanted }
 import ./catalogs { BlockKey, Catalog, Entry }
 import ./folder { Locked }
 import ./periods { Period, is_in_month, is_in_period }
-import ./spells { Finder, Rule, Seen, Spell, are_spells_of, matches_in }
+import ./spells { Finder, History, Rule, Seen, Spell, are_spells_of, matches_in }
 import ./summaries { Record, Summaries }
 
 // Readings to write together, grouped by the block that each belongs in.
@@ -667,9 +667,13 @@ spec fn seen_in(key: BlockKey, readings: [Reading], query: Query) -> [Seen] {
 
 // Every reading in the store, in order, if its blocks hold these contents.
 spec fn all_seen(entries: [Entry], contents: [Block], query: Query) -> [Seen] {
-  last = entries.last() else return []
-  block = contents.get(entries.size - 1) else return []
-  all_seen(entries[..entries.size - 1], contents, query) + seen_in(last.key, block.readings, query)
+  seen_before(entries.size, entries, contents, query)
+}
+
+spec fn seen_before(end: Int, entries: [Entry], contents: [Block], query: Query) -> [Seen] {
+  if not 0 < end <= min(entries.size, contents.size) { return [] }
+  seen_before(end - 1, entries, contents, query)
+    + seen_in(entries[end - 1].key, contents[end - 1].readings, query)
 }
 
 // Returns the spells among the query's matches, by sensor and then by start.
@@ -739,11 +743,25 @@ fn spells_in_blocks(
     invariant finder.rule == rule
     invariant every contents: List<Block> {
       if could_all_hold(entries, contents, known, query) {
-        finder.has_seen(all_seen(entries[..at], contents, query))
+        finder.has_seen(seen_before(at, entries, contents, query))
       }
     }
 
+    spec was = finder
     visits.push(feed_block(edit finder, store, entry, known.get(entry.key), query))
+    prove every contents: List<Block> {
+      if could_all_hold(entries, contents, known, query) {
+        finder.has_seen(seen_before(at + 1, entries, contents, query))
+      }
+    } by {
+      spec more = seen_in(entry.key, contents[at].readings, query)
+      prove is_as_planned(entry.key, known.get(entry.key), contents[at], query)
+      prove finder.has_seen_since(was, more)
+      spec seen = seen_before(at, entries, contents, query)
+      prove was.has_seen(seen)
+      prove identical(seen_before(at + 1, entries, contents, query), seen + more)
+      spells.seen_adds_up(was, finder, History { seen }, more)
+    }
   }
 
   FoundSpells { spells: finder.finish(), visits }
@@ -762,18 +780,21 @@ fn feed_block(
   }
 
   claim every block: Block {
-    every seen: List<Seen> {
-      if succeeds
-          and (old finder).has_seen(seen)
-          and is_as_planned(entry.key, summary, block, query)
-          and (every folder.read_block(_, _) returned got { got == block }) {
-        finder.has_seen(seen + seen_in(entry.key, block.readings, query))
-      }
+    if succeeds
+        and is_as_planned(entry.key, summary, block, query)
+        and (every folder.read_block(_, _) returned got { got == block }) {
+      finder.has_seen_since(old finder, seen_in(entry.key, block.readings, query))
     }
   }
 
   visit = plan_visit(entry.key, summary, query)
   if visit is :skipped {
+    prove every block: Block {
+      if is_as_planned(entry.key, summary, block, query) {
+        spells.are_misses(seen_in(entry.key, block.readings, query))
+      }
+    }
+
     finder.add_misses()  // No block is empty, and this one has no match.
   } else {
     feed_readings(edit finder, entry.key, folder.read_block(store, entry).readings, query)
@@ -785,14 +806,18 @@ fn feed_block(
 fn feed_readings(edit finder: Finder, key: BlockKey, readings: [Reading], query: Query) {
   proved require not (query.sensor is some(sensor) and sensor != key.sensor)
   claim finder.rule == old finder.rule
-  claim every seen: List<Seen> {
-    if (old finder).has_seen(seen) { finder.has_seen(seen + seen_in(key, readings, query)) }
+  claim every past: History {
+    if (old finder).has_seen(past.seen) {
+      finder.has_seen(past.seen + seen_in(key, readings, query))
+    }
   }
 
   for at, reading in readings {
     invariant finder.rule == old finder.rule
-    invariant every seen: List<Seen> {
-      if (old finder).has_seen(seen) { finder.has_seen(seen + seen_in(key, readings[..at], query)) }
+    invariant every past: History {
+      if (old finder).has_seen(past.seen) {
+        finder.has_seen(past.seen + seen_in(key, readings[..at], query))
+      }
     }
 
     if query.has(reading) { finder.add_match(key.sensor, reading) } else { finder.add_misses() }

@@ -4,6 +4,9 @@ part of spells
 // A stored reading, and whether the search would print it.
 pub spec data Seen { sensor: Text, reading: Reading, is_match: Bool }
 
+// What a finder has been told of. Unlike a plain List, it can have any length.
+pub spec data History { seen: List<Seen> }
+
 pub spec data Match { sensor: Text, reading: Reading, follows_miss: Bool }
 
 pub spec fn are_misses(seen: [Seen]) -> Bool {
@@ -56,4 +59,19 @@ pub spec fn Finder.has_seen(self, seen: [Seen]) -> Bool {
   opaque
 
   are_spells_of(@spells, matches_in(seen), @rule) and @follows_miss == ends_with_miss(seen)
+}
+
+// Whatever `was` had seen, this has seen that and then `more`.
+pub spec fn Finder.has_seen_since(self, was: Finder, more: [Seen]) -> Bool {
+  opaque
+
+  @rule == was.rule and every past: History {
+    if was.has_seen(past.seen) { @has_seen(past.seen + more) }
+  }
+}
+
+pub proof fn seen_adds_up(was: Finder, now: Finder, past: History, more: [Seen]) {
+  claim if was.has_seen(past.seen) and now.has_seen_since(was, more) {
+    now.has_seen(past.seen + more)
+  }
 }

@@ -270,6 +270,17 @@ fn print_matches(found: [store.Matches]) {
 }
 
 fn list_spells(path: Path, options: Search, grouping: Grouping) {
+  claim never uses files except [files.read, store.find_spells]
+  claim before store.find_spells(from, query, asked) {
+    from == path and query == options.query() and asked == grouping.rule(options.offset)
+  }
+
+  claim if succeeds {
+    any store.find_spells(_, _, asked) returned got {
+      io.printed() == spell_listing(got.spells, asked, grouping.at_least.count)
+    }
+  }
+
   claim if store.find_spells failed _ { io.printed() == "" }
 
   rule = grouping.rule(options.offset)
@@ -278,7 +289,15 @@ fn list_spells(path: Path, options: Search, grouping: Grouping) {
   report_visits(found.visits, options)
 }
 
+spec fn spell_listing(found: [Spell], rule: Rule, at_least: Int) -> [u8] {
+  rows.line(rows.spell_header).bytes + found.flat_map(spell => {
+    if spell.length(rule) < at_least { [] } else { rows.spell_line(spell, rule).bytes }
+  })
+}
+
 fn print_spells(found: [Spell], rule: Rule, at_least: Int) {
+  claim if succeeds { io.printed() == spell_listing(found, rule, at_least) }
+
   io.with_stdout(add => {
     add(rows.line(rows.spell_header))
     for spell in found {

@@ -536,6 +536,12 @@ spec fn is_opened(key: BlockKey, summary: Bounds?, query: Query) -> Bool {
   is_in_scope(key, query) and not (summary is some(bounds) and not bounds.may_match(query.range))
 }
 
+spec fn were_all_opened(entries: [Entry], known: Summaries, query: Query) -> Bool {
+  every entry in entries {
+    if is_opened(entry.key, known.get(entry.key), query) { folder.read_block(_, entry) called }
+  }
+}
+
 // Each read of the entry's file gave this block, and each record of its version is true of it.
 spec fn could_hold(path: Path, entry: Entry, block: Block, query: Query) -> Bool {
   (every folder.read_block(_, asked) returned got { asked != entry or got == block })
@@ -551,6 +557,7 @@ spec fn could_hold(path: Path, entry: Entry, block: Block, query: Query) -> Bool
 pub fn search(path: Path, query: Query) -> List<Matches> {
   claim is_locked_once(path, shared: true)
   claim never uses files except [files.read, folder.lock]
+  claim before folder.read_block(_, entry) { is_in_scope(entry.key, query) }
 
   // It goes through all of the catalog's blocks. Whatever one holds, the search gives just what
   // reading it would.
@@ -602,11 +609,7 @@ fn search_blocks(store: Locked, entries: [Entry], known: Summaries, query: Query
   }
 
   claim before folder.read_block(_, entry) { is_opened(entry.key, known.get(entry.key), query) }
-  claim if succeeds {
-    every entry in entries {
-      if is_opened(entry.key, known.get(entry.key), query) { folder.read_block(_, entry) called }
-    }
-  }
+  claim if succeeds { were_all_opened(entries, known, query) }
 
   var found = List<Matches>()
   for entry in entries {
@@ -680,6 +683,7 @@ spec fn seen_before(end: Int, entries: [Entry], contents: [Block], query: Query)
 pub fn find_spells(path: Path, query: Query, rule: Rule) -> FoundSpells {
   claim is_locked_once(path, shared: true)
   claim never uses files except [files.read, folder.lock]
+  claim before folder.read_block(_, entry) { is_in_scope(entry.key, query) }
 
   // Whatever the blocks hold, these are just the spells that reading all of them would give.
   claim every contents: List<Block> {
@@ -732,6 +736,7 @@ fn spells_in_blocks(
   rule: Rule,
 ) -> FoundSpells {
   claim before folder.read_block(_, entry) { is_opened(entry.key, known.get(entry.key), query) }
+  claim if succeeds { were_all_opened(entries, known, query) }
   claim every contents: List<Block> {
     if succeeds and could_all_hold(entries, contents, known, query) {
       are_spells_of(result.spells, matches_in(all_seen(entries, contents, query)), rule)

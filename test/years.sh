@@ -1,5 +1,5 @@
 #!/bin/sh
-# Searches years of hourly readings for hot hours, and compares the answer with awk's.
+# Searches years of hourly readings for hot hours and spells, and compares the answers with awk's.
 # SENSORS and YEARS set the size. Each sensor has a reading for every hour, from 1960 on.
 set -eu
 sensors=${SENSORS:-5}
@@ -20,6 +20,32 @@ awk -v sensors="$sensors" -v years="$years" 'BEGIN {
 }' > all.csv
 awk -F, 'NR == 1 || $3 >= 36' all.csv > hot.csv
 
+# Prints the runs of at least $1 consecutive steps, from lines of sensor,label,value,step.
+runs() {
+  echo sensor,start,end,length,low,high
+  awk -F, -v OFS=, -v at_least="$1" '
+    function finish() { if (size >= at_least) print sensor, start, end, size, low, high }
+    $1 != sensor || $4 > step + 1 { finish(); sensor = $1; start = $2; first = $4; low = high = $3 }
+    { end = $2; step = $4; size = step - first + 1; if ($3 < low) low = $3; if ($3 > high) high = $3 }
+    END { finish() }'
+}
+
+# No hour is missing, so lines count hours. At -08:00, a reading has the date of the eighth before it.
+awk -F, 'NR > 1 && $3 >= 15 { print $0 "," NR }' all.csv | runs 1 > spells.csv
+awk -F, -v OFS=, 'NR > 1 {
+  date = dates[NR % 8]
+  dates[NR % 8] = substr($2, 1, 10)
+  if ($3 >= 30 && date ~ /-0[67]-/) print $1, date, $3, int((NR - 10) / 24)
+}' all.csv | runs 3 > waves.csv
+[ "$(wc -l < waves.csv)" -gt 1 ]
+
+check_spells() {
+  ls -ilR db > files
+  "$PROGRAM" db spells --min 15 | cmp - spells.csv
+  "$PROGRAM" db spells --min 30 --days --at-least 3 --months 6,7 --offset -08:00 | cmp - waves.csv
+  ls -ilR db | cmp - files
+}
+
 "$PROGRAM" db create
 "$PROGRAM" db add all.csv
 "$PROGRAM" db search | cmp - all.csv
@@ -30,7 +56,9 @@ hot_months=$(tail -n +2 hot.csv | cut -c1-12 | uniq | wc -l)
 for _ in before after; do
   "$PROGRAM" db search --min 36 --stats 2> stats | cmp - hot.csv
   tr -d , < stats | grep -x "read $((hot_months)) of $((sensors * years * 12)) blocks"
+  check_spells
   rm db/summaries
+  check_spells
   "$PROGRAM" db search --min 36 | cmp - hot.csv
   "$PROGRAM" db rebuild
 done

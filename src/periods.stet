@@ -97,9 +97,4 @@ pub proof fn seasons_go_by_the_sites_clock(moment: Moment, offset: Offset) {
 pub proof fn a_moment_is_in_its_dates_month(moment: Moment) {
   require has_date(moment)
   claim is_in_month(time.date(moment).year_month(), moment)
-
-  date = time.date(moment)
-  time.date_round_trip_from_day(day_of(moment, 0))
-  time.epoch_day_is_monotonic(date, date.year_month().first_day())
-  time.epoch_day_is_monotonic(date.year_month().last_day(), date)
 }

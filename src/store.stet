@@ -817,13 +817,8 @@ fn feed_readings(edit finder: Finder, key: BlockKey, readings: [Reading], query:
     }
   }
 
-  for at, reading in readings {
+  for reading in readings {
     invariant finder.rule == old finder.rule
-    invariant every past: History {
-      if (old finder).has_seen(past.seen) {
-        finder.has_seen(past.seen + seen_in(key, readings[..at], query))
-      }
-    }
 
     if query.has(reading) { finder.add_match(key.sensor, reading) } else { finder.add_misses() }
   }

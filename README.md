@@ -35,7 +35,8 @@ roof,2024-07,00000003.block,19,38.5
 | `create` | Makes an empty store |
 | `add [FILE]` | Adds `sensor,time,value` lines, in any order, from a file or standard input |
 | `correct [FILE]` | Replaces the values of readings that are there, from the same kind of lines |
-| `search` | Prints the readings from `--min` to `--max`, both included and both optional, by sensor and then time. `--sensor NAME` keeps to one sensor, `--scan` ignores the summaries, and `--stats` says how many blocks were read |
+| `search` | Prints the readings from `--min` to `--max`, both included and both optional, by sensor and then time. `--sensor NAME` keeps to one sensor, `--scan` ignores the summaries, and `--stats` says how many blocks were read. It can also keep to a period or a season, as below |
+| `spells` | Prints the unbroken runs of the readings that a search would, as below |
 | `rebuild` | Rechecks every block, and gives it an exact summary |
 | `blocks` | Lists each block's file and bounds, which are blank if it has no usable summary |
 | `salvage FILE` | Prints the readings in one block's file, as a search would, and changes nothing. If FILE can't be read as a whole block, it prints nothing and exits with 3 |
@@ -53,6 +54,50 @@ came: if the program that feeds `add` dies after the `3` of `38.5`, then 3 is sa
 With 10 million hourly readings in 15,000 blocks (150 MB, in the disk cache), adding them all took
 3 s and 480 MB of memory. A search for hot hours read 250 blocks in 0.03 s, against 0.25 s for a
 scan. A write holds its input and the blocks that it changes in memory, and a search its results.
+
+## Periods, seasons and spells
+This finds the summer heat waves of a site at -08:00: three or more days in a row that reach 35.
+
+```console
+$ readings site create
+$ readings site add <<END
+roof,2024-06-30T15:00:00-08:00,36
+roof,2024-07-01T04:00:00-08:00,19
+roof,2024-07-01T17:00:00-08:00,38.5
+roof,2024-07-02T14:00:00-08:00,35
+roof,2024-07-04T14:00:00-08:00,39
+END
+saved 5 readings
+$ readings site spells --min 35 --days --at-least 3 --months 6,7,8 --offset -08:00
+sensor,start,end,length,low,high
+roof,2024-06-30,2024-07-02,3,35,38.5
+```
+
+`spells` takes all of `search`'s options, including these. A reading has to meet every limit given.
+
+| Option | What it does |
+|-|-|
+| `--from WHEN`, `--until WHEN` | Keep to a period, which includes `--from` and not `--until`. WHEN is a time as in the input, or a date such as `2024-07-01` for that day's start. `--from` has to be the earlier |
+| `--months 12,1,2` | Keeps to those months of every year |
+| `--offset -08:00` | Gives the site's fixed offset from UTC, which decides where days and months begin. The default is UTC. Times still print in UTC, and blocks stay UTC months |
+
+A block is opened only if some moment of its month meets all of these limits, even with `--scan`.
+
+A match is a reading that the search would print, and a spell is an unbroken run of one sensor's
+matches. Spells print by sensor and then start, with the first and last match's times, the number of
+matches, and their lowest and highest values. Any stored reading that isn't a match breaks a run,
+even in a block that isn't opened. A month that was given up or never written is just time without
+readings, and `--from` and `--until` cut a spell short.
+
+| Option | What it does |
+|-|-|
+| `--gap 90m` | More than this between two matches also breaks a run. It's a whole number of `s`, `m`, `h` or `d`, and `1h` by default |
+| `--days` | Finds runs of consecutive days that each have a match, so cool nights break nothing. `start` and `end` are dates, and `length` counts days. It can't be used with `--gap` |
+| `--at-least N` | Prints only the spells whose length is N or more |
+
+`spells` waits, warns, gives `--stats` and fails as a search does. With 11 million readings, finding
+heat waves took 0.02 s, and spells of every reading 0.4 s. It holds one block and its spells in
+memory, even those that `--at-least` leaves out: 11 million spells took 5 s and 850 MB.
 
 ## The files
 - `N.block` is one version of one block, and never changes. A write makes new files and syncs them.
@@ -74,7 +119,8 @@ A damaged block or catalog is noticed, but can't be repaired. It's best to back 
 whole folder.
 
 **If a block is damaged,** a search that has to open it prints nothing and names its file. One whose
-range the block's summary rules out succeeds. If you have no backup of that file:
+range the block's summary rules out succeeds, as does one for other times. If you have no backup of
+that file:
 1. Run `readings db give-up roof 2024-07`. The file goes to db/set-aside, and the month is as if it
    had never been written. If that's interrupted, the block is given up or is still damaged.
 2. Add the month's readings again, if you have them.
@@ -109,9 +155,22 @@ sets it aside. So a file that differs only in its values is lost: `salvage` it f
 **Searches**
 - A search goes through every block in the catalog, by sensor and then time, and gives exactly what
   reading each would. That assumes only that the summaries' file has no false record of the block's
-  current version with a good checksum, and `--scan` doesn't even assume that.
+  current version with a good checksum, and `--scan` doesn't even assume that. With a period or a
+  season, it also assumes that each block's readings are in its month, which is where a write puts
+  them.
+- It opens a block just when it's the right sensor's, some moment of its month meets all of the time
+  limits, and no summary that it read rules it out. Days and months begin at the site's midnight.
 - It fails just when it can't get the lock, the catalog or a block that it opens, and so never over
   the summaries. It prints the header and then each block's lines, or nothing if the search failed.
+
+**Spells**
+- Of all the matches that reading every block would give, each is in exactly one spell. No spell has
+  a break inside it, two spells meet only at a break, and each has its matches' sensor, ends, count,
+  low and high. That assumes what a search does, and that no block is empty.
+- `spells` chooses the blocks to open by the same rule as a search, fails for the same reasons, and
+  changes no file.
+- It prints the header and a line for each spell whose length reaches `--at-least`, or nothing if it
+  couldn't read the store. Working out a length in days is only tested.
 
 **Summaries**
 - Whatever the file's bytes are, a block gets bounds only from a record that has a good checksum and
@@ -141,7 +200,7 @@ sets it aside. So a file that differs only in its values is lost: `salvage` it f
 **Files**
 - The calls that read and change the catalog, the blocks and the summaries can't be made without a
   lock, apart from reading a block by its path. Each operation but `salvage` locks its store once,
-  and only a search or a list shares the lock.
+  and only a search, `spells` or a list shares the lock.
 - A catalog, a block and each summary record decode to what was encoded.
 - Only `create`, a write, a rebuild or a give-up changes the store's files, and `create` saves a new
   catalog only if it found none and the folder was empty. A catalog is only ever replaced in one step.
@@ -149,7 +208,7 @@ sets it aside. So a file that differs only in its values is lost: `salvage` it f
 **Where the proofs stop.** Each is about one command's calls, and knows nothing of the disk. That a
 later command reads what an earlier one wrote, and so that no record ever becomes false, rests on
 the disk, the lock and the checksums. The proofs begin at parsed options and rows, and end where a
-block's matches are handed over to be written as CSV.
+block's matches or a spell are handed over to be written as CSV.
 
 ## What's checked as it runs
 Every checksum, on each read. They catch accidents, and not deliberate forgery. A block's readings
@@ -166,11 +225,14 @@ are also checked to be in order, and a catalog's numbers to be ones that it has 
 - That a file whose number was replaced really is the replaced version, after catalogs have been
   swapped back and forth. "Recovering from damage" says where that can't be told.
 - That the other blocks' summaries are still found after a give-up.
-- That a checksum notices damage, that an undamaged store can be read, and that a search does skip
-  the blocks that it could.
+- That a checksum notices damage, that an undamaged store can be read, that no write makes an empty
+  block, and that a search does find the summaries that let it skip blocks.
+- Searches with periods and seasons, and spells, against a plain table, with summaries that are exact,
+  wide, missing or damaged. The days just outside the years 0 to 9999 have tests of their own.
 - The command line, splitting the input into lines, reading and printing CSV, naming the files, and
   the messages, counts and exit codes.
 - The whole store and its bounds against a plain table, through generated histories of writes,
   crashes and damage. They have times from the years 0 to 9999, the last microsecond of a month,
   fractions, the largest values, and searches with open ends, `--sensor` and `--scan`.
-- Twenty years of hourly readings from 1960, through the built program, against awk.
+- Twenty years of hourly readings from 1960, and their spells and heat waves, through the built
+  program, against awk.

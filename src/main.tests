@@ -1,5 +1,4 @@
 // These tests run the real main on a simulated machine.
-import arrays
 import server/scenarios {
   CommandResult, check_all_or_nothing, check_concurrent, power_loss, read_file_bytes, remove_file,
   run_command, start_command, write_file,
@@ -724,11 +723,14 @@ type Questions = List<Question> where 1 <= it.size <= 4
 // Few drawn questions have a gap that spans a whole block which isn't opened.
 const long_gaps: List<Question> = [
   Question { min: 3, gap: 3 },
-  Question {
-    gap: 3,
-    months_left_out: arrays.map([1, 2, 3, 4, 5, 6, 7, 8, 9, 10, 11, 12], n => n == 12),
-  },
+  Question { gap: 3, months_left_out: only_december() },
 ]
+
+fn only_december() -> [Bool; 12] {
+  var months = [false; 12]
+  months[11] = true
+  months
+}
 
 fn slot_time(slot: Int) -> Moment {
   (time.parse("{midnights[slot / 5]}T00:00:00Z") else panic("that's a time")) + nudges[slot % 5]

@@ -6,11 +6,14 @@ None.
 ## Rules that must always hold
 1. A search gives me exactly the readings that reading every block would, for any period or season,
    and `spells` exactly the spells, even when summaries are wide, missing or damaged.
-2. Once I'm told that a write is saved, no kill or power cut takes it away.
-3. A write that's refused or interrupted is there whole or not at all.
+2. Once I'm told that a write is saved, no kill or power cut takes it away. Once `removed` is
+   printed, none brings those readings back.
+3. A write (an `add`, a `correct` or a `remove`) that's refused or interrupted is there whole or not
+   at all.
 4. Adding never changes a reading that I already have, and correcting changes only those that I name.
-5. Adding and correcting only widen a block's bounds. They narrow only after the block is safely on
-   disk and all of it has been read back and checked.
+   Removing takes out just the readings that I name, by sensor, time and value, and changes no other.
+5. A write only widens a block's bounds. They narrow only after the block is safely on disk and all
+   of it has been read back and checked.
 6. A missing or damaged summary costs me time and never a reading: its block is scanned until I
    rebuild.
 7. No command destroys a block's file, unless a saved write has replaced it or that same command has
@@ -25,12 +28,16 @@ None.
 11. `spells` changes no file, and opens only the blocks that the same search would. Neither opens a
     block unless some moment of its month meets `--from`, `--until` and `--months` together.
 12. Every block has at least one reading, and all of them are in its month. That's how a block that
-    isn't opened is known to break a spell, or to be outside a period.
+    isn't opened is known to break a spell, or to be outside a period. So a block leaves the store
+    with its last reading.
 
 ## Other rules
 - A reading is known by its sensor and time. Adding one again with the same value does nothing, and
-  with another value is refused. Correcting one that isn't there is refused. Only `give-up` takes
-  readings out.
+  with another value is refused. Correcting one that isn't there is refused. Only `remove` and
+  `give-up` take readings out.
+- `remove` compares every line with the store as it is when its turn comes. So two lines with
+  different values for one time are refused, in either order, unless that time has no reading.
+- A refused `remove` says `nothing was saved`, as `add` does.
 - If one input corrects a reading twice, the later line wins.
 - `saved N readings` counts the input's readings, including those that changed nothing.
 - A time is RFC 3339, with its offset. It's kept to the microsecond and printed in UTC, and a block's

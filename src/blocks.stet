@@ -11,7 +11,10 @@ pub type Block { pub readonly readings: List<Reading> = [] }
 
 pub Block is Bytes
 
-pub type Refusal = two_values(kept: Reading, offered: Reading) | nothing_to_correct(Moment)
+pub type Refusal =
+  | two_values(kept: Reading, offered: Reading)
+  | nothing_to_correct(Moment)
+  | other_value(kept: Reading, named: Reading)
 
 pub fn is_sensor_name(name: Str) -> Bool {
   not name.is_empty() and name.chars.all(c => not c.is_unsafe_to_print())
@@ -75,4 +78,24 @@ pub fn Block.correct(edit self, correction: Reading) {
   }
 
   @readings[at] = correction
+}
+
+// Returns this block without the named readings, which may come in any order. A time that has no
+// reading is no mistake, so that an interrupted command can simply be run again.
+pub fn Block.without(self, named: [Reading]) -> Block {
+  var is_named = List.filled(@readings.size, false)
+  for reading in named {
+    at = @readings.partition_point(kept => kept.time < reading.time)
+    if @readings.get(at) is some(kept) and kept.time == reading.time {
+      if kept != reading { fail Refusal.other_value(kept, reading) }
+      is_named[at] = true
+    }
+  }
+
+  var readings = List<Reading>()
+  for at, reading in @readings {
+    if not is_named[at] { readings.push(reading) }
+  }
+
+  Block { readings }
 }

@@ -22,3 +22,17 @@ test "a correction changes one reading, which has to be there" {
   expect block.correct(at(each(0, 2, 6), 1)) fails :nothing_to_correct(_)
   expect block.readings == [at(1, 10), at(3, 31), at(5, 50)]
 }
+
+test "a removal takes out the named readings, and passes over repeats and absent times" {
+  block = Block.empty().with_added([at(1, 10), at(3, 10), at(5, 50)])
+  expect block.without([at(5, 50), at(1, 10), at(5, 50)]).readings == [at(3, 10)]
+  expect block.without([at(0, 10), at(2, 10), at(2, 11), at(6, 50)]) == block
+  expect block.without(block.readings) == Block.empty()
+}
+
+test "a removal can't name another value, even beside the right one" {
+  block = Block.empty().with_added([at(1, 10)])
+  expect block.without([at(1, 10.000001)]) fails :other_value(_, _)
+  expect block.without([at(1, 10), at(1, 11)]) fails :other_value(_, _)
+  expect block.without([at(1, 11), at(1, 10)]) fails :other_value(_, _)
+}

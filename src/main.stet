@@ -368,6 +368,10 @@ fn describe_refusal(refused: store.Refused) -> Text {
       "{refused.sensor} would have both {values} at {rows.time_text(kept.time)}"
     }
     :nothing_to_correct(time) => "{refused.sensor} has no reading at {rows.time_text(time)}"
+    :other_value(kept, named) => {
+      values = "{rows.value_text(kept.value)} and not {rows.value_text(named.value)}"
+      "{refused.sensor} has {values} at {rows.time_text(kept.time)}"
+    }
   }
 }
 

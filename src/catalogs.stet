@@ -17,6 +17,7 @@ pub type Catalog {
   pub readonly versions: Map<BlockKey, Version> = Map(),
   pub readonly next_number: Size = 1,
   pub readonly given_up: Set<Size> = Set(),  // numbers that went out of use with no replacement
+  pub readonly emptied_count: Size = 0,      // how many blocks have left with their last reading
 }
   // So a new file never replaces one that's in use.
   claim every _, version in @versions { version.number < @next_number }
@@ -71,6 +72,12 @@ pub fn Catalog.put(edit self, key: BlockKey, file: [u8]) -> Version {
   @next_number += 1
   @versions[key] = version
   version
+}
+
+// Takes out a block that has no readings left. Its version counts as replaced.
+pub fn Catalog.drop_emptied(edit self, key: BlockKey) {
+  @versions.swap_remove(key)
+  @emptied_count += 1
 }
 
 // Takes a block out, as if it had never been written. Its number is never given out again.

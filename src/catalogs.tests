@@ -67,4 +67,13 @@ test "a catalog that was saved before blocks could be given up still opens" {
   catalog = Catalog.decode(codec.from_hex(hex) else panic("that's hex")) else panic("it's refused")
   expect catalog.entries().map(entry => "{entry.key.month}") == ["2024-01", "2024-07"]
   expect catalog.next_number == 3 and catalog.given_up.is_empty()
+  expect catalog.emptied_count == 0
+}
+
+test "an emptied block's number counts as replaced, and isn't given out again" {
+  var catalog = sample().0
+  roof = catalog.entries()[0].key
+  catalog.drop_emptied(roof)
+  expect catalog.entries().is_empty() and catalog.accounts_for(1)
+  expect catalog.put(roof, "a").number == 2
 }

@@ -79,9 +79,9 @@ pub fn after_write(
   after
 }
 
-// A block has at most one record. Those that were given up count, so an older catalog's file fits.
+// A block has at most one record. Those that have left count, so an older catalog's file fits.
 pub fn max_file_size(catalog: Catalog) -> Int {
-  (catalog.versions.size + catalog.given_up.size) * record_size
+  (catalog.versions.size + catalog.given_up.size + catalog.emptied_count) * record_size
 }
 
 // Ties each summary to the version that its block has in the catalog.

@@ -60,3 +60,10 @@ test "the summary of another version of a block isn't used" {
   // Here the numbers are the same as in the file, but the contents aren't.
   expect decode(file, catalog_of(["b", "a"])).is_empty()
 }
+
+test "a file from before a block was emptied still gives the others their summaries" {
+  var catalog = catalog_of(["a", "b", "c"])
+  file = encode(all_mild(["a", "b", "c"]), catalog)
+  catalog.drop_emptied(key("a"))
+  expect decode(file.first_items(max_file_size(catalog)), catalog) == all_mild(["b", "c"])
+}

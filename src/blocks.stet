@@ -80,6 +80,18 @@ pub fn Block.correct(edit self, correction: Reading) {
   @readings[at] = correction
 }
 
+pub spec fn has_other_value(block: Block, named: [Reading]) -> Bool {
+  any reading in named {
+    any kept in block.readings { kept.time == reading.time and kept.value != reading.value }
+  }
+}
+
+// Just the named readings are gone, and no other is lost, changed or made up.
+pub spec fn is_left(now: Block, was: Block, named: [Reading]) -> Bool {
+  (every reading in was.readings { named.has(reading) or now.readings.has(reading) })
+    and every reading in now.readings { was.readings.has(reading) and not named.has(reading) }
+}
+
 // Returns this block without the named readings, which may come in any order. A time that has no
 // reading is no mistake, so that an interrupted command can simply be run again.
 pub fn Block.without(self, named: [Reading]) -> Block {

@@ -19,7 +19,7 @@ pub type Batch { by_block: Map<BlockKey, List<Reading>> = Map() }
     every reading in readings { key == BlockKey.of(key.sensor, reading.time) }
   }
 
-pub type Action = add | correct
+pub type Action = add | correct | remove
 
 pub data Refused { sensor: Text, reason: blocks.Refusal }
 
@@ -51,7 +51,7 @@ pub data Rebuilt { count: Int, unchecked: List<Unchecked> }
 // Why a block wasn't given up.
 pub type NotGivenUp = absent(BlockKey) | sound(BlockKey)
 
-// The new contents of blocks, which haven't been written yet.
+// The new contents of blocks, which haven't been written yet. An empty one leaves the store.
 type Drafts = Map<BlockKey, Block>
 
 // The batch's readings for one block, in the order that they were pushed.
@@ -110,7 +110,8 @@ pub fn create(path: Path) {
 }
 
 // Makes all of the batch's changes or none of them. They're safely on disk if this returns.
-pub fn write(path: Path, action: Action, batch: Batch) {
+// Returns how many readings it took out.
+pub fn write(path: Path, action: Action, batch: Batch) -> ignorable Int {
   claim is_locked_once(path, shared: false)
   claim succeeds == (folder.save_catalog returned _)
 
@@ -185,7 +186,7 @@ pub fn write(path: Path, action: Action, batch: Batch) {
 
   store = folder.lock(path, shared: false)
   before = folder.read_catalog(store)
-  drafts = draft_blocks(store, before, action, batch)
+  (drafts, removed_count) = draft_blocks(store, before, action, batch)
 
   set_aside_strays(store, find_strays(store, before))
   after = write_drafts(store, before, drafts)
@@ -198,6 +199,7 @@ pub fn write(path: Path, action: Action, batch: Batch) {
   remove_replaced(store, after) catch e { warn("old blocks weren't removed", e) }
   widened = summaries.after_write(folder.read_summaries(store, before), before, drafts)
   folder.save_summaries(store, after, widened) catch e { warn("the summaries weren't saved", e) }
+  removed_count
 }
 
 // In `saved`, the block holds what the action makes of the block that `found` had.
@@ -262,24 +264,25 @@ spec fn was_found(catalog: Catalog, key: BlockKey, block: Block) -> Bool {
   }
 }
 
-// Works out the new contents of each block that the batch changes.
-fn draft_blocks(store: Locked, catalog: Catalog, action: Action, batch: Batch) -> Drafts {
+// Works out the new contents of each block that the batch changes, and how many readings they lose.
+fn draft_blocks(store: Locked, catalog: Catalog, action: Action, batch: Batch) -> (Drafts, Int) {
   // A block only goes without a draft if the batch would leave it as it is.
   claim if succeeds {
     every key, readings in batch.by_block {
       any was: Block {
-        was_found(catalog, key, was) and is_applied(action, readings, was, result.get(key) else was)
+        was_found(catalog, key, was)
+          and is_applied(action, readings, was, result.0.get(key) else was)
       }
     }
   }
 
   claim if succeeds {
-    every key, _ in result { batch.by_block.has(key) }
+    every key, _ in result.0 { batch.by_block.has(key) }
   }
 
   claim if fails Refused(_) { has_refusable_block(action, batch, catalog) }
 
-  var drafts = Drafts()
+  var drafts = Drafts(), removed_count = 0
   for key, readings in batch.by_block {
     invariant every done, given in batch.by_block {
       _rest.has(done) or any had: Block {
@@ -298,10 +301,11 @@ fn draft_blocks(store: Locked, catalog: Catalog, action: Action, batch: Batch) -
       fail Refused { sensor: key.sensor, reason }
     }
 
+    if action is :remove { removed_count += was.readings.size - block.readings.size }
     if block != was { drafts[key] = block }
   }
 
-  drafts
+  (drafts, removed_count)
 }
 
 // `now` is what the action should make of the block `was`.
@@ -315,6 +319,7 @@ spec fn is_applied(action: Action, readings: [Reading], was: Block, now: Block) 
     :correct => (every correction in readings { has_time(was, correction.time) })
       and now.readings.size == was.readings.size
       and (every i, reading in was.readings { now.readings[i] == corrected(reading, readings) })
+    :remove => not blocks.has_other_value(was, readings) and blocks.is_left(now, was, readings)
   }
 }
 
@@ -337,6 +342,7 @@ spec fn is_refusable(action: Action, readings: [Reading], was: Block) -> Bool {
       any b in was.readings + readings { a.time == b.time and a != b }
     }
     :correct => any correction in readings { not has_time(was, correction.time) }
+    :remove => blocks.has_other_value(was, readings)
   }
 }
 
@@ -359,6 +365,7 @@ fn apply(was: Block, action: Action, readings: [Reading]) -> Block {
 
       block
     }
+    :remove => was.without(readings)
   }
 }
 
@@ -403,6 +410,11 @@ fn write_drafts(store: Locked, before: Catalog, drafts: Drafts) -> Catalog {
     for key, block in drafts {
       invariant catalog.next_number >= before.next_number
       invariant every number in made { number >= before.next_number }
+
+      if block.readings.is_empty() {
+        catalog.drop_emptied(key)
+        continue
+      }
 
       contents = catalogs.encode_block(key, block)
       version = catalog.put(key, contents)

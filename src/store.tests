@@ -66,6 +66,7 @@ test "a batch with one bad reading changes no file" {
   files = copy Fs.files
   expect write(db, :add, batch([(2, 5), (31, 21)])) fails Refused { .. }
   expect write(db, :correct, batch([(0, 5), (90, 21)])) fails Refused { .. }
+  expect write(db, :remove, batch([(0, 1), (31, 21)])) fails Refused { .. }
   expect Fs.files == files
 }
 
@@ -301,6 +302,30 @@ test "a file that's put back after its block was given up is set aside" {
   io.copy_file("backup", "db/00000001.block")
   if each(true, false) { write(db, :add, batch([(31, 5)])) } else { _ = rebuild(db) }
   expect io.read("db/set-aside/00000001.block") == io.read("backup")
+}
+
+test "a removal counts what it took out, and leaves narrowing to a rebuild" {
+  fill_store()
+  expect write(db, :remove, batch([(1, 9), (1, 9), (2, 9), (90, 9)])) == 1
+  expect values() == [1, 20, 30] and all_bounds() == [(1, 9), (20, 20), (30, 30)]
+  _ = rebuild(db)
+  expect all_bounds() == [(1, 1), (20, 20), (30, 30)]
+}
+
+test "a block leaves with its last reading, and its month can start afresh" {
+  fill_store()
+  expect write(db, :remove, batch([(31, 20)])) == 1
+  expect block_files() == [2, 3] and all_bounds() == [(1, 9), (30, 30)]
+  write(db, :add, batch([(31, 5)]))
+  expect all_bounds() == [(1, 9), (5, 5), (30, 30)] and not io.exists("db/set-aside")
+}
+
+test "the other blocks keep their summaries if a removal can't save them" {
+  fill_store()
+  Fs.denied = ["db/summaries"]
+  write(db, :remove, batch([(31, 20)]))
+  Fs.denied = []
+  expect all_bounds() == [(1, 9), (30, 30)]
 }
 
 // Holds the store as a run of slow searches would, one straight after another, for ten seconds.

@@ -20,6 +20,7 @@ type Command =
   | create  // make an empty store
   | add(file: cli.File?)  // add sensor,time,value lines, from a file or standard input
   | correct(file: cli.File?)  // replace the values of readings, from the same kind of lines
+  | remove(file: cli.File?)  // take out readings, named by the same kind of lines
   | search(Search)  // print the readings whose values are in a range
   | spells(Search, Grouping)  // print the unbroken runs of the readings that a search would
   | rebuild  // recheck every block, and give it an exact summary
@@ -155,7 +156,11 @@ fn run(path: Path, command: Command) {
   }
 
   claim before store.write(_, action, _) {
-    if action is :add { command is :add(_) } else { command is :correct(_) }
+    match action {
+      :add => command is :add(_)
+      :correct => command is :correct(_)
+      :remove => command is :remove(_)
+    }
   }
 
   claim before search(from, options) { from == path and command == :search(options) }
@@ -179,6 +184,7 @@ fn run(path: Path, command: Command) {
     :create => store.create(path)
     :add(file) => write(path, :add, read_batch(file))
     :correct(file) => write(path, :correct, read_batch(file))
+    :remove(file) => write(path, :remove, read_batch(file))
     :search(options) => search(path, options)
     :spells(options, grouping) => list_spells(path, options, grouping)
     :rebuild => rebuild(path)
@@ -196,7 +202,7 @@ spec fn parsed_for(key: BlockKey, calls: [CallOf<rows.parse>]) -> [Reading] {
   })
 }
 
-// All of the input is read before the store is locked, so a search can be piped into a correction.
+// All of the input is read before the store is locked, so a search can be piped into a write.
 fn read_batch(file: cli.File?) -> Batch {
   // Every row that's read goes into the batch, and nothing else does.
   claim if succeeds {
@@ -223,8 +229,14 @@ fn read_batch(file: cli.File?) -> Batch {
 fn write(path: Path, action: Action, batch: Batch) {
   claim before Console.print(_) { store.write(path, action, batch) returned _ }
 
-  store.write(path, action, batch)
-  Console.print("saved {batch.size().with_noun("reading", "readings")}")
+  removed_count = store.write(path, action, batch)
+  (verb, count) = if action is :remove {
+    ("removed", removed_count)
+  } else {
+    ("saved", batch.size())
+  }
+
+  Console.print("{verb} {count.with_noun("reading", "readings")}")
 }
 
 // Nothing is printed until the search is over, so a failure can't leave a part that looks whole.

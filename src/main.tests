@@ -132,6 +132,7 @@ test "every command exits with 2 for a place that can't be a store" with scenari
       "create",
       "add",
       "correct",
+      "remove",
       "search",
       "spells",
       "rebuild",
@@ -477,6 +478,94 @@ test "a last line with no line ending is saved as it came" with scenarios {
     cut = "roof,2024-07-03T14:00:00Z,3"
     expect run_command("db add", input: cut) == saved_one
     expect run_command("db search --min 3 --max 3") == CommandResult { stdout: "{header}{cut}\n" }
+  })
+}
+
+// The next tests are about removing readings.
+const removed_none = CommandResult { stdout: "removed 0 readings\n" }
+const removed_one = CommandResult { stdout: "removed 1 reading\n" }
+const removed_two = CommandResult { stdout: "removed 2 readings\n" }
+
+const logged = """
+  roof,2024-01-05T03:00:00Z,-7.25
+  roof,2024-01-05T04:00:00Z,999.9
+  roof,2024-07-01T13:00:00Z,36
+  roof,2024-07-01T14:00:00Z,999.9
+  roof,2024-07-01T15:00:00Z,37
+  pier,2024-07-01T14:00:00Z,21
+  """
+
+const never_real = """
+  sensor,time,value
+  roof,2024-07-01T06:00:00-08:00,999.9
+  roof,2024-01-05T04:00:00Z,999.90
+  roof,2024-07-01T14:00:00Z,999.9
+  roof,2024-07-01T16:00:00Z,999.9
+  """
+
+test "removed readings are as if they had never been added" with scenarios {
+  scenarios.run(main, autostart: false, () => {
+    expect run_command("db create") == CommandResult {}
+    expect run_command("db add", input: "{logged}\n")
+      == CommandResult { stdout: "saved 6 readings\n" }
+    outdated = "roof,2024-01-05T04:00:00Z,999.9\nroof,2024-07-01T13:00:00Z,999.9\n"
+    expect run_command("db remove", input: outdated)
+      == failure(1, "nothing was saved: roof has 36 and not 999.9 at 2024-07-01T13:00:00Z")
+
+    expect run_command("db remove", input: "{never_real}\n") == removed_two
+    power_loss()
+    write_file("bad.csv", "{never_real}\n")
+    expect run_command("db remove bad.csv") == removed_none
+    expect run_command("db spells --min 35 --max 60 --gap 2h")
+      == spells_output(["roof,2024-07-01T13:00:00Z,2024-07-01T15:00:00Z,2,36,37"])
+    expect run_command("db correct", input: july)
+      == failure(1, "nothing was saved: roof has no reading at 2024-07-01T14:00:00Z")
+
+    cold = "roof,2024-01-05T04:00:00Z,-8\n"
+    hot = "roof,2024-07-01T13:00:00Z,36\nroof,2024-07-01T15:00:00Z,37\n"
+    expect run_command("db add", input: cold) == saved_one
+    expect run_command("db search")
+      == CommandResult { stdout: "{header}pier,2024-07-01T14:00:00Z,21\n{roof_january}{cold}{hot}" }
+  })
+}
+
+test "a search can be piped into a removal, even of everything" with scenarios {
+  with_two_months(() => {
+    expect run_command("db remove", input: run_command("db search --min 999").stdout)
+      == removed_none
+    expect run_command("db remove", input: run_command("db search").stdout) == removed_two
+    expect run_command("db search --stats")
+      == CommandResult { stdout: header, stderr: "read 0 of 0 blocks\n" }
+    expect run_command("db rebuild") == CommandResult { stdout: "rebuilt 0 summaries\n" }
+  })
+}
+
+test "a month whose readings were all removed breaks no spell" with scenarios {
+  with_hot_year(() => {
+    expect run_command("db remove", input: "pier,2024-02-10T12:00:00Z,20") == removed_one
+    expect run_command("db spells --sensor pier --min 35 --gap 90d")
+      == spells_output(["pier,2023-12-31T23:00:00Z,2024-05-01T12:00:00Z,4,35,38"])
+  })
+}
+
+test "a bad line or a damaged block stops all of a removal" with scenarios {
+  with_two_months(() => {
+    expect run_command("db remove", input: "{january}roof,3\n")
+      == failure(1, "nothing was saved: line 2: expected sensor,time,value")
+    expect run_command("db remove x") == failure(2, `"x": no such file or folder`)
+    write_file("db/00000002.block", "junk")
+    expect run_command("db remove", input: "{january}{july}")
+      == failure(3, "db/00000002.block (roof, 2024-07) is missing or damaged")
+    expect run_command("db remove", input: january) == removed_one
+  })
+}
+
+test "a removal sets aside a block that's newer than the catalog" with scenarios {
+  with_two_months(() => {
+    file = strand_august()
+    expect run_command("db remove", input: august)
+      == CommandResult { ..removed_none, stderr: moved_one }
+    expect contents("db/set-aside/00000003.block") == file
   })
 }
 

@@ -218,10 +218,11 @@ test "a reader that goes away ends the tool with 141" with scenarios {
 }
 
 // `more.csv` grows one block and starts another, and `fixes.csv` moves a value outside the bounds
-// of each of two blocks.
+// of each of two blocks. `bad.csv` shrinks one of those and empties the other.
 table Job | arguments: Str {
   add     | "db add more.csv"
   correct | "db correct fixes.csv"
+  remove  | "db remove bad.csv"
   rebuild | "db rebuild"
   search  | "db search --min 39"
 }
@@ -230,6 +231,7 @@ fn with_jobs(scene: fn()) {
   with_store(() => {
     write_file("more.csv", "roof,2024-07-02T14:00:00Z,40\nroof,2024-08-01T14:00:00Z,39\n")
     write_file("fixes.csv", "roof,2024-07-01T23:00:00Z,42\npier,2024-07-01T14:00:00Z,44\n")
+    write_file("bad.csv", "roof,2024-07-01T23:00:00Z,19\n{pier_july}")
     scene()
   })
 }
@@ -237,7 +239,7 @@ fn with_jobs(scene: fn()) {
 const searches: List<Text> = ["db search", "db search --min 39"]
 
 test "whatever fails, a write is there whole or not at all" with scenarios {
-  job = each(Job.add, Job.correct)
+  job = each(Job.add, Job.correct, Job.remove)
 
   // SPEC.md lets a crash leave summaries missing. The searches show that they never mislead.
   ignored_files: List<Text> = ["db/summaries"]

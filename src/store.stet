@@ -467,6 +467,7 @@ fn find_strays(store: Locked, catalog: Catalog) -> Set<Int> {
 
 // While an older catalog is back, it gives out numbers that this one has used and replaced. So a
 // leftover that's a whole block only counts as replaced if a later version has all of its times.
+// What an interrupted removal leaves can't be told from such a file, so that's set aside too.
 fn may_be_unreplaced(store: Locked, catalog: Catalog, number: Int) -> Bool {
   {
     leftover = folder.read_unvouched(folder.block_path(store.path, number))
@@ -485,6 +486,7 @@ fn set_aside_strays(store: Locked, strays: Set<Int>) {
 
   if strays.is_empty() { return }
 
+  // This also syncs the catalog. After a killed removal, the one on disk may still name a stray.
   folder.make_set_aside(store)
   var errors = List<io.Error>()
   for number in strays {

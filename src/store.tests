@@ -328,6 +328,39 @@ test "the other blocks keep their summaries if a removal can't save them" {
   expect all_bounds() == [(1, 9), (30, 30)]
 }
 
+test "an old version that an interrupted removal left is set aside, and never searched" {
+  fill_store()
+  had = files_in(db)
+  removal = batch([(31, 20), (1, 9)])
+  write(db, :remove, removal)
+  for name, file in had { io.save("db/{name}", file) }
+  expect values() == [1, 30]
+  if each(true, false) { expect write(db, :remove, removal) == 0 } else { _ = rebuild(db) }
+  expect values() == [1, 30] and block_files() == [3, 4]
+  expect io.list_names("db/set-aside") == ["00000001.block", "00000002.block"]
+}
+
+test "an old version isn't set aside while a power cut could bring its catalog back" {
+  fill_store()
+  (older, file) = (io.read("db/catalog"), io.read("db/00000001.block"))
+  removal = batch([(31, 20)])
+  write(db, :remove, removal)
+
+  // This is what a kill leaves between the catalog's rename and its sync.
+  if each(true, false) { io.make_folders("db/set-aside") }
+  io.rename("db/catalog", "db/newer")
+  io.save("db/00000001.block", file)
+  io.save("db/catalog", older)
+  io.rename("db/newer", "db/catalog", durable: false)
+
+  step = each(0..=24)
+  Disk.power_loss_after = step
+  count: Int? = write(db, :remove, removal) catch _ { none }
+  if step == 24 { expect count == 0 }
+  Disk.restart(each(0..8))
+  expect values() == [1, 9, 30] or (count is none and values() == [1, 9, 20, 30])
+}
+
 // Holds the store as a run of slow searches would, one straight after another, for ten seconds.
 fn keep_searching(start: Duration, length: Duration) {
   _ = tasks.sleep(start)

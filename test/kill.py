@@ -51,6 +51,19 @@ for value in range(1, 41):
         rebuilder.kill()
         rebuilder.wait()
 
+# A killed removal takes out all of its readings or none, and running it again finishes it.
+nothing = "sensor,time,value\n"
+for _ in range(20):
+    remover = start_write("remove", current)
+    time.sleep(random.uniform(0, write_time))
+    remover.kill()
+    acknowledged = remover.communicate()[0].startswith(b"removed")
+    found = run("search")
+    assert found == nothing or (found == rows(current) and not acknowledged), found
+    assert run("remove", "in.csv") == f"removed {0 if found == nothing else len(PLACES)} readings\n"
+    assert run("search") == nothing
+    run("add", "in.csv")
+
 # A rebuild removes all that the kills left behind, or sets it aside.
 run("rebuild")
 names = set(os.listdir("db")) - {"set-aside"}

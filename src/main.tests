@@ -827,6 +827,17 @@ fn slot_time(slot: Int) -> Moment {
   (time.parse("{midnights[slot / 5]}T00:00:00Z") else panic("that's a time")) + nudges[slot % 5]
 }
 
+fn stored_in(values: Table) -> List<Stored> {
+  var stored = List<Stored>()
+  for sensor, slots in values {
+    for slot, cell in slots {
+      if cell is some(value) { stored.push(Stored { sensor, time: slot_time(slot), value }) }
+    }
+  }
+
+  stored
+}
+
 fn stored_lines(readings: [Stored]) -> Text {
   readings.map(row => "s{row.sensor},{time.Timestamp.of(row.time)},{row.value}\n").join("")
 }
@@ -852,6 +863,8 @@ fn Question.search_options(self) -> Text {
   if @scan { options += " --scan" }
   options
 }
+
+fn Question.rule_option(self) -> Text { @gap.map(gap => "--gap {gaps[gap].0}") else "--days" }
 
 fn Question.matches(self, row: Stored) -> Bool {
   @min <= row.value <= @min + (@spread else 3)
@@ -915,17 +928,11 @@ test "searches and spells give what a plain table would, whatever the summaries 
   wear: Wear,
   questions: Questions,
 ) with scenarios {
-  var stored = List<Stored>()
-  for sensor, slots in values {
-    for slot, cell in slots {
-      if cell is some(value) { stored.push(Stored { sensor, time: slot_time(slot), value }) }
-    }
-  }
-
+  stored = stored_in(values)
   scenarios.run(main, autostart: false, () => {
     fill_worn_store(stored, wear)
     for question in questions + long_gaps {
-      rule = question.gap.map(gap => "--gap {gaps[gap].0}") else "--days"
+      rule = question.rule_option()
       at_least = question.extra_length.map(extra => " --at-least {extra + 1}") else ""
       searched = run_command("db search {question.search_options()}")
       grouped = run_command("db spells {question.search_options()} {rule}{at_least}")
@@ -940,6 +947,41 @@ test "searches and spells give what a plain table would, whatever the summaries 
       lines = question.runs(stored).filter_map(run => question.spell_line(run)).join("")
       expect searched == CommandResult { stdout: header + matches, stderr }
       expect grouped == CommandResult { stdout: spells_output([]).stdout + lines, stderr }
+    }
+  })
+}
+
+test "a store that had readings removed answers like one that never had them" (
+  values: Table,
+  first_unreal: Choice,
+  wear: Wear,
+  questions: Questions,
+) with scenarios {
+  stored = stored_in(values)
+  real = stored.filter(row => row.value < first_unreal)
+  scenarios.run(main, autostart: false, () => {
+    fill_worn_store(stored, wear)
+    unreal = run_command("db search --min {first_unreal}").stdout
+    count = (stored.size - real.size).with_noun("reading", "readings")
+    expect run_command("db remove", input: unreal + unreal)
+      == CommandResult { stdout: "removed {count}\n" }
+    expect run_command("clean create").exit_code == 0
+    expect run_command("clean add", input: stored_lines(real)).exit_code == 0
+
+    var commands: List<Text> = ["search"]
+    for question in questions + long_gaps {
+      commands.push("search {question.search_options()}")
+      commands.push("spells {question.search_options()} {question.rule_option()}")
+    }
+
+    for command in commands {
+      expect run_command("db {command}").stdout == run_command("clean {command}").stdout
+    }
+
+    // After a rebuild, it also reads as few blocks.
+    expect run_command("db rebuild").exit_code == 0
+    for command in commands {
+      expect run_command("db {command}") == run_command("clean {command}")
     }
   })
 }

@@ -478,7 +478,7 @@ type Changes = Int where 0 <= it <= 30
 type Place = (Sensor, Slot)
 type Model = Map<Place, Level>
 type Rows = List<(Place, Level)> where it.size <= 3
-type Work = add(Rows) | correct(Rows) | rebuild
+type Work = add(Rows) | correct(Rows) | remove(Rows) | remove_found(Question) | rebuild
 type Fault = no_fault | disk_error(after: Changes) | power_cut(after: Changes, seed: u8)
 type Damage = flip(u8) | cut(u8) | lose | go_back(u8)
 type Step = work(Work, Fault) | damage(Damage)
@@ -519,6 +519,10 @@ fn World.reading(self, slot: Slot, level: Level) -> Reading {
   Reading { time: moment, value: @value(level) }
 }
 
+fn Question.finds(self, sensor: Sensor, level: Level) -> Bool {
+  (@sensor?.name else sensor.name) == sensor.name and (@min else 0) <= level <= (@max else 6)
+}
+
 // Returns none if the work should be refused.
 fn model_after(model: Model, work: Work) -> Model? {
   var after = copy model
@@ -531,6 +535,12 @@ fn model_after(model: Model, work: Work) -> Model? {
       if not after.has(place) { return none }
       after[place] = level
     }
+    :remove(rows) => for (place, level) in rows {
+      if model.get(place) is some(had) and had != level { return none }
+      after.swap_remove(place)
+    }
+    :remove_found(question) =>
+      after.retain(((sensor, _), level) => not question.finds(sensor, level))
     :rebuild => {}
   }
 
@@ -540,12 +550,9 @@ fn model_after(model: Model, work: Work) -> Model? {
 fn model_search(world: World, model: Model, question: Question) -> List<(Text, Reading)> {
   var found = List<(Text, Reading)>()
   for sensor in [Sensor.pier, Sensor.roof] {
-    if question.sensor is some(asked) and asked.name != sensor.name { continue }
     for slot in 0..=3 {
       level = model.get((sensor, slot)) else continue
-      if (question.min else 0) <= level <= (question.max else 6) {
-        found.push((sensor.name, world.reading(slot, level)))
-      }
+      if question.finds(sensor, level) { found.push((sensor.name, world.reading(slot, level))) }
     }
   }
 
@@ -601,6 +608,13 @@ fn batch_of(world: World, rows: Rows) -> Batch {
   batch
 }
 
+// Few drawn rows name a reading that's there, but all of a search's do.
+fn batch_found(world: World, question: Question) -> Batch {
+  var batch = Batch.empty()
+  for (sensor, reading) in real_search(world, question) { batch.push(sensor, reading) }
+  batch
+}
+
 // Returns true if the work was acknowledged.
 fn attempt(world: World, work: Work, fault: Fault) -> Bool {
   if fault is :disk_error(after) { Fs.failing_changes = [after] }
@@ -610,6 +624,8 @@ fn attempt(world: World, work: Work, fault: Fault) -> Bool {
     match work {
       :add(rows) => write(db, :add, batch_of(world, rows))
       :correct(rows) => write(db, :correct, batch_of(world, rows))
+      :remove(rows) => write(db, :remove, batch_of(world, rows))
+      :remove_found(question) => write(db, :remove, batch_found(world, question))
       :rebuild => _ = rebuild(db)
     }
   } catch _ {
@@ -667,7 +683,7 @@ test "after any history, a search gives what a plain table would" (
       :damage(damage) => damage_summaries(damage, summary_files)
       :work(work, fault) => {
         wanted = model_after(model, work)
-        bounds_before = real_bounds()
+        var bounds_before = real_bounds()
         acknowledged = attempt(world, work, fault)
         if fault is :no_fault { expect acknowledged == (wanted is not none) }
         if acknowledged { possible.clear() }
@@ -683,6 +699,10 @@ test "after any history, a search gives what a plain table would" (
         if work is :rebuild {
           if acknowledged { expect real_bounds() == model_bounds(world, model) }
         } else if fault is not :power_cut(_, _) {
+          if work is :remove(_) | :remove_found(_) {
+            bounds_before.retain((block, _) => model_bounds(world, model).has(block))
+          }
+
           expect takes_in(real_bounds(), bounds_before)
           if fault is :no_fault {
             expect count_missing(real_bounds()) == count_missing(bounds_before)

@@ -750,7 +750,7 @@ fn is_torn_leftover(catalog: Catalog, name: Str, file: [u8]) -> Bool {
 
 fn expect_no_file_lost(world: World, start: Start, steps: [FileStep]) {
   _ = fill_to_start(world, start)
-  var backups = List<List<u8>>(), replaced = Set<List<u8>>()
+  var backups = List<List<u8>>(), replaced = Set<List<u8>>(), unsynced_moves = Set<Text>()
   for step in steps {
     backups.push(io.read("db/catalog"))
     match step {
@@ -766,7 +766,15 @@ fn expect_no_file_lost(world: World, start: Start, steps: [FileStep]) {
           expect has.get(name) == file or has_aside.values().has(file) or replaced.has(file)
         }
 
-        for name, file in had_aside { expect has_aside.get(name) == file }
+        for name, file in had_aside {
+          may_be_undone = fault is :power_cut(_, _) and unsynced_moves.has(name)
+          expect has_aside.get(name) == file or (may_be_undone and has.values().has(file))
+        }
+
+        if fault is :power_cut(_, _) { unsynced_moves = Set() }
+        if fault is :disk_error(_) {
+          unsynced_moves.extend(has_aside.keys().filter(name => not had_aside.has(name)))
+        }
       }
     }
   }
@@ -778,6 +786,18 @@ test "however a command ends, a block's file is only destroyed once a saved writ
   steps: FileSteps,
 ) {
   expect_no_file_lost(world, start, steps)
+}
+
+test "a power cut may undo a move whose sync failed, but the file is then back where it was" {
+  first: Work = each(:correct([((:roof, 1), 2)]), :remove([((:roof, 1), 1)]))
+  start: Start = [0, 1, none, none, none, none, none, none]
+  expect_no_file_lost(World { era: :leap_day, scale: :millionths }, start, [
+    :work(first, :no_fault),
+    :restore(0),
+    :work(:add([]), :disk_error(2)),
+    :work(:add([]), :disk_error(2)),
+    :work(:rebuild, :power_cut(0, 0)),
+  ])
 }
 
 // Adds each row and then corrects it, so that most of them save something.

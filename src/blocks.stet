@@ -95,8 +95,15 @@ pub spec fn is_left(now: Block, was: Block, named: [Reading]) -> Bool {
 // Returns this block without the named readings, which may come in any order. A time that has no
 // reading is no mistake, so that an interrupted command can simply be run again.
 pub fn Block.without(self, named: [Reading]) -> Block {
+  claim fails == has_other_value(self, named)
+  claim if succeeds { is_left(result, self, named) }
+
   var is_named = List.filled(@readings.size, false)
-  for reading in named {
+  for done, reading in named {
+    invariant is_named.size == @readings.size
+    invariant every i, kept in @readings { is_named[i] == named[..done].has(kept) }
+    invariant not has_other_value(self, named[..done])
+
     at = @readings.partition_point(kept => kept.time < reading.time)
     if @readings.get(at) is some(kept) and kept.time == reading.time {
       if kept != reading { fail Refusal.other_value(kept, reading) }
@@ -106,6 +113,9 @@ pub fn Block.without(self, named: [Reading]) -> Block {
 
   var readings = List<Reading>()
   for at, reading in @readings {
+    invariant every i in 0..at { is_named[i] or readings.has(@readings[i]) }
+    invariant every kept in readings { @readings[..at].has(kept) and not named.has(kept) }
+
     if not is_named[at] { readings.push(reading) }
   }
 

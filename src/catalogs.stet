@@ -76,6 +76,11 @@ pub fn Catalog.put(edit self, key: BlockKey, file: [u8]) -> Version {
 
 // Takes out a block that has no readings left. Its version counts as replaced.
 pub fn Catalog.drop_emptied(edit self, key: BlockKey) {
+  claim not @versions.has(key) and @next_number == old @next_number
+  claim every other: BlockKey {
+    other == key or @versions.get(other) == (old @versions).get(other)
+  }
+
   @versions.swap_remove(key)
   @emptied_count += 1
 }

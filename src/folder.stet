@@ -258,7 +258,12 @@ pub fn remove_block(store: Locked, number: Int) {
 pub fn set_aside_path(store: Path) -> Path { "{store}/set-aside" }
 
 // Call this before `set_aside`, or a power cut could take the folder and all that's in it.
-pub fn make_set_aside(store: Locked) { io.make_folders(set_aside_path(store.path)) }
+// It syncs the store's folder, and so the catalog's name, even if set-aside was there already.
+pub fn make_set_aside(store: Locked) {
+  claim if succeeds { io.make_folders(set_aside_path(store.path), true) returned _ }
+
+  io.make_folders(set_aside_path(store.path))
+}
 
 // Moves a block's file out of the store. A power cut may bring it back until `sync_set_aside`.
 // An older catalog gives numbers out again, so a second N.block is named N-2.block, and so on.

@@ -127,8 +127,8 @@ pub fn write(path: Path, action: Action, batch: Batch) -> ignorable Int {
       and folder.set_aside never called
   }
 
-  // Each block that the batch has readings for is saved with them, and the others stay as they
-  // were.
+  // Each block that the batch has readings for is saved with the action applied, and never empty.
+  // The others stay as they were.
   claim before folder.save_catalog(_, saved) {
     any folder.read_catalog(_) returned found {
       (every key, readings in batch.by_block { is_stored(action, key, readings, found, saved) })
@@ -216,7 +216,7 @@ spec fn is_stored(
         is_applied(action, readings, was, was)
       } else {
         any now: Block {
-          was_written(saved, key, now) and is_applied(action, readings, was, now)
+          was_put(saved, key, now) and is_applied(action, readings, was, now)
         }
       }
   }
@@ -232,13 +232,15 @@ spec fn has_refusable_block(action: Action, batch: Batch, found: Catalog) -> Boo
 
 // Each summary was already recorded for this version of its block, or covers all that the version
 // holds. So if the old file had no false record, the new one has none, which a search relies on.
+// A block that has left the catalog gets no record.
 spec fn are_justified(path: Path, catalog: Catalog, saved: Summaries) -> Bool {
   every key, bounds in saved {
-    catalog.versions.get(key) is some(version)
-      and (folder.was_recorded(path, Record { version, bounds }) or any block: Block {
+    if catalog.versions.get(key) is some(version) {
+      folder.was_recorded(path, Record { version, bounds }) or any block: Block {
         (was_written(catalog, key, block) or was_found(catalog, key, block))
           and covers(bounds, block.readings)
-      })
+      }
+    }
   }
 }
 
@@ -377,6 +379,15 @@ spec fn was_written(catalog: Catalog, key: BlockKey, block: Block) -> Bool {
     }
 }
 
+// The catalog has a new file with this block, or else the block is empty and it has none.
+spec fn was_put(catalog: Catalog, key: BlockKey, block: Block) -> Bool {
+  if block.readings.is_empty() {
+    not catalog.versions.has(key)
+  } else {
+    was_written(catalog, key, block)
+  }
+}
+
 // Puts the drafts safely on disk, and returns the catalog that would commit them.
 fn write_drafts(store: Locked, before: Catalog, drafts: Drafts) -> Catalog {
   claim before folder.write_block(_, _, _) { folder.sync_blocks never called }
@@ -388,10 +399,12 @@ fn write_drafts(store: Locked, before: Catalog, drafts: Drafts) -> Catalog {
     }
   }
 
-  // Each draft becomes its block's version, and blocks with no draft stay as they were.
+  // Each draft becomes its block's version or takes it out, and blocks with no draft stay as they
+  // were.
   claim if succeeds {
     every key, block in drafts {
-      was_written(result, key, block) and result.versions.get(key) != before.versions.get(key)
+      was_put(result, key, block)
+        and (block.readings.is_empty() or result.versions.get(key) != before.versions.get(key))
     }
   }
 
@@ -410,6 +423,9 @@ fn write_drafts(store: Locked, before: Catalog, drafts: Drafts) -> Catalog {
     for key, block in drafts {
       invariant catalog.next_number >= before.next_number
       invariant every number in made { number >= before.next_number }
+      invariant every named, current in catalog.versions {
+        before.versions.get(named) == current or made.has(current.number)
+      }
 
       if block.readings.is_empty() {
         catalog.drop_emptied(key)
@@ -483,6 +499,7 @@ fn may_be_unreplaced(store: Locked, catalog: Catalog, number: Int) -> Bool {
 // Moves all the strays that it can, and fails if any is left.
 fn set_aside_strays(store: Locked, strays: Set<Int>) {
   claim if succeeds { folder.set_aside never failed }
+  claim before folder.set_aside(_, _) { folder.make_set_aside returned _ }
 
   if strays.is_empty() { return }
 

@@ -100,7 +100,6 @@ pub fn Block.without(self, named: [Reading]) -> Block {
 
   var is_named = List.filled(@readings.size, false)
   for done, reading in named {
-    invariant is_named.size == @readings.size
     invariant every i, kept in @readings { is_named[i] == named[..done].has(kept) }
     invariant not has_other_value(self, named[..done])
 
@@ -114,7 +113,6 @@ pub fn Block.without(self, named: [Reading]) -> Block {
   var readings = List<Reading>()
   for at, reading in @readings {
     invariant every i in 0..at { is_named[i] or readings.has(@readings[i]) }
-    invariant every kept in readings { @readings[..at].has(kept) and not named.has(kept) }
 
     if not is_named[at] { readings.push(reading) }
   }

@@ -63,7 +63,24 @@ for _ in before after; do
   "$PROGRAM" db rebuild
 done
 
-# One correction of every reading.
+# A logger's 999.9s, among real readings and in months of their own, leave no trace once removed.
+awk -F, -v OFS=, 'NR > 1 && NR % 500 == 0 {
+  sub(/:00Z/, ":30Z", $2)
+  print $1, $2, 999.9
+  print $1, "0" substr($2, 2, 7) "01T00:00:" substr($2, 9, 2) "Z", 999.9
+}' all.csv > unreal.csv
+"$PROGRAM" db add unreal.csv
+"$PROGRAM" db search --min 999 | "$PROGRAM" db remove > out
+tr -d , < out | grep -x "removed $(($(wc -l < unreal.csv))) readings"
+"$PROGRAM" db search | cmp - all.csv
+check_spells
+"$PROGRAM" db rebuild
+"$PROGRAM" db search --min 36 --stats 2>&1 > /dev/null | cmp - stats
+
+# One correction of every reading, and then one removal.
 awk -F, -v OFS=, 'NR > 1 { $3 = 1 } 1' all.csv > flat.csv
 "$PROGRAM" db correct flat.csv
 "$PROGRAM" db search --min 1 --max 1 | cmp - flat.csv
+"$PROGRAM" db remove flat.csv
+[ "$("$PROGRAM" db blocks)" = sensor,month,file,low,high ]
+[ "$(echo db/*)" = "db/catalog db/gate db/summaries" ]

@@ -35,6 +35,7 @@ roof,2024-07,00000003.block,19,38.5
 | `create` | Makes an empty store |
 | `add [FILE]` | Adds `sensor,time,value` lines, in any order, from a file or standard input |
 | `correct [FILE]` | Replaces the values of readings that are there, from the same kind of lines |
+| `remove [FILE]` | Takes out the readings that the same kind of lines name, as below |
 | `search` | Prints the readings from `--min` to `--max`, both included and both optional, by sensor and then time. `--sensor NAME` keeps to one sensor, `--scan` ignores the summaries, and `--stats` says how many blocks were read. It can also keep to a period or a season, as below |
 | `spells` | Prints the unbroken runs of the readings that a search would, as below |
 | `rebuild` | Rechecks every block, and gives it an exact summary |
@@ -42,11 +43,11 @@ roof,2024-07,00000003.block,19,38.5
 | `salvage FILE` | Prints the readings in one block's file, as a search would, and changes nothing. If FILE can't be read as a whole block, it prints nothing and exits with 3 |
 | `give-up SENSOR MONTH` | Takes a block that's missing, damaged or unreadable out of the store. MONTH is as `blocks` prints it, and a SENSOR that starts with `-` needs `--` before it. A block that's sound, or that the store doesn't have, is refused with 1 |
 
-An `add` or a `correct` saves all of its input or none, and `saved` means that it's on disk. If one
-is interrupted, run it again. The exit code is 1 if the input was refused, 2 for a mistake on the
-command line, and 3 if the disk failed or the store is damaged. It's 101 if `saved`, `rebuilt` or
-`gave up` couldn't be printed, though the work was done, 102 if memory ran out, and 141 for a closed
-pipe.
+A write (an `add`, a `correct` or a `remove`) saves all of its changes or none, and `saved` or
+`removed` means that they're on disk. If one is interrupted, run it again. The exit code is 1 if the
+input was refused, 2 for a mistake on the command line, and 3 if the disk failed or the store is
+damaged. It's 101 if `saved`, `removed`, `rebuilt` or `gave up` couldn't be printed, though the work
+was done, 102 if memory ran out, and 141 for a closed pipe.
 
 The input's last line needs no line ending. So input that's cut inside its last value is saved as it
 came: if the program that feeds `add` dies after the `3` of `38.5`, then 3 is saved.
@@ -54,6 +55,30 @@ came: if the program that feeds `add` dies after the `3` of `38.5`, then 3 is sa
 With 10 million hourly readings in 15,000 blocks (150 MB, in the disk cache), adding them all took
 3 s and 480 MB of memory. A search for hot hours read 250 blocks in 0.03 s, against 0.25 s for a
 scan. A write holds its input and the blocks that it changes in memory, and a search its results.
+
+## Removing readings
+This takes out the 999.9s that a logger wrote when it had no reading.
+
+```console
+$ echo roof,2024-01-05T04:00:00Z,999.9 | readings db add
+saved 1 reading
+$ readings db search --min 999 | readings db remove
+removed 1 reading
+$ readings db rebuild
+rebuilt 2 summaries
+```
+
+Each line takes out the reading with that sensor, time and value. Times and values are compared by
+what they mean, so 999.90 is 999.9.
+- If the store has another value at that sensor and time, the whole input is refused with 1. So an
+  old list can't take out a reading that you've since corrected.
+- A line whose sensor has no reading at that time does nothing, and nor does a repeated line. Neither
+  is counted.
+- A removed reading is as if it had never been added. A block leaves the store with its last reading.
+  Any other keeps its wide bounds, so run `rebuild` to have searches skip it again.
+
+With 11 million readings, that pipe took 1 s for 5,175 of them. Removing all the rest took 4 s and
+250 MB.
 
 ## Periods, seasons and spells
 This finds the summer heat waves of a site at -08:00: three or more days in a row that reach 35.
@@ -102,8 +127,8 @@ memory, even those that `--at-least` leaves out: 11 million spells took 5 s and 
 ## The files
 - `N.block` is one version of one block, and never changes. A write makes new files and syncs them.
 - `catalog` names each block's current file and its CRC-64. Replacing it is what commits a write.
-  It also lists the files that were given up. Older stores still open, but a build from before
-  `give-up` can't read a catalog that this one has saved.
+  It also lists the files that were given up, and counts the blocks that removals emptied. Older
+  stores still open, but a build from before `remove` can't read a catalog that this one has saved.
 - `summaries` is saved last. Each record has its own CRC-64, and names the version of the block that
   it describes. A block whose record is missing, damaged or out of date is scanned until a rebuild.
 - `gate` is an empty folder, which a waiting writer locks so that new searches can't keep it out.
@@ -125,6 +150,10 @@ that file:
    had never been written. If that's interrupted, the block is given up or is still damaged.
 2. Add the month's readings again, if you have them.
 
+**If a removal is interrupted just after it's saved,** its blocks' old files can be left behind. They
+have times that the store no longer does, so the next write or rebuild moves them to db/set-aside,
+and warns. The readings stay removed, unless you `salvage` those files and add them again.
+
 **If you've put back an older `catalog`,** searches go by the catalog that's there, even an old one.
 They leave out what was saved since, with no warning, and report a block that has changed since as
 missing. To get those readings back:
@@ -141,14 +170,17 @@ sets it aside. So a file that differs only in its values is lost: `salvage` it f
 
 ## What's proved
 **Writes**
-- `saved` is printed only after a catalog is saved that has the whole batch. Every row that was
-  parsed goes to the block of its sensor and month. That block either needed no change, or has a new
-  file whose bytes read back as the old block with the batch applied. Other blocks stay as they were.
+- `saved` or `removed` is printed only after a catalog is saved that has the whole batch. Every row
+  that was parsed goes to the block of its sensor and month. That block needed no change, or has a new
+  file whose bytes read back as the old block with the batch applied, or leaves the catalog if that
+  would be empty. Other blocks stay as they were.
 - Nothing is written if a line was refused, or if reading the input failed partway.
 - Adding loses, changes and invents no reading. Correcting changes just the readings that it names,
   and the later of two lines wins.
-- The store refuses a batch only if a time would have two values or has nothing to correct, and then
-  it has changed no file.
+- Removing takes out every reading that it names, and loses, changes and invents no other. It saves
+  nothing if any line's time had another value.
+- The store refuses a batch only if a time would have two values, has nothing to correct, or has
+  another value than the one to remove, and then it has changed no file.
 - A write replaces the catalog at most once, after each new block's file and the folder are synced.
   It removes no file between writing a block and committing it.
 
@@ -224,9 +256,12 @@ are also checked to be in order, and a catalog's numbers to be ones that it has 
   damage. One over 64 MiB is only read into memory once its contents are found to end where it does.
 - That a file whose number was replaced really is the replaced version, after catalogs have been
   swapped back and forth. "Recovering from damage" says where that can't be told.
-- That the other blocks' summaries are still found after a give-up.
-- That a checksum notices damage, that an undamaged store can be read, that no write makes an empty
-  block, and that a search does find the summaries that let it skip blocks.
+- That the other blocks' summaries are still found after a give-up, or a removal that empties a block
+  and can't save them.
+- That a store answers searches and spells after a removal like one that never had those readings,
+  and reads as few blocks once it's rebuilt.
+- That a checksum notices damage, that an undamaged store can be read, and that a search does find
+  the summaries that let it skip blocks.
 - Searches with periods and seasons, and spells, against a plain table, with summaries that are exact,
   wide, missing or damaged. The days just outside the years 0 to 9999 have tests of their own.
 - The command line, splitting the input into lines, reading and printing CSV, naming the files, and

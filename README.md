@@ -170,28 +170,31 @@ sets it aside. So a file that differs only in its values is lost: `salvage` it f
 
 ## What's proved
 **Writes**
-- `saved` or `removed` is printed only after a catalog is saved that has the whole batch. Every row
-  that was parsed goes to the block of its sensor and month. That block needed no change, or has a new
-  file whose bytes read back as the old block with the batch applied, or leaves the catalog if that
-  would be empty. Other blocks stay as they were.
-- Nothing is written if a line was refused, or if reading the input failed partway.
+- `saved` or `removed` is printed only after a catalog is saved that has the whole write. Every
+  reading goes to the block of its sensor and month. A block that changes gets a new file, which reads
+  back as the old block with those changes, or leaves the store if it's now empty. Other blocks stay
+  as they were.
+- Nothing is written if a line was refused, or if reading the input gave an error. If the program
+  that feeds a pipe dies, there's no error, and the input just looks finished.
 - Adding loses, changes and invents no reading. Correcting changes just the readings that it names,
   and the later of two lines wins.
 - Removing takes out every reading that it names, and loses, changes and invents no other. It saves
   nothing if any line's time had another value.
-- The store refuses a batch only if a time would have two values, has nothing to correct, or has
-  another value than the one to remove, and then it has changed no file.
+- The store refuses well-formed input only if a time would have two values, has nothing to correct,
+  or has another value than the one to remove, and then it has changed no file.
 - A write replaces the catalog at most once, after each new block's file and the folder are synced.
   It removes no file between writing a block and committing it.
 
 **Searches**
 - A search goes through every block in the catalog, by sensor and then time, and gives exactly what
-  reading each would. That assumes only that the summaries' file has no false record of the block's
-  current version with a good checksum, and `--scan` doesn't even assume that. With a period or a
-  season, it also assumes that each block's readings are in its month, which is where a write puts
-  them.
+  reading each would. That assumes that a summary is true if it has a good checksum and names its
+  block's current version. `--scan` doesn't need that. With a period or a season, it also assumes that
+  each block's readings are in its month, which is where a write puts them.
 - It opens a block just when it's the right sensor's, some moment of its month meets all of the time
-  limits, and no summary that it read rules it out. Days and months begin at the site's midnight.
+  limits, and the summary that was found for it, if any, doesn't rule it out. Finding the summaries
+  is only tested.
+- `--months` goes by the site's clock. That a date in `--from` or `--until` means the site's midnight
+  is only tested.
 - It fails just when it can't get the lock, the catalog or a block that it opens, and so never over
   the summaries. It prints the header and then each block's lines, or nothing if the search failed.
 
@@ -202,25 +205,29 @@ sets it aside. So a file that differs only in its values is lost: `salvage` it f
 - `spells` chooses the blocks to open by the same rule as a search, fails for the same reasons, and
   changes no file.
 - It prints the header and a line for each spell whose length reaches `--at-least`, or nothing if it
-  couldn't read the store. Working out a length in days is only tested.
+  couldn't read the store.
+- It's only tested that breaks go by the `--gap`, `--days` and `--offset` that you gave, and that a
+  length in days is right.
 
 **Summaries**
 - Whatever the file's bytes are, a block gets bounds only from a record that has a good checksum and
-  names its current version. Decoding finds such a record even if others are damaged.
-- Writes and rebuilds save no false record: each was there already for that version, or covers all
-  that the version holds.
+  names its current version. Damage to other records doesn't hide that one, as long as it keeps its
+  place in the file.
+- Writes and rebuilds add no false record: each that they save was there already for that version of
+  its block, or covers all that the version holds.
 - A write never narrows the bounds that it read, and gives none to an existing block that had none.
 - A rebuild syncs the blocks and the catalog before it reads any block. It gives each block that it
   can read its exact bounds, changes no other summary, and saves the catalog that it found. It
-  gives up only if it can't lock, sync or save the store or read its catalog. It has something to
-  report just when it couldn't read a block.
+  gives up only if it can't lock, sync or save the store or read its catalog. It counts as
+  incomplete just when it couldn't read a block.
 
 **Recovery**
-- A write or a rebuild removes a block's file only if the catalog that it has saved gave that number
-  out, no longer uses it and didn't give it up, or if the number is new and this write has just tried
-  to make the file.
+- A write or a rebuild deletes a block's file in only two cases, which both go by the file's number.
+  Either the catalog that it has saved once used that number, no longer does and didn't give it up,
+  or the number is new and this write has just tried to make the file.
 - They set aside no file that the catalog names, and a write makes no block if a move has failed.
-  A file is set aside only by a rename that can't replace another.
+  A file is set aside only by a rename that can't replace another. That they find every file that
+  should be set aside is only tested.
 - `give-up` moves a file or changes the catalog only if it tried to read that block and no read
   succeeded. It takes out no other block, moves no other file, removes none and saves no summaries.
 - `gave up` is printed only after any move is synced, and then a catalog without the block is saved.
@@ -239,8 +246,11 @@ sets it aside. So a file that differs only in its values is lost: `salvage` it f
 
 **Where the proofs stop.** Each is about one command's calls, and knows nothing of the disk. That a
 later command reads what an earlier one wrote, and so that no record ever becomes false, rests on
-the disk, the lock and the checksums. The proofs begin at parsed options and rows, and end where a
-block's matches or a spell are handed over to be written as CSV.
+the disk, the lock and the checksums. The proofs begin after the options and the input's lines are
+parsed, and end before matches and spells are written as CSV.
+
+They also assume that nothing else changes the store's folder while a command runs. Restoring a backup
+during a write or a rebuild can lose readings, as REVIEWS.md shows.
 
 ## What's checked as it runs
 Every checksum, on each read. They catch accidents, and not deliberate forgery. A block's readings

@@ -1,4 +1,5 @@
 // These tests run the real main on a simulated machine.
+import sim
 import server/scenarios {
   CommandResult, check_all_or_nothing, check_concurrent, power_loss, read_file_bytes, remove_file,
   run_command, start_command, write_file,
@@ -568,6 +569,87 @@ test "a removal sets aside a block that's newer than the catalog" with scenarios
     expect run_command("db remove", input: august)
       == CommandResult { ..removed_none, stderr: moved_one }
     expect contents("db/set-aside/00000003.block") == file
+  })
+}
+
+// The next tests are about restoring a store's folder.
+type Tree = Map<Text, List<u8>?>  // a folder below it has no contents
+
+fn tree(place: Path) -> Tree {
+  top = io.Folder.open_to_read(place)
+  var files = Tree()
+  for entry in top.walk(enter: _ => true) {
+    files[entry.name] = if entry.stat.kind is :file { top.read(entry.name) } else { none }
+  }
+
+  files
+}
+
+// The copy isn't synced, as after `cp -r`.
+fn copy_tree(from: Path, to: Path) {
+  io.make_folders(to, durable: false)
+  top = io.Folder.open_to_edit(to)
+  for name, file in tree(from) {
+    match file {
+      some(bytes) => top.save(name, bytes, durable: false)
+      none => top.make_folders(name, durable: false)
+    }
+  }
+}
+
+fn swap_folders() {
+  io.rename("db", "db.old")
+  io.rename("restored", "db")
+}
+
+data Outcome { exit_code: Int, stdout: Text, moved: Tree, restored: Tree }
+
+test "wherever a restore comes, a command does all of its work in one folder" with scenarios {
+  set_time_limit(120s)
+  (command, input) = each(
+    ("add", "roof,2024-01-06T03:00:00Z,-8\n{september}"),
+    ("correct", "roof,2024-01-05T03:00:00Z,-8\n"),
+    ("remove", january),
+    ("rebuild", ""),
+    ("give-up roof 2024-07", ""),
+    ("search --max 0", ""),
+  )
+
+  with_two_months(() => {
+    // The backup's January has since been replaced. Each folder has a damaged July and a stray.
+    copy_tree("db", "backup")
+    expect run_command("db correct", input: "roof,2024-01-05T03:00:00Z,-7.5") == saved_one
+    expect run_command("db correct", input: january) == saved_one
+    for place in ["db", "backup"] {
+      for name in ["00000002.block", "00000009.block"] { write_file("{place}/{name}", place) }
+    }
+
+    (store, backup) = (tree("db"), tree("backup"))
+    io.rename("db", "store")
+
+    var outcomes = List<Outcome>()
+    for operation in 1..1000 {
+      for place in ["db", "db.old"] { io.remove_tree("./{place}") }
+      copy_tree("store", "db")
+      copy_tree("backup", "restored")
+      (ran, restore) = sim.pause_at_file_operation(
+        operation,
+        1m,
+        () => run_command("db {command}", input: input),
+        _ => swap_folders(),
+      )
+
+      if restore is none { swap_folders() }
+      (moved, restored) = (tree("db.old"), tree("db"))
+      outcomes.push(Outcome { exit_code: ran.exit_code, stdout: ran.stdout, moved, restored })
+      if restore is none { break }
+    }
+
+    // The first restore came before the command began, and the last after it had ended.
+    (first, last) = (outcomes[0], outcomes[outcomes.size - 1])
+    expect 5 < outcomes.size < 999 and first.moved == store and last.restored == backup
+    expect first.exit_code == last.exit_code and first.stdout != "" and first.stdout == last.stdout
+    for outcome in outcomes { expect outcome == first or outcome == last }
   })
 }
 

@@ -30,6 +30,8 @@ None.
 12. Every block has at least one reading, and all of them are in its month. That's how a block that
     isn't opened is known to break a spell, or to be outside a period. So a block leaves the store
     with its last reading.
+13. No command changes a store's files without having its turn there. If the folder is moved or
+    swapped, a command finishes whole in the one where it got its turn, or fails.
 
 ## Other rules
 - A reading is known by its sensor and time. Adding one again with the same value does nothing, and
@@ -56,6 +58,9 @@ None.
   block fails.
 - Searches run side by side. A write, a rebuild or a give-up waits its turn, and has the store to
   itself. Its turn comes when the searches under way have ended, and later searches wait for it.
+- A command waits for its turn in the folder that was at the store's path when it began to wait.
+- The store's path may be a link, but no link inside the store is followed. A block or a catalog
+  that's a link is a file that can't be opened.
 - If some files can't be moved to `set-aside`, the others still are, and the first error is given.
 - `salvage` doesn't look at the store or wait for it. A file isn't a whole block if it has bytes left
   over, times out of order or outside its month, or a name that no sensor can have.

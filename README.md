@@ -143,6 +143,10 @@ memory, even those that `--at-least` leaves out: 11 million spells took 5 s and 
 A damaged block or catalog is noticed, but can't be repaired. It's best to back up and restore the
 whole folder.
 
+**To restore a backup,** swap it in, as with `mv db db.old; mv backup db`. A command that's running or
+waiting stays in the folder that it opened, so what it saves is then in db.old. Copying files into a
+store that's in use isn't safe, and can lose readings.
+
 **If a block is damaged,** a search that has to open it prints nothing and names its file. One whose
 range the block's summary rules out succeeds, as does one for other times. If you have no backup of
 that file:
@@ -238,8 +242,9 @@ sets it aside. So a file that differs only in its values is lost: `salvage` it f
 
 **Files**
 - The calls that read and change the catalog, the blocks and the summaries can't be made without a
-  lock, apart from reading a block by its path. Each operation but `salvage` locks its store once,
-  and only a search, `spells` or a list shares the lock.
+  lock, apart from `salvage`'s. They go through the open folder that was locked, and never by its
+  path. Each operation but `salvage` locks its store once, and only a search, `spells` or a list
+  shares the lock.
 - A catalog, a block and each summary record decode to what was encoded.
 - Only `create`, a write, a rebuild or a give-up changes the store's files, and `create` saves a new
   catalog only if it found none and the folder was empty. A catalog is only ever replaced in one step.
@@ -249,8 +254,7 @@ later command reads what an earlier one wrote, and so that no record ever become
 the disk, the lock and the checksums. The proofs begin after the options and the input's lines are
 parsed, and end before matches and spells are written as CSV.
 
-They also assume that nothing else changes the store's folder while a command runs. Restoring a backup
-during a write or a rebuild can lose readings, as REVIEWS.md shows.
+They also assume that nothing else changes the files in the store's folder while a command runs.
 
 ## What's checked as it runs
 Every checksum, on each read. They catch accidents, and not deliberate forgery. A block's readings
@@ -260,6 +264,7 @@ are also checked to be in order, and a catalog's numbers to be ones that it has 
 - That this order of steps survives kills, power cuts and failing disks, and that the system's lock
   keeps commands apart. These are simulated at each file operation, and the built program is also
   really killed.
+- That a command stays in its folder, at whichever file operation a backup is swapped in.
 - That a writer gets its turn, however searches overlap, and that damage which lengthens the
   summaries' file doesn't make a command read more.
 - That a block or catalog that damage has lengthened, by up to a terabyte, is reported like any other

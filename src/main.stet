@@ -106,9 +106,35 @@ claim never uses files except [
   folder.write_block,
   folder.sync_blocks,
   folder.remove_block,
+  folder.make_set_aside,
   folder.set_aside,
   folder.sync_set_aside,
 ]
+
+// A path may lead to another folder at any moment. So the store's is only used to make the folder
+// and to lock it, and all that's then read or changed goes through the folder that was locked.
+claim never uses files except [
+  read_batch,
+  salvage,
+  io.make_folders,
+  folder.lock,
+  io.Folder.create_new,
+  io.Folder.list_names,
+  io.Folder.make_folders,
+  io.Folder.open,
+  io.Folder.read,
+  io.Folder.remove,
+  io.Folder.rename_new,
+  io.Folder.save,
+  io.Folder.sync,
+  io.Folder.sync_all,
+  io.File.add,
+  io.File.close,
+  io.File.read_exact,
+  io.File.size,
+]
+
+claim never uses io.make_folders except [store.create]
 
 claim never uses folder.save_catalog except [
   store.create,

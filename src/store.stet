@@ -486,13 +486,13 @@ fn find_strays(store: Locked, catalog: Catalog) -> Set<Int> {
 // What an interrupted removal leaves can't be told from such a file, so that's set aside too.
 fn may_be_unreplaced(store: Locked, catalog: Catalog, number: Int) -> Bool {
   {
-    leftover = folder.read_unvouched(folder.block_path(store.path, number))
+    leftover = folder.read_leftover(store, number) else return false
     version = catalog.versions.get(leftover.key) else return true
     current = folder.read_if_sound(store, Entry { key: leftover.key, version }) else return true
     times = Set.of(current.readings.map(reading => reading.time))
     version.number < number or leftover.block.readings.any(reading => not times.has(reading.time))
-  } catch failure {
-    failure is not folder.NotABlock(_)
+  } catch _ {
+    true
   }
 }
 
@@ -516,7 +516,7 @@ fn set_aside_strays(store: Locked, strays: Set<Int>) {
 }
 
 fn warn_of_moves(store: Locked, count: Int) {
-  place = folder.set_aside_path(store.path).display()
+  place = folder.set_aside_place(store)
   message = "moved {count.with_noun("file", "files")} that the catalog doesn't name to {place}"
   Log.line("readings: warning: {system.unquoted_line(message)}")
 }

@@ -372,6 +372,7 @@ fn keep_searching(start: Duration, length: Duration) {
 
 test "a write gets its turn while two searchers keep overlapping" {
   fill_store()
+  if each(true, false) { io.remove("db/gate") }
   began = Clock.monotonic()
   _ = tasks.all(
     () => keep_searching(0s, 1s),
@@ -429,6 +430,22 @@ test "a store works without its gate, and the next write makes one if it can" {
   expect values() == [1, 9, 20, 30] and io.exists("db/gate") == is_blocked
   write(db, :add, batch([(2, 5)]))
   expect values() == [1, 9, 5, 20, 30] and Fs.is_folder("db/gate") != is_blocked
+}
+
+test "a writer makes no gate while someone else has the store" {
+  fill_store()
+  io.remove("db/gate")
+  _ = tasks.all(
+    () => {
+      _lock = io.lock("db/")
+      _ = tasks.sleep(1s)
+      expect not io.exists("db/gate")
+    },
+    () => {
+      _ = tasks.sleep(100ms)
+      write(db, :add, batch([(2, 5)]))
+    },
+  )
 }
 
 test "a write leaves nothing in a folder that isn't a store" {

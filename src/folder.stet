@@ -37,7 +37,10 @@ pub fn lock(store: Path, shared: Bool) -> Locked {
     io.Folder.make_folders,
   ]
 
-  claim if shared { io.Folder.make_folders never called }
+  // It makes nothing until it has had a turn. Every other change needs a `Locked`.
+  claim before io.Folder.make_folders(changed) {
+    not shared and any io.Folder.lock(locked) returned _ { identical(locked, changed) }
+  }
 
   files = open_folder(store, shared) catch e {
     if e.reason is :missing { fail Problem.not_a_store }

@@ -132,7 +132,8 @@ memory, even those that `--at-least` leaves out: 11 million spells took 5 s and 
 - `summaries` is saved last. Each record has its own CRC-64, and names the version of the block that
   it describes. A block whose record is missing, damaged or out of date is scanned until a rebuild.
 - `gate` is an empty folder, which a waiting writer locks so that new searches can't keep it out.
-  Any writer makes it if it's missing, even one that's then refused.
+  Any writer makes it if it's missing, even one that's then refused, on a turn that it shares with
+  searches.
 - `set-aside` gets each block file whose number the catalog never gave out. That's a killed write's
   leftover, or a block that's newer than the catalog. A write or a rebuild moves it there unchanged,
   and warns. If it can't, a write saves nothing and exits with 3, and a rebuild warns and goes on.

@@ -66,7 +66,11 @@ const set_aside_name = "set-aside"
 // The system lets readers join each other for ever, however long a writer has been waiting. So
 // everyone holds the gate until they have the store, and a waiting writer has it to itself.
 fn lock_gate(files: io.Folder, shared: Bool) -> io.Lock {
-  if not shared and files.exists(catalog_name) { files.make_folders(gate_name, durable: false) }
+  if not shared and not files.exists(gate_name) and files.exists(catalog_name) {
+    _turn = files.lock(shared: true)  // Without a gate, a turn of its own might never come.
+    files.make_folders(gate_name, durable: false)
+  }
+
   files.subfolder(gate_name).lock(shared: shared)
 }
 

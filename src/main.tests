@@ -653,6 +653,17 @@ test "wherever a restore comes, a command does all of its work in one folder" wi
   })
 }
 
+test "a reading that a fresh copy already had survives a power cut once it's saved" with scenarios {
+  scenarios.run(main, autostart: false, () => {
+    expect run_command("backup create") == CommandResult {}
+    expect run_command("backup add", input: july) == saved_one
+    copy_tree("backup", "db")
+    expect run_command("db add", input: "{july}{august}").stdout == "saved 2 readings\n"
+    power_loss()
+    expect run_command("db search") == CommandResult { stdout: "{header}{july}{august}" }
+  })
+}
+
 // The rest of this file is about periods, seasons and spells.
 const hot_year = """
   pier,2023-12-31T23:00:00Z,36

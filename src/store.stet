@@ -143,6 +143,15 @@ pub fn write(path: Path, action: Action, batch: Batch) -> ignorable Int {
   claim before folder.save_catalog(_, saved) { write_drafts returned saved }
   claim never uses folder.write_block except [write_drafts]
 
+  // So is each block that the batch has readings for, even one that it leaves as it was.
+  claim before folder.save_catalog(_, saved) {
+    any folder.sync_blocks(_, synced) returned _ {
+      every key, _ in batch.by_block {
+        if saved.versions.get(key) is some(version) { synced.has(version.number) }
+      }
+    }
+  }
+
   // No file is removed that the catalog on disk might name, or that's about to be committed.
   claim before folder.save_catalog(_, _) {
     after folder.write_block(_, _, _) returned _ { folder.remove_block never called }

@@ -736,6 +736,53 @@ test "after any history, a search gives what a plain table would" (
   }
 }
 
+// Returns each block that the batch has a line for, or none for one that the store doesn't have.
+fn blocks_for(lines: Batch) -> List<Block?> {
+  store = folder.lock(db, shared: true)
+  catalog = folder.read_catalog(store)
+  lines.by_block.map((key, _) => {
+    catalog.versions.get(key).map(version => folder.read_block(store, Entry { key, version }))
+  })
+}
+
+// Leaves the store as `cp -r` would, with neither its files nor its folder on disk.
+fn replace_with_copy() {
+  io.rename(db, "backup")
+  io.make_folders(db, durable: false)
+  for name in io.list_names("backup").filter(name => name != "gate") {
+    io.save("db/{name}", io.read("backup/{name}"), durable: false)
+  }
+}
+
+test "whatever a write finds only in memory, the blocks that it has lines for outlast a power cut" (
+  world: World,
+  start: Start,
+  action: Action,
+  repeated: Question,
+  rows: Rows,
+  seed: u8,
+) {
+  _ = fill_to_start(world, start)
+  replace_with_copy()
+
+  // A removal's lines change nothing where there's no reading, and the others' where there is.
+  var lines = if action is :remove { Batch.empty() } else { batch_found(world, repeated) }
+  for ((sensor, slot), level) in rows { lines.push(sensor.name, world.reading(slot, level)) }
+  _ = write(db, action, lines) catch Refused(_) { return }
+
+  saved = blocks_for(lines)
+  Disk.restart(seed)
+  expect blocks_for(lines) == saved
+}
+
+test "a rebuild makes all of a fresh copy outlast a power cut" {
+  fill_store()
+  replace_with_copy()
+  _ = rebuild(db)
+  Disk.restart(each(0..4))
+  expect values() == [1, 9, 20, 30]
+}
+
 // These histories are about the files. A step may put back the catalog that any earlier one found.
 type FileStep = work(Work, Fault) | restore(u8)
 type FileSteps = List<FileStep> where it.size <= 15

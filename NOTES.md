@@ -6,8 +6,8 @@ None.
 ## Rules that must always hold
 1. A search gives me exactly the readings that reading every block would, for any period or season,
    and `spells` exactly the spells, even when summaries are wide, missing or damaged.
-2. Once I'm told that a write is saved, no kill or power cut takes it away. Once `removed` is
-   printed, none brings those readings back.
+2. Once I'm told that a write is saved, no kill or power cut takes away any reading of that input,
+   even one that the store already had. Once `removed` is printed, none brings those readings back.
 3. A write (an `add`, a `correct` or a `remove`) that's refused or interrupted is there whole or not
    at all.
 4. Adding never changes a reading that I already have, and correcting changes only those that I name.

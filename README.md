@@ -44,10 +44,11 @@ roof,2024-07,00000003.block,19,38.5
 | `give-up SENSOR MONTH` | Takes a block that's missing, damaged or unreadable out of the store. MONTH is as `blocks` prints it, and a SENSOR that starts with `-` needs `--` before it. A block that's sound, or that the store doesn't have, is refused with 1 |
 
 A write (an `add`, a `correct` or a `remove`) saves all of its changes or none, and `saved` or
-`removed` means that they're on disk. If one is interrupted, run it again. The exit code is 1 if the
-input was refused, 2 for a mistake on the command line, and 3 if the disk failed or the store is
-damaged. It's 101 if `saved`, `removed`, `rebuilt` or `gave up` couldn't be printed, though the work
-was done, 102 if memory ran out, and 141 for a closed pipe.
+`removed` means that every block that the input has a line for is on disk, even if the line changed
+nothing. If one is interrupted, run it again. The exit code is 1 if the input was refused, 2 for a
+mistake on the command line, and 3 if the disk failed or the store is damaged. It's 101 if `saved`,
+`removed`, `rebuilt` or `gave up` couldn't be printed, though the work was done, 102 if memory ran
+out, and 141 for a closed pipe.
 
 The input's last line needs no line ending. So input that's cut inside its last value is saved as it
 came: if the program that feeds `add` dies after the `3` of `38.5`, then 3 is saved.
@@ -148,6 +149,11 @@ whole folder.
 waiting stays in the folder that it opened, so what it saves is then in db.old. Copying files into a
 store that's in use isn't safe, and can lose readings.
 
+**A fresh copy,** as from `cp -r backup db`, is only in memory for a while. A write syncs the catalog,
+the folder's name and the blocks that it has lines for. To make the rest safe, run `sync`, or
+`readings db rebuild`, which syncs every block. Use `sync` if you copied a folder above the store too,
+or reach the store as `.` or by a link, since no command syncs those names.
+
 **If a block is damaged,** a search that has to open it prints nothing and names its file. One whose
 range the block's summary rules out succeeds, as does one for other times. If you have no backup of
 that file:
@@ -187,8 +193,9 @@ sets it aside. So a file that differs only in its values is lost: `salvage` it f
   nothing if any line's time had another value.
 - The store refuses well-formed input only if a time would have two values, has nothing to correct,
   or has another value than the one to remove, and then it has changed no file.
-- A write replaces the catalog at most once, after each new block's file and the folder are synced.
-  It removes no file between writing a block and committing it.
+- A write replaces the catalog at most once, after syncing the folder, its name and the file of each
+  block that the input has a line for, changed or not. It removes no file between writing a block and
+  committing it.
 
 **Searches**
 - A search goes through every block in the catalog, by sensor and then time, and gives exactly what

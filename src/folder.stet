@@ -265,19 +265,23 @@ pub fn write_block(store: Locked, number: Int, contents: [u8]) {
   file.close()
 }
 
-// Puts these blocks' contents and names safely on disk.
+// Puts these blocks' contents and names safely on disk, and the folder's own name, which a copy or
+// a move has left unsynced.
 pub fn sync_blocks(store: Locked, numbers: [Int]) {
-  claim never uses files except [io.Folder.sync_all, io.Folder.sync]
+  claim never uses files except [io.Folder.sync_all, io.Folder.sync, io.sync_parent]
   claim if succeeds {
     any io.Folder.sync_all(_, names) returned _ {
       every number in numbers { names.has(block_name(number)) }
     }
   }
 
-  claim if succeeds { io.Folder.sync(_, "") returned _ }
+  claim if succeeds {
+    io.Folder.sync(_, "") returned _ and io.sync_parent(store.path) returned _
+  }
 
   store.files.sync_all(numbers.map(number => block_name(number)))
   store.files.sync()
+  io.sync_parent(store.path)
 }
 
 // Returns the number of every block file, whether or not the catalog names it.

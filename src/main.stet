@@ -111,12 +111,13 @@ claim never uses files except [
   folder.sync_set_aside,
 ]
 
-// A path may lead to another folder at any moment. So the store's is only used to make the folder
-// and to lock it, and all that's then read or changed goes through the folder that was locked.
+// A path may lead to another folder at any moment. So the store's is only used to make the folder,
+// lock it and sync its name. All that's read or changed goes through the folder that was locked.
 claim never uses files except [
   read_batch,
   salvage,
   io.make_folders,
+  io.sync_parent,
   folder.lock,
   io.Folder.create_new,
   io.Folder.list_names,

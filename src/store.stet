@@ -198,7 +198,7 @@ pub fn write(path: Path, action: Action, batch: Batch) -> ignorable Int {
   (drafts, removed_count) = draft_blocks(store, before, action, batch)
 
   set_aside_strays(store, find_strays(store, before))
-  after = write_drafts(store, before, drafts)
+  after = write_drafts(store, before, drafts, batch)
 
   // This is saved even if nothing changed, since the run that made the same change may have been
   // killed before its catalog reached the disk.
@@ -397,13 +397,15 @@ spec fn was_put(catalog: Catalog, key: BlockKey, block: Block) -> Bool {
   }
 }
 
-// Puts the drafts safely on disk, and returns the catalog that would commit them.
-fn write_drafts(store: Locked, before: Catalog, drafts: Drafts) -> Catalog {
+// Puts the drafts safely on disk with the batch's other blocks, and returns the catalog that would
+// commit them.
+fn write_drafts(store: Locked, before: Catalog, drafts: Drafts, batch: Batch) -> Catalog {
   claim before folder.write_block(_, _, _) { folder.sync_blocks never called }
   claim if succeeds {
     any folder.sync_blocks(_, synced) returned _ {
       every key, version in result.versions {
-        before.versions.get(key) == version or synced.has(version.number)
+        (before.versions.get(key) == version and not batch.by_block.has(key))
+          or synced.has(version.number)
       }
     }
   }
@@ -448,7 +450,8 @@ fn write_drafts(store: Locked, before: Catalog, drafts: Drafts) -> Catalog {
       folder.write_block(store, version.number, contents)
     }
 
-    folder.sync_blocks(store, made)
+    // In a store that was just copied, even a block that hasn't changed may be only in memory.
+    folder.sync_blocks(store, made + unchanged_numbers(before, drafts, batch))
   } catch e {
     if e.reason is :exists { _ = made.pop() }  // That file is someone else's.
 
@@ -461,6 +464,24 @@ fn write_drafts(store: Locked, before: Catalog, drafts: Drafts) -> Catalog {
   }
 
   catalog
+}
+
+// Returns the numbers of the blocks that the batch has readings for, and leaves as they are.
+fn unchanged_numbers(catalog: Catalog, drafts: Drafts, batch: Batch) -> List<Int> {
+  claim every key, _ in batch.by_block {
+    if not drafts.has(key) and catalog.versions.get(key) is some(version) {
+      result.has(version.number)
+    }
+  }
+
+  var numbers = List<Int>()
+  for key, _ in batch.by_block {
+    if not drafts.has(key) and catalog.versions.get(key) is some(version) {
+      numbers.push(version.number)
+    }
+  }
+
+  numbers
 }
 
 // Returns the numbers of the block files that the catalog doesn't name.

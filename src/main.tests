@@ -1,4 +1,5 @@
 // These tests run the real main on a simulated machine.
+import file_details
 import sim
 import server/scenarios {
   CommandResult, check_all_or_nothing, check_concurrent, power_loss, read_file_bytes, remove_file,
@@ -399,6 +400,33 @@ test "salvage needs no catalog, and no store" with scenarios {
 
 const give_up_july = "db give-up roof 2024-07"
 const gave_up_july = CommandResult { stdout: "gave up roof 2024-07\n" }
+
+// Makes July's file one that can't be opened, in each of two ways. Returns the error that it gives.
+fn shut_july() -> Text {
+  if each(true, false) {
+    file_details.chmod("db/00000002.block", 0)
+    return `"db/00000002.block": access is denied`
+  }
+
+  remove_file("db/00000002.block")
+  file_details.make_symlink("00000002.block", "db/00000002.block")
+  `"db/00000002.block": it's a symbolic link, which isn't followed`
+}
+
+test "a rebuild names a block that can't be opened, and rebuilds the rest" with scenarios {
+  with_two_months(() => {
+    remove_file("db/summaries")
+    error = shut_july()
+    expect run_command("db rebuild") == CommandResult {
+      exit_code: 3,
+      stdout: "rebuilt 1 summary\n",
+      stderr: "readings: {error}\nreadings: 1 block couldn't be checked\n",
+    }
+
+    expect run_command("db blocks").stdout.lines()[1..]
+      == ["roof,2024-01,00000001.block,-7,-7", "roof,2024-07,00000002.block,,"]
+  })
+}
 
 test "a damaged block can be given up, and its month added again" with scenarios {
   with_two_months(() => {

@@ -1,3 +1,4 @@
+import file_details
 import system { FakeDisk }
 import tasks
 import time
@@ -230,12 +231,64 @@ test "whichever call the disk fails, a rebuild narrows just the blocks that it c
   }
 }
 
-test "a rebuild narrows nothing if a block can't be synced or opened" {
+test "a rebuild narrows nothing if a block can't be synced" {
   fill_store()
   write(db, :correct, batch([(31, 50)]))
-  if each(true, false) { Fs.failing_syncs = 1 } else { Fs.denied = ["db/00000004.block"] }
+  Fs.failing_syncs = 1
   expect rebuild(db) fails io.Error { .. }
   expect all_bounds() == [(1, 9), (20, 50), (30, 30)]
+}
+
+// The ways that a block's file can be there, and not open.
+type Obstacle = no_permission | failed_lookup | link_to_itself | broken_link | folder | pipe
+
+fn obstruct(number: Int, obstacle: Obstacle) {
+  name = folder.block_name(number)
+  file: Path = "db/{name}"
+  if obstacle is not :no_permission | :failed_lookup { io.remove(file) }
+  match obstacle {
+    :no_permission => file_details.chmod(file, 0)
+    :failed_lookup => Fs.denied.push("db/{name}")
+    :link_to_itself => file_details.make_symlink("./{name}", file)
+    :broken_link => file_details.make_symlink("elsewhere", file)
+    :folder => io.make_folders(file)
+    :pipe => file_details.make_pipe(file, 0o644)
+  }
+}
+
+// Beyond 32 files, syncing goes another way, and on a Mac yet another.
+type BlockCount = Int where 2 <= it <= 50
+type Obstacles = List<(u8, Obstacle)> where it.size <= 4
+
+test "whichever blocks can't be opened, a rebuild narrows all of the others unless a sync fails" (
+  count: BlockCount,
+  obstacles: Obstacles,
+  is_mac: Bool,
+  does_sync_fail: Bool,
+) {
+  create(db)
+  write(db, :add, batch(List.filled_by(count, at => (31 * at, 1))))
+  write(db, :correct, batch(List.filled_by(count, at => (31 * at, 2))))
+  listings = list(db)
+  shut = Map.of(obstacles, ((at, obstacle)) => (Int(at) % listings.size, obstacle))
+  for at, obstacle in shut { obstruct(listings[at].entry.version.number, obstacle) }
+
+  Fs.syncs_like_mac = is_mac
+  if does_sync_fail {
+    Fs.failing_syncs = 1
+    expect rebuild(db) fails io.Error { reason: :other, .. }
+  } else {
+    rebuilt = rebuild(db)
+    expect rebuilt.count == listings.size - shut.size and rebuilt.unchecked.size == shut.size
+    for at, _ in shut {
+      file = folder.block_name(listings[at].entry.version.number)
+      expect rebuilt.unchecked.any(why => why is :error(error) and "{error}".contains(file))
+    }
+  }
+
+  for at, found in all_bounds() {
+    expect found == if does_sync_fail or shut.has(at) { (1, 2) } else { (2, 2) }
+  }
 }
 
 // In `fill_store`, this is block 1, and has the first of the summaries' records.

@@ -21,7 +21,8 @@ None.
    There's one limit. If I put back an older catalog, write, and then return to the newer one, that
    write's file can have a number that the newer one has replaced. It's then deleted if it isn't a
    whole block, or if a later, sound version has all of its times, even with other values.
-8. One damaged block, whatever its length, never stops the other summaries from being rebuilt.
+8. A block that's damaged, whatever its length, or that can't be opened or read, never stops the other
+   summaries from being rebuilt.
 9. Giving up a block never takes out a sound one, and changes no other block's readings or bounds.
 10. Before `--at-least` is applied, every match is in exactly one spell. No spell runs across a
     break, and none stops short of one.
@@ -53,9 +54,9 @@ None.
 - A write that's on disk succeeds, with a warning, even if its summaries then can't be saved.
 - A write to a block with no usable summary leaves it without one. A search warns when it scans such
   blocks.
-- A rebuild goes on past a block that's damaged or can't be read, keeps that block's summary, names
-  it and exits with 3. If it can't sync the blocks, it changes no summary. A write to a damaged
-  block fails.
+- A rebuild goes on past a block that's damaged or can't be opened or read, keeps that block's
+  summary, names it and exits with 3. If it can't sync the blocks that open, it changes no summary.
+  A write to a damaged block fails.
 - Searches run side by side. A write, a rebuild or a give-up waits its turn, and has the store to
   itself. Its turn comes when the searches under way have ended, and later searches wait for it.
 - A command waits for its turn in the folder that was at the store's path when it began to wait.

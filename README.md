@@ -38,7 +38,7 @@ roof,2024-07,00000003.block,19,38.5
 | `remove [FILE]` | Takes out the readings that the same kind of lines name, as below |
 | `search` | Prints the readings from `--min` to `--max`, both included and both optional, by sensor and then time. `--sensor NAME` keeps to one sensor, `--scan` ignores the summaries, and `--stats` says how many blocks were read. It can also keep to a period or a season, as below |
 | `spells` | Prints the unbroken runs of the readings that a search would, as below |
-| `rebuild` | Rechecks every block, and gives it an exact summary |
+| `rebuild` | Rechecks every block, and gives it an exact summary. One that's damaged, or can't be opened or read, keeps the summary that it had and is named, and the exit code is 3 |
 | `blocks` | Lists each block's file and bounds, which are blank if it has no usable summary |
 | `salvage FILE` | Prints the readings in one block's file, as a search would, and changes nothing. If FILE can't be read as a whole block, it prints nothing and exits with 3 |
 | `give-up SENSOR MONTH` | Takes a block that's missing, damaged or unreadable out of the store. MONTH is as `blocks` prints it, and a SENSOR that starts with `-` needs `--` before it. A block that's sound, or that the store doesn't have, is refused with 1 |
@@ -151,7 +151,7 @@ store that's in use isn't safe, and can lose readings.
 
 **A fresh copy,** as from `cp -r backup db`, is only in memory for a while. A write syncs the catalog,
 the folder's name and the blocks that it has lines for. To make the rest safe, run `sync`, or
-`readings db rebuild`, which syncs every block. Use `sync` if you copied a folder above the store too,
+`readings db rebuild`, which syncs every block that opens. Use `sync` if you copied a folder above the store too,
 or reach the store as `.` or by a link, since no command syncs those names.
 
 **If a block is damaged,** a search that has to open it prints nothing and names its file. One whose
@@ -228,10 +228,10 @@ sets it aside. So a file that differs only in its values is lost: `salvage` it f
 - Writes and rebuilds add no false record: each that they save was there already for that version of
   its block, or covers all that the version holds.
 - A write never narrows the bounds that it read, and gives none to an existing block that had none.
-- A rebuild syncs the blocks and the catalog before it reads any block. It gives each block that it
-  can read its exact bounds, changes no other summary, and saves the catalog that it found. It
-  gives up only if it can't lock, sync or save the store or read its catalog. It counts as
-  incomplete just when it couldn't read a block.
+- A rebuild reads no block until that block and the catalog are synced. It gives each block that it
+  can open and read its exact bounds, changes no other summary, and saves the catalog that it found.
+  It gives up only if it can't lock or save the store, read its catalog, or sync the folder and the
+  blocks that opened. It counts as incomplete just when it couldn't open or read a block.
 
 **Recovery**
 - A write or a rebuild deletes a block's file in only two cases, which both go by the file's number.

@@ -224,6 +224,14 @@ pub fn read_if_sound(store: Locked, entry: Entry) -> Block? {
   catalogs.decode_block(entry, try file)
 }
 
+// Fails if the block's file is there and can't be opened.
+pub fn check_opens(store: Locked, entry: Entry) {
+  claim before io.Folder.open(_, name) { name == block_name(entry.version.number) }
+  claim if fails { io.Folder.open failed _ }
+
+  _ = store.files.open(block_name(entry.version.number)) catch io.Error { reason: :missing, .. } {}
+}
+
 // Reads a file that the catalog doesn't name. Returns none if it isn't a whole block.
 pub fn read_leftover(store: Locked, number: Int) -> BlockFile? {
   catalogs.decode_unvouched(try read_saved(store, block_name(number)))

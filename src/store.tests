@@ -249,7 +249,7 @@ fn obstruct(number: Int, obstacle: Obstacle) {
   match obstacle {
     :no_permission => file_details.chmod(file, 0)
     :failed_lookup => Fs.denied.push("db/{name}")
-    :link_to_itself => file_details.make_symlink("./{name}", file)
+    :link_to_itself => file_details.make_symlink_below(io.Folder.open_to_edit(db), name, name)
     :broken_link => file_details.make_symlink("elsewhere", file)
     :folder => io.make_folders(file)
     :pipe => file_details.make_pipe(file, 0o644)

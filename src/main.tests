@@ -465,6 +465,18 @@ test "a block that's sound or absent isn't given up" with scenarios {
   })
 }
 
+test "a block that can't be opened is only given up once its file is moved out" with scenarios {
+  with_two_months(() => {
+    error = shut_july()
+    advice = "to give it up anyway, move the file out of the store and run `give-up` again"
+    expect run_command(give_up_july) == failure(3, "nothing was given up: {error}; {advice}")
+    expect run_command("db blocks").stdout.ends_with("roof,2024-07,00000002.block,38.5,38.5\n")
+
+    io.rename("db/00000002.block", "july.block")
+    expect run_command(give_up_july) == gave_up_july
+  })
+}
+
 test "missing blocks are given up one at a time" with scenarios {
   with_two_months(() => {
     remove_file("db/00000001.block")

@@ -1059,16 +1059,16 @@ pub fn give_up(path: Path, key: BlockKey) {
       and folder.save_catalog never called
   }
 
-  // Only this block's file is moved, and only this block leaves the catalog, if it can't be read.
+  // Only this block's file is moved, and only this block leaves the catalog, if it's lost.
   claim before folder.set_aside(_, number) {
     any folder.read_catalog(_) returned found {
-      was_unreadable(found, key) and found.versions.get(key)?.number == number
+      was_lost(found, key) and found.versions.get(key)?.number == number
     }
   }
 
   claim before folder.save_catalog(_, saved) {
     any folder.read_catalog(_) returned found {
-      was_unreadable(found, key) and not saved.versions.has(key) and every other: BlockKey {
+      was_lost(found, key) and not saved.versions.has(key) and every other: BlockKey {
         other == key or saved.versions.get(other) == found.versions.get(other)
       }
     }
@@ -1109,11 +1109,16 @@ pub fn give_up(path: Path, key: BlockKey) {
   folder.save_catalog(store, catalog)
 }
 
-// Reading the catalog's version of the block was tried, and no read succeeded.
-spec fn was_unreadable(catalog: Catalog, key: BlockKey) -> Bool {
+// The catalog's version of the block was found to be damaged, or its file isn't in the folder. No
+// read found it sound, and none failed on a file that's there.
+spec fn was_lost(catalog: Catalog, key: BlockKey) -> Bool {
   catalog.versions.get(key) is some(version)
-    and folder.read_block(_, Entry { key, version }) failed _
-    and not folder.read_block returned _
+    and folder.read_if_sound(_, Entry { key, version }) called
+    and (every folder.read_if_sound(_, _) returned block { block is none })
+    and not any folder.read_if_sound(_, _) failed error {
+      error.reason is not :missing
+        or not any folder.list_blocks(_) returned there { not there.has(version.number) }
+    }
 }
 
 // Fails if the error says nothing about the block, as when too many files are open.

@@ -1,5 +1,5 @@
 import file_details
-import system { FakeDisk }
+import system { FakeDisk, FsError }
 import tasks
 import time
 import ./blocks { Value }
@@ -311,17 +311,33 @@ test "a block isn't given up because too many files are open" {
   expect give_up(db, february) fails io.Error { reason: :too_many, .. }
 }
 
-test "an unreadable block is given up, unless its file can't be moved" {
+test "whatever error its reads give, a block whose file is there isn't given up" (reason: FsError) {
   fill_store()
-  io.remove("db/00000001.block")
-  io.make_folders("db/00000001.block")
+  files = copy Fs.files
+  Fs.read.answer_next(:ok(io.read("db/catalog")))
+  for _ in 0..4 { Fs.read.answer_next(:failed(reason)) }
+  expect give_up(db, february) fails _
+  expect Fs.files == files
+}
+
+test "whatever keeps its file from opening, a block isn't given up" {
+  fill_store()
+  obstruct(1, each(Obstacle.all))
+  (names, files) = (io.list_names(db), copy Fs.files)
+  expect give_up(db, february) fails _
+  expect io.list_names(db) == names and Fs.files == files
+}
+
+test "a damaged block is given up, unless its file can't be moved" {
+  fill_store()
+  io.save("db/00000001.block", "?")
   io.save("db/set-aside", "?")
   expect give_up(db, february) fails io.Error { .. }
   expect block_files() == [1, 2, 3] and list(db).size == 3
 
   io.remove("db/set-aside")
   give_up(db, february)
-  expect values() == [1, 9, 30] and Fs.is_folder("db/set-aside/00000001.block")
+  expect values() == [1, 9, 30] and io.read("db/set-aside/00000001.block") == "?".bytes
 }
 
 test "however a give-up ends, the file is kept and the other blocks are as they were" {

@@ -23,7 +23,8 @@ None.
    whole block, or if a later, sound version has all of its times, even with other values.
 8. A block that's damaged, whatever its length, or that can't be opened or read, never stops the other
    summaries from being rebuilt.
-9. Giving up a block never takes out a sound one, and changes no other block's readings or bounds.
+9. Giving up a block never takes out a sound one, or one whose file is there but can't be read. It
+   changes no other block's readings or bounds.
 10. Before `--at-least` is applied, every match is in exactly one spell. No spell runs across a
     break, and none stops short of one.
 11. `spells` changes no file, and opens only the blocks that the same search would. Neither opens a
@@ -65,8 +66,8 @@ None.
 - If some files can't be moved to `set-aside`, the others still are, and the first error is given.
 - `salvage` doesn't look at the store or wait for it. A file isn't a whole block if it has bytes left
   over, times out of order or outside its month, or a name that no sensor can have.
-- `give-up` counts a block as unreadable if two reads in a row fail, even for lack of permission. If
-  the system is only busy, or the file can't be moved, it gives nothing up and exits with 3.
+- If `give-up` can't move a damaged file, it gives nothing up and exits with 3. A broken link, a folder
+  or a pipe in a block's place is a file that's there and can't be read.
 - `give-up` moves no other file. If a given-up file is put back, a write or a rebuild sets it aside.
 - `--offset` takes whatever can end a time: `Z`, `-08:00`, `-0800` or `-08`. It doesn't move a
   `--from` or `--until` that's a time, which has its own offset and is kept to the microsecond.

@@ -41,7 +41,7 @@ roof,2024-07,00000003.block,19,38.5
 | `rebuild` | Rechecks every block, and gives it an exact summary. One that's damaged, or can't be opened or read, keeps the summary that it had and is named, and the exit code is 3 |
 | `blocks` | Lists each block's file and bounds, which are blank if it has no usable summary |
 | `salvage FILE` | Prints the readings in one block's file, as a search would, and changes nothing. If FILE can't be read as a whole block, it prints nothing and exits with 3 |
-| `give-up SENSOR MONTH` | Takes a block that's missing, damaged or unreadable out of the store. MONTH is as `blocks` prints it, and a SENSOR that starts with `-` needs `--` before it. A block that's sound, or that the store doesn't have, is refused with 1 |
+| `give-up SENSOR MONTH` | Takes a block out of the store, if its file is missing, or is found to be damaged or overlong. MONTH is as `blocks` prints it, and a SENSOR that starts with `-` needs `--` before it. A block that's sound, or that the store doesn't have, is refused with 1 |
 
 A write (an `add`, a `correct` or a `remove`) saves all of its changes or none, and `saved` or
 `removed` means that every block that the input has a line for is on disk, even if the line changed
@@ -161,6 +161,10 @@ that file:
    had never been written. If that's interrupted, the block is given up or is still damaged.
 2. Add the month's readings again, if you have them.
 
+**If a block's file is there but can't be opened or read,** for whatever reason, it may still be sound.
+So `give-up` changes nothing, gives the file and the error, and exits with 3. To give the block up
+anyway, move the file out of the store and run `give-up` again.
+
 **If a removal is interrupted just after it's saved,** its blocks' old files can be left behind. They
 have times that the store no longer does, so the next write or rebuild moves them to db/set-aside,
 and warns. The readings stay removed, unless you `salvage` those files and add them again.
@@ -240,10 +244,13 @@ sets it aside. So a file that differs only in its values is lost: `salvage` it f
 - They set aside no file that the catalog names, and a write makes no block if a move has failed.
   A file is set aside only by a rename that can't replace another. That they find every file that
   should be set aside is only tested.
-- `give-up` moves a file or changes the catalog only if it tried to read that block and no read
-  succeeded. It takes out no other block, moves no other file, removes none and saves no summaries.
+- `give-up` moves a file or changes the catalog only if that block's bytes were found to be damaged
+  or overlong, or its file is missing and isn't in the folder's listing. Any other error in reading
+  it stops the command. It takes out no other block, moves no other file, removes none and saves no
+  summaries.
 - `gave up` is printed only after any move is synced, and then a catalog without the block is saved.
-  A block is refused only if it's absent or was read whole, and then no file has changed.
+  A block is refused only if it's absent, was read whole or gave an error, and then no file has
+  changed.
 - `salvage` changes no file. It prints the header and the lines of the block that it decoded, or
   nothing if it couldn't. An undamaged file decodes to its readings, if they're in its month and its
   sensor's name is allowed.

@@ -214,14 +214,20 @@ pub fn read_block(store: Locked, entry: Entry) -> Block {
     }
   }
 
-  read_if_sound(store, entry) else fail Problem.damaged_block(entry)
+  found = read_if_sound(store, entry) catch io.Error { reason: :missing, .. } { none }
+  found else fail Problem.damaged_block(entry)
 }
 
-// Returns none if the block is missing or damaged.
+// Returns none if the block's file is damaged or overlong.
 pub fn read_if_sound(store: Locked, entry: Entry) -> Block? {
-  name = block_name(entry.version.number)
-  file = read_saved(store, name) catch io.Error { reason: :missing, .. } { none }
-  catalogs.decode_block(entry, try file)
+  // That's judged by its bytes, and never by an error.
+  claim if succeeds and result is none {
+    extents.is_one_value returned false or any io.Folder.read(_, name, _) returned file {
+      name == block_name(entry.version.number) and catalogs.decode_block(entry, file) is none
+    }
+  }
+
+  catalogs.decode_block(entry, try read_saved(store, block_name(entry.version.number)))
 }
 
 // Fails if the block's file is there and can't be opened.

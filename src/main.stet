@@ -157,6 +157,8 @@ fn main() -> u8 {
       BadLine(bad) => (exit_refused, "nothing was saved: line {bad.number}: {bad.mistake.message}")
       store.Refused(refused) => (exit_refused, "nothing was saved: {describe_refusal(refused)}")
       store.NotGivenUp(why) => (exit_refused, "nothing was given up: {describe_kept(why)}")
+      store.Unreadable(file) =>
+        (exit_store_failed, "nothing was given up: {describe_unreadable(file)}")
       UnreadableInput(input) => (exit_usage, "{input.error}")
       folder.Problem(problem) => describe_problem(name, problem)
       PartlyRebuilt(partly) => {
@@ -398,6 +400,10 @@ fn describe_kept(why: store.NotGivenUp) -> Text {
     :absent(key) => "the store has no block for {key.sensor} {key.month}"
     :sound(key) => "the block for {key.sensor} {key.month} is sound"
   }
+}
+
+fn describe_unreadable(file: store.Unreadable) -> Text {
+  "{file.error}; to give it up anyway, move the file out of the store and run `give-up` again"
 }
 
 fn describe_refusal(refused: store.Refused) -> Text {

@@ -51,6 +51,9 @@ pub data Rebuilt { count: Int, unchecked: List<Unchecked> }
 // Why a block wasn't given up.
 pub type NotGivenUp = absent(BlockKey) | sound(BlockKey)
 
+// A block wasn't given up, since its file is there and gave this error.
+pub data Unreadable { error: io.Error }
+
 // The new contents of blocks, which haven't been written yet. An empty one leaves the store.
 type Drafts = Map<BlockKey, Block>
 
@@ -1041,7 +1044,7 @@ fn find_openable(store: Locked, entries: [Entry]) -> (List<Entry>, List<io.Error
   (openable, errors)
 }
 
-// Takes a block that's missing, damaged or unreadable out of the store, and sets its file aside.
+// Takes a block that's missing or damaged out of the store, and sets its file aside.
 // That's safely on disk if this returns. The next write or rebuild drops its summary's record.
 pub fn give_up(path: Path, key: BlockKey) {
   claim is_locked_once(path, shared: false)
@@ -1049,11 +1052,12 @@ pub fn give_up(path: Path, key: BlockKey) {
 
   // It's only refused for a reason, and before any file has changed.
   claim if fails NotGivenUp(_) {
-    folder.read_block returned _
+    folder.read_if_sound returned some(_)
       or any folder.read_catalog(_) returned found { not found.versions.has(key) }
   }
 
-  claim if fails NotGivenUp(_) {
+  claim if fails Unreadable(_) { folder.read_if_sound failed _ }
+  claim if fails NotGivenUp(_) or fails Unreadable(_) {
     folder.make_set_aside never called
       and folder.set_aside never called
       and folder.save_catalog never called
@@ -1092,13 +1096,19 @@ pub fn give_up(path: Path, key: BlockKey) {
   var catalog = folder.read_catalog(store)
   version = catalog.versions.get(key) else fail NotGivenUp.absent(key)
   entry = Entry { key, version }
+  is_there = folder.list_blocks(store).has(version.number)
 
   // It gets a second try, so that one slip of the disk doesn't cost a sound block.
   for _ in 0..2 {
-    if can_read(store, entry) { fail NotGivenUp.sound(key) }
+    block = folder.read_if_sound(store, entry) catch error {
+      if is_there or error.reason is not :missing { fail Unreadable { error } }
+      none
+    }
+
+    if block is not none { fail NotGivenUp.sound(key) }
   }
 
-  if folder.list_blocks(store).has(version.number) {
+  if is_there {
     folder.make_set_aside(store)
     folder.set_aside(store, version.number)
   }
@@ -1119,16 +1129,6 @@ spec fn was_lost(catalog: Catalog, key: BlockKey) -> Bool {
       error.reason is not :missing
         or not any folder.list_blocks(_) returned there { not there.has(version.number) }
     }
-}
-
-// Fails if the error says nothing about the block, as when too many files are open.
-fn can_read(store: Locked, entry: Entry) -> Bool {
-  _ = folder.read_block(store, entry) catch failure {
-    if failure is io.Error(e) and (e.reason.is_transient() or e.reason is :changed) { fail e }
-    return false
-  }
-
-  true
 }
 
 // Returns every block's entry and summary, by sensor and then by month.

@@ -308,15 +308,16 @@ test "a block isn't given up because too many files are open" {
   fill_store()
   Fs.read.answer_next(:ok(io.read("db/catalog")))
   Fs.read.answer_next(:failed(:too_many))
-  expect give_up(db, february) fails io.Error { reason: :too_many, .. }
+  expect give_up(db, february) fails Unreadable { error: io.Error { reason: :too_many, .. } }
 }
 
 test "whatever error its reads give, a block whose file is there isn't given up" (reason: FsError) {
   fill_store()
   files = copy Fs.files
   Fs.read.answer_next(:ok(io.read("db/catalog")))
-  for _ in 0..4 { Fs.read.answer_next(:failed(reason)) }
-  expect give_up(db, february) fails _
+  Fs.read.answer_next(:failed(reason))
+  if reason is :too_large { Fs.read.answer_next(:failed(reason)) }  // It's measured and read again.
+  expect give_up(db, february) fails Unreadable { .. }
   expect Fs.files == files
 }
 
@@ -324,7 +325,7 @@ test "whatever keeps its file from opening, a block isn't given up" {
   fill_store()
   obstruct(1, each(Obstacle.all))
   (names, files) = (io.list_names(db), copy Fs.files)
-  expect give_up(db, february) fails _
+  expect give_up(db, february) fails Unreadable { .. }
   expect io.list_names(db) == names and Fs.files == files
 }
 

@@ -1,4 +1,5 @@
 // These tests run the real main on a simulated machine.
+import codec
 import file_details
 import sim
 import server/scenarios {
@@ -267,6 +268,23 @@ test "a rebuild that's interrupted leaves the old bounds or the exact ones" with
 
 test "whatever fails, creating a store can be finished" with scenarios {
   scenarios.run(main, autostart: false, () => check_all_or_nothing("db create", reads: searches))
+}
+
+test "create leaves alone a catalog from the build before remove" with scenarios {
+  older = codec.from_hex("16ce379a6cb5bad38310821a985fe9606001") else panic("that's hex")
+  scenarios.run(main, autostart: false, () => {
+    write_file("db/catalog", older)
+    expect run_command("db create") == CommandResult {}
+    expect contents("db/catalog") == older
+  })
+}
+
+test "create succeeds on a store that may only be read" with scenarios {
+  with_store(() => {
+    file_details.chmod("db/catalog", 0o444)
+    file_details.chmod("db", 0o555)
+    expect run_command("db create") == CommandResult {}
+  })
 }
 
 test "a write that was acknowledged survives a power cut" with scenarios {

@@ -91,11 +91,13 @@ spec fn is_locked_once(path: Path, shared: Bool) -> Bool {
 // Makes an empty store, unless the folder already is one.
 pub fn create(path: Path) {
   claim is_locked_once(path, shared: false)
+
+  // It changes nothing in a store that exists, even a damaged one.
+  claim io.Folder.make_folders never called
   claim before folder.save_catalog(_, saved) {
-    folder.read_catalog returned saved
-      or (folder.read_catalog failed folder.Problem.not_a_store
-        and folder.is_empty returned true
-        and saved.versions.is_empty())
+    folder.read_catalog failed folder.Problem.not_a_store
+      and folder.is_empty returned true
+      and saved.versions.is_empty()
   }
 
   io.make_folders(path) catch io.Error { reason: :not_folder, .. } {

@@ -51,7 +51,8 @@ None.
 - A sensor's name is any text without control characters, which include line separators and marks
   that change the direction of text. Its case matters.
 - Spaces around a cell, blank lines and the line `sensor,time,value` are ignored in the input.
-- Only `create` makes a store, in a new or empty folder. On a store that exists, it changes no file.
+- Only `create` makes a store, in a new or empty folder. On a store that exists, it changes no file
+  and makes no `gate`, but still waits its turn.
 - A write that's on disk succeeds, with a warning, even if its summaries then can't be saved.
 - A write to a block with no usable summary leaves it without one. A search warns when it scans such
   blocks.

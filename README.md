@@ -32,7 +32,7 @@ roof,2024-07,00000003.block,19,38.5
 
 | Command | What it does |
 |-|-|
-| `create` | Makes an empty store |
+| `create` | Makes an empty store. One that exists is left as it is, even if you may only read it, and gives 3 if its catalog is damaged |
 | `add [FILE]` | Adds `sensor,time,value` lines, in any order, from a file or standard input |
 | `correct [FILE]` | Replaces the values of readings that are there, from the same kind of lines |
 | `remove [FILE]` | Takes out the readings that the same kind of lines name, as below |
@@ -133,8 +133,8 @@ memory, even those that `--at-least` leaves out: 11 million spells took 5 s and 
 - `summaries` is saved last. Each record has its own CRC-64, and names the version of the block that
   it describes. A block whose record is missing, damaged or out of date is scanned until a rebuild.
 - `gate` is an empty folder, which a waiting writer locks so that new searches can't keep it out.
-  Any writer makes it if it's missing, even one that's then refused, on a turn that it shares with
-  searches.
+  A write, a rebuild or a give-up makes it if it's missing, even one that's then refused, on a turn
+  that it shares with searches.
 - `set-aside` gets each block file whose number the catalog never gave out. That's a killed write's
   leftover, or a block that's newer than the catalog. A write or a rebuild moves it there unchanged,
   and warns. If it can't, a write saves nothing and exits with 3, and a rebuild warns and goes on.
@@ -261,8 +261,8 @@ sets it aside. So a file that differs only in its values is lost: `salvage` it f
   path. Each operation but `salvage` locks its store once, and only a search, `spells` or a list
   shares the lock.
 - A catalog, a block and each summary record decode to what was encoded.
-- Only `create`, a write, a rebuild or a give-up changes the store's files, and `create` saves a new
-  catalog only if it found none and the folder was empty. A catalog is only ever replaced in one step.
+- Only `create`, a write, a rebuild or a give-up changes the store's files, and `create` does so only
+  if it found no catalog and the folder was empty. A catalog is only ever replaced in one step.
 
 **Where the proofs stop.** Each is about one command's calls, and knows nothing of the disk. That a
 later command reads what an earlier one wrote, and so that no record ever becomes false, rests on

@@ -21,7 +21,7 @@ pub data NotABlock { path: Text }
 pub type Locked { pub readonly path: Path, files: io.Folder, _lock: io.Lock }
 
 // Waits for the store. Readers share it, and a writer has it to itself.
-pub fn lock(store: Path, shared: Bool) -> Locked {
+pub fn lock(store: Path, shared: Bool, may_make_gate: Bool = true) -> Locked {
   claim if succeeds {
     result.path == store and any io.Folder.lock(locked, _, is_shared) returned _ {
       identical(locked, result.files) and is_shared == shared
@@ -39,7 +39,9 @@ pub fn lock(store: Path, shared: Bool) -> Locked {
 
   // It makes nothing until it has had a turn. Every other change needs a `Locked`.
   claim before io.Folder.make_folders(changed) {
-    not shared and any io.Folder.lock(locked) returned _ { identical(locked, changed) }
+    may_make_gate
+      and not shared
+      and any io.Folder.lock(locked) returned _ { identical(locked, changed) }
   }
 
   files = open_folder(store, shared) catch e {
@@ -49,7 +51,7 @@ pub fn lock(store: Path, shared: Bool) -> Locked {
   }
 
   // The gate only decides who goes first, so a store with no usable one is still safe to use.
-  _gate: io.Lock? = lock_gate(files, shared) catch _ { none }
+  _gate: io.Lock? = lock_gate(files, shared, may_make_gate) catch _ { none }
   held = files.lock(shared: shared)
   Locked { path: store, files, _lock: held }
 }
@@ -65,8 +67,8 @@ const set_aside_name = "set-aside"
 
 // The system lets readers join each other for ever, however long a writer has been waiting. So
 // everyone holds the gate until they have the store, and a waiting writer has it to itself.
-fn lock_gate(files: io.Folder, shared: Bool) -> io.Lock {
-  if not shared and not files.exists(gate_name) and files.exists(catalog_name) {
+fn lock_gate(files: io.Folder, shared: Bool, may_make: Bool) -> io.Lock {
+  if may_make and not shared and not files.exists(gate_name) and files.exists(catalog_name) {
     _turn = files.lock(shared: true)  // Without a gate, a turn of its own might never come.
     files.make_folders(gate_name, durable: false)
   }
@@ -148,6 +150,13 @@ pub fn save_catalog(store: Locked, catalog: Catalog) {
   }
 
   store.files.save(catalog_name, catalog.encode())
+}
+
+// A command that was killed as it saved the catalog may have left its name unsynced.
+pub fn sync_catalog_name(store: Locked) {
+  claim never uses files except [io.Folder.sync]
+
+  store.files.sync()
 }
 
 // The summaries' file was read, and had this record.

@@ -102,6 +102,7 @@ claim never uses files except [
   io.make_folders,
   folder.lock,
   folder.save_catalog,
+  folder.sync_catalog_name,
   folder.save_summaries,
   folder.write_block,
   folder.sync_blocks,

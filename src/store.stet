@@ -104,14 +104,14 @@ pub fn create(path: Path) {
     fail folder.Problem.not_a_folder
   }
 
-  store = folder.lock(path, shared: false)
-  catalog = folder.read_catalog(store) catch folder.Problem.not_a_store {
+  store = folder.lock(path, shared: false, may_make_gate: false)
+  _ = folder.read_catalog(store) catch folder.Problem.not_a_store {
     // These may be the blocks of a store that has lost its catalog.
     if not folder.is_empty(store) { fail folder.Problem.not_empty }
-    Catalog.empty()
+    return folder.save_catalog(store, Catalog.empty())
   }
 
-  folder.save_catalog(store, catalog)
+  folder.sync_catalog_name(store)
 }
 
 // Makes all of the batch's changes or none of them. They're safely on disk if this returns.

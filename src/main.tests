@@ -465,6 +465,25 @@ test "a damaged block can be given up, and its month added again" with scenarios
   })
 }
 
+test "a store is created again, added to again, rebuilt past damage and mended" with scenarios {
+  with_two_months(() => {
+    expect run_command("db create") == CommandResult {}
+    expect run_command("db add", input: "{january}{july}{august}")
+      == CommandResult { stdout: "saved 3 readings\n" }
+
+    for file in ["db/summaries", "db/00000002.block"] { write_file(file, "junk\n") }
+    rebuilt = run_command("db rebuild")
+    expect rebuilt.exit_code == 3 and rebuilt.stdout == "rebuilt 2 summaries\n"
+    expect rebuilt.stderr.contains("00000002.block")
+    expect run_command(give_up_july) == gave_up_july
+    expect run_command("db blocks").stdout.lines()[1..]
+      == ["roof,2024-01,00000001.block,-7,-7", "roof,2024-08,00000003.block,40,40"]
+
+    write_file("db/catalog", "junk\n")
+    expect run_command("db create") == failure(3, "db/catalog is damaged")
+  })
+}
+
 test "a block that's sound or absent isn't given up" with scenarios {
   with_two_months(() => {
     if each(true, false) { remove_file("db/summaries") }

@@ -152,7 +152,8 @@ store that's in use isn't safe, and can lose readings.
 **A fresh copy,** as from `cp -r backup db`, is only in memory for a while. A write syncs the catalog,
 the folder's name and the blocks that it has lines for. To make the rest safe, run `sync`, or
 `readings db rebuild`, which syncs every block that opens. Use `sync` if you copied a folder above the store too,
-or reach the store as `.` or by a link, since no command syncs those names.
+or reach the store as `.` or by a link, since no command syncs those names. If the disk fails to sync a
+copy, make it again, as the system may report a second sync as done without writing what was lost.
 
 **If a block is damaged,** a search that has to open it prints nothing and names its file. One whose
 range the block's summary rules out succeeds, as does one for other times. If you have no backup of
@@ -280,6 +281,8 @@ are also checked to be in order, and a catalog's numbers to be ones that it has 
   keeps commands apart. These are simulated at each file operation, and the built program is also
   really killed.
 - That a command stays in its folder, at whichever file operation a backup is swapped in.
+- That a write's blocks outlast a power cut in a fresh copy, and that a rebuild goes on past each kind
+  of file that can't be opened, in small stores and large.
 - That a writer gets its turn, however searches overlap, and that damage which lengthens the
   summaries' file doesn't make a command read more.
 - That a block or catalog that damage has lengthened, by up to a terabyte, is reported like any other

@@ -287,7 +287,9 @@ test "whichever blocks can't be opened, a rebuild narrows all of the others unle
 
   Fs.syncs_like_mac = is_mac
   if does_sync_fail {
-    Fs.failing_syncs = 1
+    // A folder in a block's place may take the first failure, and the second is then a real
+    // block's.
+    Fs.failing_syncs = if shut.values().has(:folder) { 2 } else { 1 }
     expect rebuild(db) fails io.Error { reason: :other, .. }
   } else {
     rebuilt = rebuild(db)
@@ -301,6 +303,15 @@ test "whichever blocks can't be opened, a rebuild narrows all of the others unle
   for at, found in all_bounds() {
     expect found == if does_sync_fail or shut.has(at) { (1, 2) } else { (2, 2) }
   }
+}
+
+test "a rebuild goes on if all that failed to sync is a folder in a block's place" {
+  fill_store()
+  write(db, :correct, batch([(1, 5), (31, 50)]))
+  obstruct(4, :folder)
+  Fs.failing_syncs = 1
+  expect rebuild(db).count == 2
+  expect all_bounds() == [(1, 9), (50, 50), (30, 30)]
 }
 
 // In `fill_store`, this is block 1, and has the first of the summaries' records.

@@ -151,9 +151,9 @@ store that's in use isn't safe, and can lose readings.
 
 **A fresh copy,** as from `cp -r backup db`, is only in memory for a while. A write syncs the catalog,
 the folder's name and the blocks that it has lines for. To make the rest safe, run `sync`, or
-`readings db rebuild`, which syncs every block that opens. Use `sync` if you copied a folder above the store too,
-or reach the store as `.` or by a link, since no command syncs those names. If the disk fails to sync a
-copy, make it again, as the system may report a second sync as done without writing what was lost.
+`readings db rebuild`, which syncs every block that opens. Use `sync` if you copied a folder above the
+store too, or reach the store as `.` or by a link, since no command syncs those names. If the disk
+fails to sync a copy, make it again: a second sync can succeed without writing what the first lost.
 
 **If a block is damaged,** a search that has to open it prints nothing and names its file. One whose
 range the block's summary rules out succeeds, as does one for other times. If you have no backup of

@@ -49,10 +49,12 @@ None.
 - A value is an exact decimal with up to 6 places, within about 9 trillion of zero. One that doesn't
   fit is refused and never rounded. There's no NaN, so leave a missing reading out.
 - A sensor's name is any text without control characters, which include line separators and marks
-  that change the direction of text. Its case matters.
+  that change the direction of text. Its case matters. A no-break space is part of the name, and
+  isn't trimmed.
 - Spaces around a cell, blank lines and the line `sensor,time,value` are ignored in the input.
 - Only `create` makes a store, in a new or empty folder. On a store that exists, it changes no file
-  and makes no `gate`, but still waits its turn.
+  and makes no `gate`, but still waits its turn. So on a store with no `gate`, overlapping searches
+  can keep it waiting.
 - A write that's on disk succeeds, with a warning, even if its summaries then can't be saved.
 - A write to a block with no usable summary leaves it without one. A search warns when it scans such
   blocks.
@@ -60,7 +62,9 @@ None.
   summary, names it and exits with 3. If it can't sync the blocks that open, it changes no summary.
   A write to a damaged block fails.
 - Searches run side by side. A write, a rebuild or a give-up waits its turn, and has the store to
-  itself. Its turn comes when the searches under way have ended, and later searches wait for it.
+  itself. Later searches wait for it, with one exception. A search that starts while a write is
+  waiting can go ahead of it, if another search is already waiting. It then sees the store from
+  before that write.
 - A command waits for its turn in the folder that was at the store's path when it began to wait.
 - The store's path may be a link, but no link inside the store is followed. A block or a catalog
   that's a link is a file that can't be opened.

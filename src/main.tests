@@ -102,6 +102,45 @@ test "a correction shows in the next search" with scenarios {
   })
 }
 
+test "untidy input is added and corrected, and each command shows the result" with scenarios {
+  scenarios.run(main, autostart: false, () => {
+    untidy = [
+      "sensor, time, value",
+      `"Oslo, north", 2024-07-01T16:00:00+02:00 ,31.50`,
+      "",
+      "roof,2024-07-01T14:00:00.000001Z,83.5",
+      "roof,2024-07-01T23:00:00Z,19",
+      "roof,2024-01-05T03:00:00Z,-7.25",
+    ]
+
+    expect run_command("db create") == CommandResult {}
+    expect run_command("db add", input: untidy.join("\r\n"))
+      == CommandResult { stdout: "saved 4 readings\n" }
+
+    hot = "roof,2024-07-01T14:00:00.000001Z"
+    expect run_command("db correct", input: "{hot},48.5\n{hot},38.5\n")
+      == CommandResult { stdout: "saved 2 readings\n" }
+    expect run_command("db add", input: "{august}roof,2024-07-01T23:00:00Z,20\n")
+      == failure(1, "nothing was saved: roof would have both 19 and 20 at 2024-07-01T23:00:00Z")
+
+    listed = run_command("db/. blocks")
+    expect listed.exit_code == 0
+      and listed.stdout.lines() == [
+        "sensor,month,file,low,high",
+        `"Oslo, north",2024-07,00000001.block,31.5,31.5`,
+        "roof,2024-01,00000003.block,-7.25,-7.25",
+        "roof,2024-07,00000004.block,19,83.5",
+      ]
+
+    expect run_command("db search --sensor roof --min 30 --scan --stats")
+      == CommandResult { stdout: "{header}{hot},38.5\n", stderr: "read 2 of 3 blocks\n" }
+    expect run_command("db salvage db/00000001.block")
+      == salvaged("\"Oslo, north\",2024-07-01T14:00:00Z,31.5\n")
+    expect run_command("db give-up roof 2024-07")
+      == failure(1, "nothing was given up: the block for roof 2024-07 is sound")
+  })
+}
+
 test "refused input saves nothing, and says why" with scenarios {
   with_store(() => {
     good = "pier,2024-07-01T15:00:00Z,25\n"
@@ -443,6 +482,29 @@ test "a rebuild names a block that can't be opened, and rebuilds the rest" with 
 
     expect run_command("db blocks").stdout.lines()[1..]
       == ["roof,2024-01,00000001.block,-7,-7", "roof,2024-07,00000002.block,,"]
+  })
+}
+
+test "a rebuild names the blocks that don't open first, and a missing one as it does a damaged one"
+    with scenarios {
+  with_two_months(() => {
+    remove_file("db/00000001.block")
+    error = shut_july()
+    missing = "db/00000001.block (roof, 2024-01) is missing or damaged"
+    expect run_command("db rebuild") == CommandResult {
+      exit_code: 3,
+      stdout: "rebuilt 0 summaries\n",
+      stderr: "readings: {error}\nreadings: {missing}\nreadings: 2 blocks couldn't be checked\n",
+    }
+  })
+}
+
+test "a search or a write gives the error of a block that can't be opened" with scenarios {
+  with_two_months(() => {
+    error = shut_july()
+    for command in ["search", "spells", "add", "correct", "remove"] {
+      expect run_command("db {command}", input: july) == failure(3, error)
+    }
   })
 }
 

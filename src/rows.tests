@@ -16,6 +16,11 @@ test "spaces are ignored around the header's cells and around quoted ones" {
     == "\"Oslo, north\",1890-01-01T00:00:00Z,-20\n"
 }
 
+test "a no-break space is part of a sensor's name" {
+  sensor = each("roof\u{a0}", "\u{a0}roof")
+  expect parse(" {sensor} ,2024-07-01T14:00:00Z,1")?.sensor == sensor
+}
+
 test "a stray quote or a lone CR is refused, so no row after it is lost" {
   row = "2024-07-01T14:00:00Z,1"
   expect parse(each("a\"b,{row}", "\"a\" b,{row}", "a,{row}\rb,{row}")) fails :bad_cells

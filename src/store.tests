@@ -327,6 +327,13 @@ test "whichever call the disk fails, a sound block isn't given up" {
   expect Fs.files == files
 }
 
+test "a sound block isn't given up because one read gives the wrong bytes" {
+  fill_store()
+  Fs.read.answer_next(:ok(io.read("db/catalog")))
+  Fs.read.answer_next(:ok(copy "?".bytes))
+  expect give_up(db, february) fails NotGivenUp.sound(_)
+}
+
 test "a block isn't given up because too many files are open" {
   fill_store()
   Fs.read.answer_next(:ok(io.read("db/catalog")))

@@ -18,15 +18,49 @@ fn batch(readings: [(Int, Value)]) -> Batch {
   batch
 }
 
+// Its blocks 1 to 3 are February, January and March.
+fn fill_store() {
+  create(db)
+  write(db, :add, batch([(31, 20), (0, 1), (59, 30), (1, 9)]))
+}
+
 fn values(range: Range = Range {}) -> List<Value> {
   search(db, Query { range }).flat_map(found => found.readings.map(reading => reading.value))
 }
 
+fn visits(range: Range) -> List<Visit> { search(db, Query { range }).map(found => found.visit) }
+
+fn all_bounds() -> List<(Value, Value)?> {
+  list(db).map(listing => listing.summary.map(bounds => (bounds.low, bounds.high)))
+}
+
 fn block_files() -> List<Int> { folder.list_blocks(folder.lock(db, shared: true)) }
 
-fn fill_store() {
-  create(db)
-  write(db, :add, batch([(31, 20), (0, 1), (59, 30), (1, 9)]))
+type Files = Map<Text, List<u8>>
+
+fn files_in(place: Path) -> Files {
+  names = io.list_names(place) catch io.Error { reason: :missing, .. } { [] }
+  Map.of(
+    names.filter(name => name.ends_with(".block")),
+    name => (copy name, io.read("{place}/{name}")),
+  )
+}
+
+// The ways that a block's file can be there, and not open.
+type Obstacle = no_permission | failed_lookup | link_to_itself | broken_link | folder | pipe
+
+fn obstruct(number: Int, obstacle: Obstacle) {
+  name = folder.block_name(number)
+  file: Path = "db/{name}"
+  if obstacle is not :no_permission | :failed_lookup { io.remove(file) }
+  match obstacle {
+    :no_permission => file_details.chmod(file, 0)
+    :failed_lookup => Fs.denied.push("db/{name}")
+    :link_to_itself => file_details.make_symlink_below(io.Folder.open_to_edit(db), name, name)
+    :broken_link => file_details.make_symlink("elsewhere", file)
+    :folder => io.make_folders(file)
+    :pipe => file_details.make_pipe(file, 0o644)
+  }
 }
 
 test "a search finds what was added and corrected, oldest first" {
@@ -103,18 +137,6 @@ test "a stray that can't be moved stays put, and stops a write but not a rebuild
   expect io.list_names("db/set-aside") == ["00000009.block"]
 }
 
-test "a stray outlasts a fault at any step of its move, the next write and a power cut" {
-  fill_store()
-  io.save("db/00000004.block", "?")
-  world = World { era: :early_1970, scale: :whole }
-  step = each(0..=12)
-  fault: Fault = each(:disk_error(step), :power_cut(step, 0), :power_cut(step, 1))
-  _ = attempt(world, each(Work.add([]), Work.rebuild), fault)
-  if each(true, false) { write(db, :correct, batch([(0, 2)])) }
-  Disk.restart(each(0..3))
-  expect (files_in(db).values() + files_in("db/set-aside").values()).has(copy "?".bytes)
-}
-
 test "a write that fills the disk gives the room back" {
   fill_store()
   Fs.free_bytes = 100
@@ -157,8 +179,6 @@ test "a store that has lost its catalog isn't taken for an empty one" {
   expect block_files() == [1, 2, 3]
 }
 
-fn visits(range: Range) -> List<Visit> { search(db, Query { range }).map(found => found.visit) }
-
 test "a search reads only the blocks that could match" {
   fill_store()
   for number in [2, 3] { io.remove("db/{folder.block_name(number)}") }
@@ -188,10 +208,6 @@ test "summaries that can't be read or saved stop neither a write nor a search" {
   write(db, :correct, batch([(31, 50)]))
   expect values(Range { min: 50 }) == [50]
   expect visits(Range { min: 50 }) == [:scanned, :scanned, :scanned]
-}
-
-fn all_bounds() -> List<(Value, Value)?> {
-  list(db).map(listing => listing.summary.map(bounds => (bounds.low, bounds.high)))
 }
 
 test "a rebuild narrows bounds to the readings" {
@@ -249,23 +265,6 @@ test "a rebuild narrows nothing if a block can't be synced" {
   Fs.failing_syncs = 1
   expect rebuild(db) fails io.Error { .. }
   expect all_bounds() == [(1, 9), (20, 50), (30, 30)]
-}
-
-// The ways that a block's file can be there, and not open.
-type Obstacle = no_permission | failed_lookup | link_to_itself | broken_link | folder | pipe
-
-fn obstruct(number: Int, obstacle: Obstacle) {
-  name = folder.block_name(number)
-  file: Path = "db/{name}"
-  if obstacle is not :no_permission | :failed_lookup { io.remove(file) }
-  match obstacle {
-    :no_permission => file_details.chmod(file, 0)
-    :failed_lookup => Fs.denied.push("db/{name}")
-    :link_to_itself => file_details.make_symlink_below(io.Folder.open_to_edit(db), name, name)
-    :broken_link => file_details.make_symlink("elsewhere", file)
-    :folder => io.make_folders(file)
-    :pipe => file_details.make_pipe(file, 0o644)
-  }
 }
 
 // Beyond 32 files, syncing goes another way, and on a Mac yet another.
@@ -883,18 +882,21 @@ test "a rebuild makes all of a fresh copy outlast a power cut" {
   expect values() == [1, 9, 20, 30]
 }
 
+test "a stray outlasts a fault at any step of its move, the next write and a power cut" {
+  fill_store()
+  io.save("db/00000004.block", "?")
+  world = World { era: :early_1970, scale: :whole }
+  step = each(0..=12)
+  fault: Fault = each(:disk_error(step), :power_cut(step, 0), :power_cut(step, 1))
+  _ = attempt(world, each(Work.add([]), Work.rebuild), fault)
+  if each(true, false) { write(db, :correct, batch([(0, 2)])) }
+  Disk.restart(each(0..3))
+  expect (files_in(db).values() + files_in("db/set-aside").values()).has(copy "?".bytes)
+}
+
 // These histories are about the files. A step may put back the catalog that any earlier one found.
 type FileStep = work(Work, Fault) | restore(u8)
 type FileSteps = List<FileStep> where it.size <= 15
-type Files = Map<Text, List<u8>>
-
-fn files_in(place: Path) -> Files {
-  names = io.list_names(place) catch io.Error { reason: :missing, .. } { [] }
-  Map.of(
-    names.filter(name => name.ends_with(".block")),
-    name => (copy name, io.read("{place}/{name}")),
-  )
-}
 
 fn current_catalog() -> Catalog { folder.read_catalog(folder.lock(db, shared: true)) }
 

@@ -3,6 +3,8 @@
 // A write never touches a file that's in use. It writes new block files, syncs them, and then
 // replaces the catalog in one step. So a crash at any point leaves the old store or the new one.
 // The summaries are saved last. If a crash comes first, the changed blocks have none.
+part store/create, store/list
+
 import io
 import system
 import ./blocks { Block, Reading }
@@ -40,8 +42,6 @@ pub data Matches { key: BlockKey, visit: Visit, readings: List<Reading> }
 
 // The spells among a search's matches, and what that search did with each block.
 pub data FoundSpells { spells: List<Spell>, visits: List<Visit> }
-
-pub data Listing { entry: Entry, summary: Bounds? }
 
 // Why a rebuild couldn't check a block: it's missing or damaged, or the disk gave an error.
 pub type Unchecked = problem(folder.Problem) | error(io.Error)
@@ -86,32 +86,6 @@ pub fn Batch.size(self) -> Int {
 spec fn is_locked_once(path: Path, shared: Bool) -> Bool {
   folder.lock.calls.size <= 1
     and every folder.lock(at, is_shared) returned _ { at == path and is_shared == shared }
-}
-
-// Makes an empty store, unless the folder already is one.
-pub fn create(path: Path) {
-  claim is_locked_once(path, shared: false)
-
-  // It changes nothing in a store that exists, even a damaged one.
-  claim io.Folder.make_folders never called
-  claim before folder.save_catalog(_, saved) {
-    folder.read_catalog failed folder.Problem.not_a_store
-      and folder.is_empty returned true
-      and saved.versions.is_empty()
-  }
-
-  io.make_folders(path) catch io.Error { reason: :not_folder, .. } {
-    fail folder.Problem.not_a_folder
-  }
-
-  store = folder.lock(path, shared: false, may_make_gate: false)
-  _ = folder.read_catalog(store) catch folder.Problem.not_a_store {
-    // These may be the blocks of a store that has lost its catalog.
-    if not folder.is_empty(store) { fail folder.Problem.not_empty }
-    return folder.save_catalog(store, Catalog.empty())
-  }
-
-  folder.sync_catalog_name(store)
 }
 
 // Makes all of the batch's changes or none of them. They're safely on disk if this returns.
@@ -1131,15 +1105,4 @@ spec fn was_lost(catalog: Catalog, key: BlockKey) -> Bool {
       error.reason is not :missing
         or not any folder.list_blocks(_) returned there { not there.has(version.number) }
     }
-}
-
-// Returns every block's entry and summary, by sensor and then by month.
-pub fn list(path: Path) -> List<Listing> {
-  claim is_locked_once(path, shared: true)
-  claim never uses files except [files.read, folder.lock]
-
-  store = folder.lock(path, shared: true)
-  catalog = folder.read_catalog(store)
-  known = folder.read_summaries(store, catalog)
-  catalog.entries().map(entry => Listing { entry, summary: known.get(entry.key) })
 }

@@ -4,6 +4,7 @@
 // replaces the catalog in one step. So a crash at any point leaves the old store or the new one.
 // The summaries are saved last. If a crash comes first, the changed blocks have none.
 part store/create, store/list
+part store/find_spells
 part store/rebuild
 part store/give_up
 
@@ -41,9 +42,6 @@ pub type Visit =
 
 // The readings of one block that a search asked for.
 pub data Matches { key: BlockKey, visit: Visit, readings: List<Reading> }
-
-// The spells among a search's matches, and what that search did with each block.
-pub data FoundSpells { spells: List<Spell>, visits: List<Visit> }
 
 // The new contents of blocks, which haven't been written yet. An empty one leaves the store.
 type Drafts = Map<BlockKey, Block>
@@ -689,168 +687,4 @@ fn plan_visit(key: BlockKey, summary: Bounds?, query: Query) -> Visit {
   if not query.period.touches(key.month) { return :skipped }
   bounds = summary else return :scanned
   if bounds.may_match(query.range) { :opened } else { :skipped }
-}
-
-spec fn seen_in(key: BlockKey, readings: [Reading], query: Query) -> [Seen] {
-  readings.map(reading => Seen {
-    sensor: key.sensor,
-    reading,
-    is_match: is_match(query, key, reading),
-  })
-}
-
-// Every reading in the store, in order, if its blocks hold these contents.
-spec fn all_seen(entries: [Entry], contents: [Block], query: Query) -> [Seen] {
-  seen_before(entries.size, entries, contents, query)
-}
-
-spec fn seen_before(end: Int, entries: [Entry], contents: [Block], query: Query) -> [Seen] {
-  if not 0 < end <= min(entries.size, contents.size) { return [] }
-  seen_before(end - 1, entries, contents, query)
-    + seen_in(entries[end - 1].key, contents[end - 1].readings, query)
-}
-
-// Returns the spells among the query's matches, by sensor and then by start.
-pub fn find_spells(path: Path, query: Query, rule: Rule) -> FoundSpells {
-  claim is_locked_once(path, shared: true)
-  claim never uses files except [files.read, folder.lock]
-  claim before folder.read_block(_, entry) { is_in_scope(entry.key, query) }
-
-  // Whatever the blocks hold, these are just the spells that reading all of them would give.
-  claim every contents: List<Block> {
-    if succeeds {
-      any folder.read_catalog(_) returned catalog {
-        if contents.size == catalog.entries().size
-            and (every i, entry in catalog.entries() {
-              could_hold(path, entry, contents[i], query) and contents[i].readings.size > 0
-            }) {
-          are_spells_of(
-            result.spells,
-            matches_in(all_seen(catalog.entries(), contents, query)),
-            rule,
-          )
-        }
-      }
-    }
-  }
-
-  claim fails
-    == (folder.lock failed _ or folder.read_catalog failed _ or folder.read_block failed _)
-
-  store = folder.lock(path, shared: true)
-  catalog = folder.read_catalog(store)
-  spells_in_blocks(store, catalog.entries(), summaries_for(store, catalog, query), query, rule)
-}
-
-spec fn could_all_hold(
-  entries: [Entry],
-  contents: [Block],
-  known: Summaries,
-  query: Query,
-) -> Bool {
-  contents.size == entries.size and every i, entry in entries {
-    is_as_planned(entry.key, known.get(entry.key), contents[i], query)
-      and every folder.read_block(_, asked) returned got { asked != entry or got == contents[i] }
-  }
-}
-
-// What's taken for granted of a block that isn't opened for spells.
-spec fn is_as_planned(key: BlockKey, summary: Bounds?, block: Block, query: Query) -> Bool {
-  block.readings.size > 0 and is_true_of(summary, block) and fits_month(key, block, query)
-}
-
-fn spells_in_blocks(
-  store: Locked,
-  entries: [Entry],
-  known: Summaries,
-  query: Query,
-  rule: Rule,
-) -> FoundSpells {
-  claim before folder.read_block(_, entry) { is_opened(entry.key, known.get(entry.key), query) }
-  claim if succeeds { were_all_opened(entries, known, query) }
-  claim every contents: List<Block> {
-    if succeeds and could_all_hold(entries, contents, known, query) {
-      are_spells_of(result.spells, matches_in(all_seen(entries, contents, query)), rule)
-    }
-  }
-
-  var finder = Finder(rule), visits = List<Visit>()
-  for at, entry in entries {
-    invariant finder.rule == rule
-    invariant every contents: List<Block> {
-      if could_all_hold(entries, contents, known, query) {
-        finder.has_seen(seen_before(at, entries, contents, query))
-      }
-    }
-
-    spec was = finder
-    visits.push(feed_block(edit finder, store, entry, known.get(entry.key), query))
-    prove every contents: List<Block> {
-      if could_all_hold(entries, contents, known, query) {
-        finder.has_seen(seen_before(at + 1, entries, contents, query))
-      }
-    } by {
-      spec more = seen_in(entry.key, contents[at].readings, query)
-      prove is_as_planned(entry.key, known.get(entry.key), contents[at], query)
-      prove finder.has_seen_since(was, more)
-      spec seen = seen_before(at, entries, contents, query)
-      prove was.has_seen(seen)
-      prove identical(seen_before(at + 1, entries, contents, query), seen + more)
-      spells.seen_adds_up(was, finder, History { seen }, more)
-    }
-  }
-
-  FoundSpells { spells: finder.finish(), visits }
-}
-
-fn feed_block(
-  edit finder: Finder,
-  store: Locked,
-  entry: Entry,
-  summary: Bounds?,
-  query: Query,
-) -> Visit {
-  claim finder.rule == old finder.rule
-  claim before folder.read_block(_, asked) {
-    asked == entry and is_opened(entry.key, summary, query)
-  }
-
-  claim every block: Block {
-    if succeeds
-        and is_as_planned(entry.key, summary, block, query)
-        and (every folder.read_block(_, _) returned got { got == block }) {
-      finder.has_seen_since(old finder, seen_in(entry.key, block.readings, query))
-    }
-  }
-
-  visit = plan_visit(entry.key, summary, query)
-  if visit is :skipped {
-    prove every block: Block {
-      if is_as_planned(entry.key, summary, block, query) {
-        spells.are_misses(seen_in(entry.key, block.readings, query))
-      }
-    }
-
-    finder.add_misses()  // No block is empty, and this one has no match.
-  } else {
-    feed_readings(edit finder, entry.key, folder.read_block(store, entry).readings, query)
-  }
-
-  visit
-}
-
-fn feed_readings(edit finder: Finder, key: BlockKey, readings: [Reading], query: Query) {
-  proved require not (query.sensor is some(sensor) and sensor != key.sensor)
-  claim finder.rule == old finder.rule
-  claim every past: History {
-    if (old finder).has_seen(past.seen) {
-      finder.has_seen(past.seen + seen_in(key, readings, query))
-    }
-  }
-
-  for reading in readings {
-    invariant finder.rule == old finder.rule
-
-    if query.has(reading) { finder.add_match(key.sensor, reading) } else { finder.add_misses() }
-  }
 }

@@ -4,6 +4,8 @@
 // replaces the catalog in one step. So a crash at any point leaves the old store or the new one.
 // The summaries are saved last. If a crash comes first, the changed blocks have none.
 part store/create, store/list
+part store/queries
+part store/search
 part store/find_spells
 part store/rebuild
 part store/give_up
@@ -27,21 +29,6 @@ pub type Batch { by_block: Map<BlockKey, List<Reading>> = Map() }
 pub type Action = add | correct | remove
 
 pub data Refused { sensor: Text, reason: blocks.Refusal }
-
-pub data Query {
-  range: Range,
-  period: Period = Period {},
-  sensor: Text? = none,
-  reads_every_block: Bool = false,  // of those that the sensor and the period allow
-}
-
-pub type Visit =
-  | skipped  // it couldn't match
-  | opened   // its summary said that it might
-  | scanned  // there was no summary to go by
-
-// The readings of one block that a search asked for.
-pub data Matches { key: BlockKey, visit: Visit, readings: List<Reading> }
 
 // The new contents of blocks, which haven't been written yet. An empty one leaves the store.
 type Drafts = Map<BlockKey, Block>
@@ -534,157 +521,6 @@ fn clear_unused(store: Locked, catalog: Catalog) {
   remove_replaced(store, catalog, kept: strays)
 }
 
-spec fn is_match(query: Query, key: BlockKey, reading: Reading) -> Bool {
-  not (query.sensor is some(sensor) and sensor != key.sensor)
-    and is_wanted(query.range, reading.value)
-    and is_in_period(query.period, reading.time)
-}
-
-// What a search that read this block would take from it.
-spec fn wanted_from(key: BlockKey, block: Block, query: Query) -> [Reading] {
-  block.readings.filter(reading => is_match(query, key, reading))
-}
-
-// A query that limits the time relies on the block's readings being in its month.
-spec fn fits_month(key: BlockKey, block: Block, query: Query) -> Bool {
-  (query.period.from is none and query.period.until is none and query.period.months is none)
-    or every reading in block.readings { is_in_month(key.month, reading.time) }
-}
-
-// The block is the right sensor's, and some moment of its month meets all of the limits.
-spec fn is_in_scope(key: BlockKey, query: Query) -> Bool {
-  not (query.sensor is some(sensor) and sensor != key.sensor) and any moment: Moment {
-    is_in_month(key.month, moment) and is_in_period(query.period, moment)
-  }
-}
-
-// Which blocks are opened, by a search and for spells alike.
-spec fn is_opened(key: BlockKey, summary: Bounds?, query: Query) -> Bool {
-  opaque
-
-  is_in_scope(key, query) and not (summary is some(bounds) and not bounds.may_match(query.range))
-}
-
-spec fn were_all_opened(entries: [Entry], known: Summaries, query: Query) -> Bool {
-  every entry in entries {
-    if is_opened(entry.key, known.get(entry.key), query) { folder.read_block(_, entry) called }
-  }
-}
-
-// Each read of the entry's file gave this block, and each record of its version is true of it.
-spec fn could_hold(path: Path, entry: Entry, block: Block, query: Query) -> Bool {
-  (every folder.read_block(_, asked) returned got { asked != entry or got == block })
-    and fits_month(entry.key, block, query)
-    and (query.reads_every_block or every bounds: Bounds {
-      if folder.was_recorded(path, Record { version: entry.version, bounds }) {
-        covers(bounds, block.readings)
-      }
-    })
-}
-
-// Returns what each block has for the query, by sensor and then by time.
-pub fn search(path: Path, query: Query) -> List<Matches> {
-  claim is_locked_once(path, shared: true)
-  claim never uses files except [files.read, folder.lock]
-  claim before folder.read_block(_, entry) { is_in_scope(entry.key, query) }
-
-  // It goes through all of the catalog's blocks. Whatever one holds, the search gives just what
-  // reading it would.
-  claim if succeeds {
-    any folder.read_catalog(_) returned catalog {
-      result.map(matches => matches.key) == catalog.entries().map(entry => entry.key)
-        and every block: Block {
-          every i, entry in catalog.entries() {
-            if could_hold(path, entry, block, query) {
-              result[i].readings == wanted_from(entry.key, block, query)
-            }
-          }
-        }
-    }
-  }
-
-  // A damaged block is never passed over, and nothing that's wrong with the summaries is a failure.
-  claim fails
-    == (folder.lock failed _ or folder.read_catalog failed _ or folder.read_block failed _)
-
-  store = folder.lock(path, shared: true)
-  catalog = folder.read_catalog(store)
-  search_blocks(store, catalog.entries(), summaries_for(store, catalog, query), query)
-}
-
-fn summaries_for(store: Locked, catalog: Catalog, query: Query) -> Summaries {
-  if query.reads_every_block { Summaries() } else { folder.read_summaries(store, catalog) }
-}
-
-fn search_blocks(store: Locked, entries: [Entry], known: Summaries, query: Query) -> List<Matches> {
-  // Whatever a block holds, if its summary is missing or true, then the search gives just what
-  // reading that block would.
-  claim if succeeds {
-    result.map(matches => matches.key) == entries.map(entry => entry.key)
-  }
-
-  claim every block: Block {
-    if succeeds {
-      every i, entry in entries {
-        if is_true_of(known.get(entry.key), block)
-            and fits_month(entry.key, block, query)
-            and (every folder.read_block(_, asked) returned got {
-              asked != entry or got == block
-            }) {
-          result[i].readings == wanted_from(entry.key, block, query)
-        }
-      }
-    }
-  }
-
-  claim before folder.read_block(_, entry) { is_opened(entry.key, known.get(entry.key), query) }
-  claim if succeeds { were_all_opened(entries, known, query) }
-
-  var found = List<Matches>()
-  for entry in entries {
-    found.push(search_block(store, entry, known.get(entry.key), query))
-  }
-
-  found
-}
-
 spec fn is_true_of(summary: Bounds?, block: Block) -> Bool {
   if summary is some(bounds) { covers(bounds, block.readings) } else { true }
-}
-
-fn search_block(store: Locked, entry: Entry, summary: Bounds?, query: Query) -> Matches {
-  claim if succeeds { result.key == entry.key }
-  claim before folder.read_block(_, asked) { asked == entry }
-  claim every block: Block {
-    if succeeds
-        and is_true_of(summary, block)
-        and fits_month(entry.key, block, query)
-        and (every folder.read_block(_, _) returned got { got == block }) {
-      result.readings == wanted_from(entry.key, block, query)
-    }
-  }
-
-  visit = plan_visit(entry.key, summary, query)
-  if visit is :skipped { return Matches { key: entry.key, visit, readings: [] } }
-  block = folder.read_block(store, entry)
-  Matches { key: entry.key, visit, readings: query.select(block.readings) }
-}
-
-fn Query.has(self, reading: Reading) -> Bool {
-  @range.has(reading.value) and @period.has(reading.time)
-}
-
-fn Query.select(self, readings: [Reading]) -> List<Reading> {
-  // A search by value alone doesn't pay to look at each time.
-  if @period.is_all_time() { return @range.select(readings) }
-  readings.filter(reading => @has(reading))
-}
-
-fn plan_visit(key: BlockKey, summary: Bounds?, query: Query) -> Visit {
-  claim (result is not :skipped) == is_opened(key, summary, query)
-
-  if query.sensor is some(sensor) and sensor != key.sensor { return :skipped }
-  if not query.period.touches(key.month) { return :skipped }
-  bounds = summary else return :scanned
-  if bounds.may_match(query.range) { :opened } else { :skipped }
 }

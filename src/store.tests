@@ -63,14 +63,6 @@ fn obstruct(number: Int, obstacle: Obstacle) {
   }
 }
 
-test "a search finds what was added and corrected, oldest first" {
-  fill_store()
-  write(db, :add, batch([(32, 25)]))
-  write(db, :correct, batch([(1, 22)]))
-  expect values() == [1, 22, 20, 25, 30]
-  expect values(Range { min: 21, max: 25 }) == [22, 25]
-}
-
 // Returns a reading for every hour of January 1970, each with a value of its own.
 fn full_month(first: Int) -> List<Reading> {
   List.filled_by(744, hour => Reading {
@@ -153,27 +145,11 @@ test "a write that finds its new file's name taken leaves that file alone" {
   expect block_files() == [1, 2, 3] and io.exists("db/00000005.BLOCK")
 }
 
-test "a search reads only the blocks that could match" {
-  fill_store()
-  for number in [2, 3] { io.remove("db/{folder.block_name(number)}") }
-  expect visits(Range { min: 10, max: 29 }) == [:skipped, :opened, :skipped]
-}
-
 test "a correction widens its block's bounds, and never narrows them" {
   fill_store()
   write(db, :correct, batch([(31, 50)]))
   expect values(Range { min: 50 }) == [50]
   expect visits(Range { min: 20, max: 20 }) == [:skipped, :opened, :skipped]
-}
-
-test "a block whose summary is out of date is scanned, even after another write" {
-  fill_store()
-  stale = io.read("db/summaries")
-  write(db, :correct, batch([(31, 50)]))
-  io.save("db/summaries", stale)
-  expect values(Range { min: 50 }) == [50]
-  write(db, :add, batch([(32, 0)]))
-  expect visits(Range { min: 50 }) == [:skipped, :scanned, :skipped]
 }
 
 test "summaries that can't be read or saved stop neither a write nor a search" {

@@ -4,6 +4,7 @@
 // replaces the catalog in one step. So a crash at any point leaves the old store or the new one.
 // The summaries are saved last. If a crash comes first, the changed blocks have none.
 part store/create, store/list
+part store/batches
 part store/strays
 part store/queries
 part store/search
@@ -21,43 +22,10 @@ import ./periods { Period, is_in_month, is_in_period }
 import ./spells { Finder, History, Rule, Seen, Spell, are_spells_of, matches_in }
 import ./summaries { Record, Summaries }
 
-// Readings to write together, grouped by the block that each belongs in.
-pub type Batch { by_block: Map<BlockKey, List<Reading>> = Map() }
-  claim every key, readings in @by_block {
-    every reading in readings { key == BlockKey.of(key.sensor, reading.time) }
-  }
-
-pub type Action = add | correct | remove
-
 pub data Refused { sensor: Text, reason: blocks.Refusal }
 
 // The new contents of blocks, which haven't been written yet. An empty one leaves the store.
 type Drafts = Map<BlockKey, Block>
-
-// The batch's readings for one block, in the order that they were pushed.
-pub spec fn Batch.readings_for(self, key: BlockKey) -> [Reading] { @by_block.get(key) else [] }
-
-pub fn Batch.empty() -> Batch {
-  claim every key: BlockKey { result.readings_for(key).is_empty() }
-
-  Batch {}
-}
-
-pub fn Batch.push(edit self, sensor: Str, reading: Reading) {
-  spec its_key = BlockKey.of(sensor, reading.time)
-  claim @readings_for(its_key) == (old self).readings_for(its_key) + [reading]
-  claim every key: BlockKey {
-    key == its_key or @readings_for(key) == (old self).readings_for(key)
-  }
-
-  @by_block.get_or_insert(BlockKey.of(sensor, reading.time), []).push(reading)
-}
-
-pub fn Batch.size(self) -> Int {
-  var size = 0
-  for _, readings in @by_block { size += readings.size }
-  size
-}
 
 // Each call on the files needs a `Locked`, so this puts them all under one lock, of this store.
 spec fn is_locked_once(path: Path, shared: Bool) -> Bool {
@@ -273,67 +241,6 @@ fn draft_blocks(store: Locked, catalog: Catalog, action: Action, batch: Batch) -
   }
 
   (drafts, removed_count)
-}
-
-// `now` is what the action should make of the block `was`.
-spec fn is_applied(action: Action, readings: [Reading], was: Block, now: Block) -> Bool {
-  opaque
-
-  match action {
-    :add => (every reading in was.readings { now.readings.has(reading) })
-      and (every reading in readings { now.readings.has(reading) })
-      and (every reading in now.readings { was.readings.has(reading) or readings.has(reading) })
-    :correct => (every correction in readings { has_time(was, correction.time) })
-      and now.readings.size == was.readings.size
-      and (every i, reading in was.readings { now.readings[i] == corrected(reading, readings) })
-    :remove => not blocks.has_other_value(was, readings) and blocks.is_left(now, was, readings)
-  }
-}
-
-spec fn has_time(block: Block, time: Moment) -> Bool {
-  any reading in block.readings { reading.time == time }
-}
-
-// The last correction for a reading's time wins, and with none the reading stays as it is.
-spec fn corrected(reading: Reading, corrections: [Reading]) -> Reading {
-  claim result.time == reading.time
-
-  latest = corrections.last() else return reading
-  if latest.time == reading.time { return latest }
-  corrected(reading, corrections[..corrections.size - 1])
-}
-
-spec fn is_refusable(action: Action, readings: [Reading], was: Block) -> Bool {
-  match action {
-    :add => any a in was.readings + readings {
-      any b in was.readings + readings { a.time == b.time and a != b }
-    }
-    :correct => any correction in readings { not has_time(was, correction.time) }
-    :remove => blocks.has_other_value(was, readings)
-  }
-}
-
-fn apply(was: Block, action: Action, readings: [Reading]) -> Block {
-  claim if succeeds {
-    is_applied(action, readings, was, result)
-  } else {
-    is_refusable(action, readings, was)
-  }
-
-  match action {
-    :add => was.with_added(readings)
-    :correct => {
-      var block = copy was
-      for at, correction in readings {
-        invariant is_applied(:correct, readings[..at], was, block)
-
-        block.correct(correction)
-      }
-
-      block
-    }
-    :remove => was.without(readings)
-  }
 }
 
 // The file of the catalog's version of the block was written, with bytes that read back as this.

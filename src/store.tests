@@ -1,3 +1,4 @@
+// The helpers of the tests in store/, and then the tests that span several operations.
 import file_details
 import system { FakeDisk, FsError }
 import tasks
@@ -63,127 +64,12 @@ fn obstruct(number: Int, obstacle: Obstacle) {
   }
 }
 
-// Holds the store as a run of slow searches would, one straight after another, for ten seconds.
-fn keep_searching(start: Duration, length: Duration) {
-  _ = tasks.sleep(start)
-  for _ in 0..10s.ms() / length.ms() {
-    _lock = folder.lock(db, shared: true)
-    _ = tasks.sleep(length)
-  }
-}
+// Drawn histories.
+//
+// These compare the store with a plain table of readings, through any history of writes, rebuilds,
+// crashes and damage. There are few places and values, so that steps collide. Each history has an
+// era and a scale, which say what times and values those stand for.
 
-test "a write gets its turn while two searchers keep overlapping" {
-  fill_store()
-  if each(true, false) { io.remove("db/gate") }
-  began = Clock.monotonic()
-  _ = tasks.all(
-    () => keep_searching(0s, 1s),
-    () => keep_searching(500ms, 1s),
-    () => {
-      _ = tasks.sleep(700ms)
-      write(db, :add, batch([(2, 5)]))
-      expect Clock.monotonic() - began < 2s
-    },
-  )
-}
-
-type Tenths = Int where 2 <= it <= 10                       // of a second
-type Searchers = List<(Tenths, Tenths)> where it.size <= 4  // each one's start and length
-type Writer = add | rebuild | create
-type Writers = List<(Tenths, Writer)> where 1 <= it.size <= 3
-
-test "however searches overlap, a writer waits for one round of them at most" (
-  searchers: Searchers,
-  writers: Writers,
-) {
-  fill_store()
-
-  // A round is the longest search, and the time that it takes to notice a free lock. The writers
-  // ahead may each have waited for one too.
-  round = 100ms * (searchers.map(((_, length)) => Int(length)).max() else 0) + 200ms
-  _ = tasks.all(
-    () => tasks.map(searchers, ((start, length)) => keep_searching(100ms * start, 100ms * length)),
-    () => tasks.map(writers, ((start, writer)) => {
-      _ = tasks.sleep(100ms * start)
-      began = Clock.monotonic()
-      match writer {
-        :add => write(db, :add, batch([(2, 5)]))
-        :rebuild => _ = rebuild(db)
-        :create => create(db)
-      }
-
-      expect Clock.monotonic() - began <= round * writers.size
-    }),
-  )
-}
-
-test "searches run side by side" {
-  fill_store()
-  began = Clock.monotonic()
-  _ = tasks.all(() => keep_searching(0s, 10s), () => keep_searching(0s, 10s))
-  expect Clock.monotonic() - began < 11s
-}
-
-test "a store works without its gate, and the next write makes one if it can" {
-  fill_store()
-  io.remove("db/gate")
-  is_blocked = each(true, false)
-  if is_blocked { io.save("db/gate", "?") }
-  expect values() == [1, 9, 20, 30] and io.exists("db/gate") == is_blocked
-  write(db, :add, batch([(2, 5)]))
-  expect values() == [1, 9, 5, 20, 30] and Fs.is_folder("db/gate") != is_blocked
-}
-
-test "a writer makes no gate while someone else has the store" {
-  fill_store()
-  io.remove("db/gate")
-  _ = tasks.all(
-    () => {
-      _lock = io.lock("db/")
-      _ = tasks.sleep(1s)
-      expect not io.exists("db/gate")
-    },
-    () => {
-      _ = tasks.sleep(100ms)
-      write(db, :add, batch([(2, 5)]))
-    },
-  )
-}
-
-fn count_bytes_read() -> Int {
-  Fs.read.calls.sum(call => if call.result is :ok(file) { file.size } else { 0 })
-    + Disk.read_at.calls.sum(call => if call.result is :ok(count) { count } else { 0 })
-}
-
-// Returns how many bytes it takes to search, write, rebuild and list, with this after the records.
-fn cost_with_tail(tail: [u8]) -> Int {
-  io.remove_tree(db)
-  fill_store()
-  var cost = 0
-  for step in 0..4 {
-    io.save("db/summaries", concat([io.read("db/summaries"), tail]))
-    cost -= count_bytes_read()
-    match step {
-      0 => expect visits(Range { min: 30 }) == [:skipped, :skipped, :opened]
-      1 => write(db, :correct, batch([(31, 50)]))
-      2 => _ = rebuild(db)
-      else => expect all_bounds() == [(1, 9), (50, 50), (30, 30)]
-    }
-
-    cost += count_bytes_read()
-  }
-
-  cost
-}
-
-test "however long damage makes the summaries' file, no command reads more" (tail: List<u8>) {
-  usual = cost_with_tail([])
-  expect usual > 0 and cost_with_tail(tail) == usual
-}
-
-// The rest of this file compares the store with a plain table of readings, through any history of
-// writes, rebuilds, crashes and damage. There are few places and values, so that steps collide.
-// Each history has an era and a scale, which say what times and values those stand for.
 type Sensor = roof | pier
 type Slot = Int where 0 <= it <= 3   // one of an era's times
 type Level = Int where 0 <= it <= 6  // one of a scale's values
@@ -432,6 +318,8 @@ test "after any history, a search gives what a plain table would" (
   }
 }
 
+// Fresh copies, which are only in memory until something syncs them.
+
 // Returns each block that the batch has a line for, or none for one that the store doesn't have.
 fn blocks_for(lines: Batch) -> List<Block?> {
   store = folder.lock(db, shared: true)
@@ -477,4 +365,126 @@ test "a rebuild makes all of a fresh copy outlast a power cut" {
   _ = rebuild(db)
   Disk.restart(each(0..4))
   expect values() == [1, 9, 20, 30]
+}
+
+// A summaries' file that damage has lengthened.
+
+fn count_bytes_read() -> Int {
+  Fs.read.calls.sum(call => if call.result is :ok(file) { file.size } else { 0 })
+    + Disk.read_at.calls.sum(call => if call.result is :ok(count) { count } else { 0 })
+}
+
+// Returns how many bytes it takes to search, write, rebuild and list, with this after the records.
+fn cost_with_tail(tail: [u8]) -> Int {
+  io.remove_tree(db)
+  fill_store()
+  var cost = 0
+  for step in 0..4 {
+    io.save("db/summaries", concat([io.read("db/summaries"), tail]))
+    cost -= count_bytes_read()
+    match step {
+      0 => expect visits(Range { min: 30 }) == [:skipped, :skipped, :opened]
+      1 => write(db, :correct, batch([(31, 50)]))
+      2 => _ = rebuild(db)
+      else => expect all_bounds() == [(1, 9), (50, 50), (30, 30)]
+    }
+
+    cost += count_bytes_read()
+  }
+
+  cost
+}
+
+test "however long damage makes the summaries' file, no command reads more" (tail: List<u8>) {
+  usual = cost_with_tail([])
+  expect usual > 0 and cost_with_tail(tail) == usual
+}
+
+// Taking turns.
+
+// Holds the store as a run of slow searches would, one straight after another, for ten seconds.
+fn keep_searching(start: Duration, length: Duration) {
+  _ = tasks.sleep(start)
+  for _ in 0..10s.ms() / length.ms() {
+    _lock = folder.lock(db, shared: true)
+    _ = tasks.sleep(length)
+  }
+}
+
+test "a write gets its turn while two searchers keep overlapping" {
+  fill_store()
+  if each(true, false) { io.remove("db/gate") }
+  began = Clock.monotonic()
+  _ = tasks.all(
+    () => keep_searching(0s, 1s),
+    () => keep_searching(500ms, 1s),
+    () => {
+      _ = tasks.sleep(700ms)
+      write(db, :add, batch([(2, 5)]))
+      expect Clock.monotonic() - began < 2s
+    },
+  )
+}
+
+type Tenths = Int where 2 <= it <= 10                       // of a second
+type Searchers = List<(Tenths, Tenths)> where it.size <= 4  // each one's start and length
+type Writer = add | rebuild | create
+type Writers = List<(Tenths, Writer)> where 1 <= it.size <= 3
+
+test "however searches overlap, a writer waits for one round of them at most" (
+  searchers: Searchers,
+  writers: Writers,
+) {
+  fill_store()
+
+  // A round is the longest search, and the time that it takes to notice a free lock. The writers
+  // ahead may each have waited for one too.
+  round = 100ms * (searchers.map(((_, length)) => Int(length)).max() else 0) + 200ms
+  _ = tasks.all(
+    () => tasks.map(searchers, ((start, length)) => keep_searching(100ms * start, 100ms * length)),
+    () => tasks.map(writers, ((start, writer)) => {
+      _ = tasks.sleep(100ms * start)
+      began = Clock.monotonic()
+      match writer {
+        :add => write(db, :add, batch([(2, 5)]))
+        :rebuild => _ = rebuild(db)
+        :create => create(db)
+      }
+
+      expect Clock.monotonic() - began <= round * writers.size
+    }),
+  )
+}
+
+test "searches run side by side" {
+  fill_store()
+  began = Clock.monotonic()
+  _ = tasks.all(() => keep_searching(0s, 10s), () => keep_searching(0s, 10s))
+  expect Clock.monotonic() - began < 11s
+}
+
+test "a store works without its gate, and the next write makes one if it can" {
+  fill_store()
+  io.remove("db/gate")
+  is_blocked = each(true, false)
+  if is_blocked { io.save("db/gate", "?") }
+  expect values() == [1, 9, 20, 30] and io.exists("db/gate") == is_blocked
+  write(db, :add, batch([(2, 5)]))
+  expect values() == [1, 9, 5, 20, 30] and Fs.is_folder("db/gate") != is_blocked
+}
+
+test "a writer makes no gate while someone else has the store" {
+  fill_store()
+  io.remove("db/gate")
+  _ = tasks.all(
+    () => {
+      _lock = io.lock("db/")
+      _ = tasks.sleep(1s)
+      expect not io.exists("db/gate")
+    },
+    () => {
+      _ = tasks.sleep(100ms)
+      write(db, :add, batch([(2, 5)]))
+    },
+  )
 }

@@ -1,8 +1,7 @@
-// The catalog, which says which file holds each block now, and the bytes of both kinds of file.
+// The catalog, which says which file holds each block now, and the bytes of its own file.
 import bytes { Bytes }
 import crc
 import time
-import ./blocks { Block }
 
 // A block holds one sensor's readings for one calendar month, in UTC. A month has one season's
 // weather, so its bounds are narrow enough to be worth keeping.
@@ -23,11 +22,6 @@ pub type Catalog {
   claim every _, version in @versions { version.number < @next_number }
 
 pub Catalog is Bytes { is_saved = true }
-
-// The key is saved with the readings, so that a block's file makes sense without the catalog.
-pub data BlockFile { key: BlockKey, block: Block }
-
-BlockFile is Bytes { is_saved = true }
 
 pub fn BlockKey.of(sensor: Str, moment: Moment) -> BlockKey {
   claim result.sensor == sensor
@@ -115,42 +109,6 @@ pub fn Catalog.decode(file: [u8]) -> Catalog? {
   bytes.try_decode<Catalog>(file[checksum_size..])
 }
 
-pub fn encode_block(key: BlockKey, block: Block) -> List<u8> {
-  bytes.encode(BlockFile { key, block })
-}
-
-// Returns none unless the file is the very one that the entry names.
-pub fn decode_block(entry: Entry, file: [u8]) -> Block? {
-  if crc.crc64(0, file) != entry.version.checksum { return none }
-  saved = try bytes.try_decode<BlockFile>(file)
-  if saved.key != entry.key { return none }
-  saved.block
-}
-
-// Returns none unless the file is a whole block. With no checksum, a changed value goes unnoticed.
-pub fn decode_unvouched(file: [u8]) -> BlockFile? {
-  saved = try bytes.try_decode<BlockFile>(file)
-  if not blocks.is_sensor_name(saved.key.sensor) { return none }
-  for reading in saved.block.readings {
-    if BlockKey.of(saved.key.sensor, reading.time) != saved.key { return none }
-  }
-
-  saved
-}
-
 pub proof fn a_catalog_reads_back(catalog: Catalog) {
   claim Catalog.decode(catalog.encode()) == catalog
-}
-
-pub proof fn a_block_reads_back(entry: Entry, block: Block) {
-  claim if entry.version.checksum == crc.crc64(0, encode_block(entry.key, block)) {
-    decode_block(entry, encode_block(entry.key, block)) == block
-  }
-}
-
-pub proof fn a_block_can_be_salvaged(key: BlockKey, block: Block) {
-  require every reading in block.readings { key == BlockKey.of(key.sensor, reading.time) }
-  claim if blocks.is_sensor_name(key.sensor) {
-    decode_unvouched(encode_block(key, block)) == BlockFile { key, block }
-  }
 }

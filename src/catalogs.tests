@@ -1,18 +1,14 @@
 import codec
-import ./blocks { Reading }
 
 fn key(sensor: Str, moment: Str) -> BlockKey {
   BlockKey.of(sensor, time.parse(moment) else panic("that's a time"))
 }
 
-// Returns a catalog of one block, and that block's file.
-fn sample() -> (Catalog, List<u8>) {
-  roof = key("roof", "1970-01-01T00:00:00Z")
-  block = Block.empty().with_added([Reading { time: Moment.epoch(), value: 21.5 }])
-  file = encode_block(roof, block)
+// Returns a catalog of one block.
+fn sample() -> Catalog {
   var catalog = Catalog.empty()
-  _ = catalog.put(roof, file)
-  (catalog, file)
+  _ = catalog.put(key("roof", "1970-01-01T00:00:00Z"), "a")
+  catalog
 }
 
 test "a block's month goes by UTC" {
@@ -31,33 +27,13 @@ test "entries come by sensor and month, each with its latest version" {
 }
 
 test "a flipped bit or a cut anywhere in a catalog is noticed" {
-  file = sample().0.encode()
+  file = sample().encode()
   expect Catalog.decode(file) is not none
   bit = u8(1) << each(0..8)
   for at in 0..file.size {
     var damaged = copy file
     damaged[at] ^= bit
     expect Catalog.decode(damaged) is none and Catalog.decode(file[..at]) is none
-  }
-}
-
-test "a flipped bit or a cut anywhere in a block is noticed" {
-  (catalog, file) = sample()
-  entry = catalog.entries()[0]
-  expect decode_block(entry, file) is not none
-  bit = u8(1) << each(0..8)
-  for at in 0..file.size {
-    var damaged = copy file
-    damaged[at] ^= bit
-    expect decode_block(entry, damaged) is none and decode_block(entry, file[..at]) is none
-  }
-}
-
-test "a file whose name or month can't be its readings' isn't salvaged" {
-  block = Block.empty().with_added([Reading { time: Moment.epoch(), value: 21.5 }])
-  expect decode_unvouched(sample().1)?.block == block
-  for wrong in [key("roof", "1970-02-01T00:00:00Z"), key("ro\nf", "1970-01-01T00:00:00Z")] {
-    expect decode_unvouched(encode_block(wrong, block)) is none
   }
 }
 
@@ -71,7 +47,7 @@ test "a catalog that was saved before blocks could be given up still opens" {
 }
 
 test "an emptied block's number counts as replaced, and isn't given out again" {
-  var catalog = sample().0
+  var catalog = sample()
   roof = catalog.entries()[0].key
   catalog.drop_emptied(roof)
   expect catalog.entries().is_empty() and catalog.accounts_for(1)

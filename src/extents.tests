@@ -1,3 +1,4 @@
+import ./block_files
 import ./blocks { Block, Reading, Value }
 import ./catalogs { BlockKey, Catalog }
 
@@ -12,7 +13,7 @@ fn expect_exact_end(file: [u8], start: Size = 0) {
 
 test "any block's file ends just where its value does" (key: BlockKey, values: Map<Moment, Value>) {
   block = Block.empty().with_added(values.map((time, value) => Reading { time, value }))
-  expect_exact_end(catalogs.encode_block(key, block))
+  expect_exact_end(block_files.encode_block(key, block))
 }
 
 test "any catalog's file ends just where its value does" (catalog: Catalog) {
@@ -27,7 +28,7 @@ test "a block is measured across pieces, wherever they cut a reading" {
   })
 
   key = BlockKey.of("long".repeat(piece_size), Moment.epoch())
-  expect_exact_end(catalogs.encode_block(key, Block.empty().with_added(readings)))
+  expect_exact_end(block_files.encode_block(key, Block.empty().with_added(readings)))
 }
 
 test "whatever comes before a long hole, little of the hole is read" (junk: List<u8>) {

@@ -7,8 +7,9 @@
 //     set-aside/  block files that are no part of the store, kept for its owner to look at
 import file_trees
 import io
+import ./block_files { BlockFile, block_name }
 import ./blocks { Block }
-import ./catalogs { BlockFile, Catalog, Entry }
+import ./catalogs { Catalog, Entry }
 import ./extents
 import ./summaries { Record, Summaries }
 
@@ -206,20 +207,11 @@ pub fn save_summaries(store: Locked, catalog: Catalog, saved: Summaries) {
   store.files.save(summaries_name, summaries.encode(saved, catalog))
 }
 
-pub fn block_name(number: Int) -> Text { "{number.zero_pad(8)}.block" }
-
-// Returns none for any name that `block_name` doesn't give, so other people's files are left alone.
-fn block_number(name: Str) -> Int? {
-  digits = try name.strip_suffix(".block")
-  number = try digits.to_int()
-  if number > 0 and block_name(number) == name { number } else { none }
-}
-
 // Reads all of a block, and checks it against the catalog's checksum.
 pub fn read_block(store: Locked, entry: Entry) -> Block {
   claim if succeeds {
     any io.Folder.read(_, name, _) returned file {
-      name == block_name(entry.version.number) and catalogs.decode_block(entry, file) == result
+      name == block_name(entry.version.number) and block_files.decode_block(entry, file) == result
     }
   }
 
@@ -232,11 +224,11 @@ pub fn read_if_sound(store: Locked, entry: Entry) -> Block? {
   // That's judged by its bytes, and never by an error.
   claim if succeeds and result is none {
     extents.is_one_value returned false or any io.Folder.read(_, name, _) returned file {
-      name == block_name(entry.version.number) and catalogs.decode_block(entry, file) is none
+      name == block_name(entry.version.number) and block_files.decode_block(entry, file) is none
     }
   }
 
-  catalogs.decode_block(entry, try read_saved(store, block_name(entry.version.number)))
+  block_files.decode_block(entry, try read_saved(store, block_name(entry.version.number)))
 }
 
 // Fails if the block's file is there and can't be opened.
@@ -249,7 +241,7 @@ pub fn check_opens(store: Locked, entry: Entry) {
 
 // Reads a file that the catalog doesn't name. Returns none if it isn't a whole block.
 pub fn read_leftover(store: Locked, number: Int) -> BlockFile? {
-  catalogs.decode_unvouched(try read_saved(store, block_name(number)))
+  block_files.decode_unvouched(try read_saved(store, block_name(number)))
 }
 
 // Reads a block's file from anywhere, with no catalog to check it against. Such a file is never
@@ -257,7 +249,7 @@ pub fn read_leftover(store: Locked, number: Int) -> BlockFile? {
 pub fn read_unvouched(path: Path) -> BlockFile {
   claim if succeeds {
     any io.read(from, _) returned file {
-      from == path and catalogs.decode_unvouched(file) == result
+      from == path and block_files.decode_unvouched(file) == result
     }
   }
 
@@ -267,7 +259,7 @@ pub fn read_unvouched(path: Path) -> BlockFile {
     io.read(path, measure(io.open(path), 0) else fail NotABlock { path: path.display() })
   }
 
-  catalogs.decode_unvouched(file) else fail NotABlock { path: path.display() }
+  block_files.decode_unvouched(file) else fail NotABlock { path: path.display() }
 }
 
 // The file isn't safe from a power cut until `sync_blocks`.
@@ -309,7 +301,7 @@ pub fn sync_blocks(store: Locked, numbers: [Int]) {
 
 // Returns the number of every block file, whether or not the catalog names it.
 pub fn list_blocks(store: Locked) -> List<Int> {
-  store.files.list_names().filter_map(name => block_number(name))
+  store.files.list_names().filter_map(name => block_files.block_number(name))
 }
 
 // A power cut may bring the file back, which does no harm.
@@ -363,9 +355,4 @@ pub fn sync_set_aside(store: Locked) {
 
   store.files.sync(set_aside_name)
   store.files.sync()
-}
-
-// So no two versions share a file.
-pub proof fn a_name_reads_back(number: Size) {
-  claim if number > 0 { block_number(block_name(number)) == number }
 }

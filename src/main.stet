@@ -4,6 +4,7 @@ import io
 import system
 import time
 import ./arguments { Gap, Length, Months, SiteOffset, When }
+import ./block_files
 import ./blocks { Reading, Value }
 import ./bounds { Range }
 import ./catalogs { BlockKey, Entry }
@@ -363,7 +364,7 @@ fn list_blocks(path: Path) {
       key = listing.entry.key
       low = listing.summary.map(bounds => rows.value_text(bounds.low)) else ""
       high = listing.summary.map(bounds => rows.value_text(bounds.high)) else ""
-      file = folder.block_name(listing.entry.version.number)
+      file = block_files.block_name(listing.entry.version.number)
       add(rows.line([key.sensor, "{key.month}", file, low, high]))
     }
   })
@@ -439,6 +440,6 @@ fn describe_unchecked(name: Str, why: store.Unchecked) -> Text {
 }
 
 fn describe_damage(name: Str, entry: Entry) -> Text {
-  file = "{name}/{folder.block_name(entry.version.number)}"
+  file = "{name}/{block_files.block_name(entry.version.number)}"
   "{file} ({entry.key.sensor}, {entry.key.month}) is missing or damaged"
 }

@@ -20,6 +20,7 @@ part store/list, store/batches, store/queries, store/strays
 
 import io
 import system
+import ./block_files
 import ./blocks { Block, Reading }
 import ./bounds { Bounds, Range, covers, is_wanted }
 import ./catalogs { BlockKey, Catalog, Entry }
@@ -49,7 +50,7 @@ spec fn was_found(catalog: Catalog, key: BlockKey, block: Block) -> Bool {
 spec fn was_written(catalog: Catalog, key: BlockKey, block: Block) -> Bool {
   catalog.versions.get(key) is some(version)
     and any folder.write_block(_, number, file) returned _ {
-      number == version.number and catalogs.decode_block(Entry { key, version }, file) == block
+      number == version.number and block_files.decode_block(Entry { key, version }, file) == block
     }
 }
 

@@ -51,7 +51,7 @@ fn files_in(place: Path) -> Files {
 type Obstacle = no_permission | failed_lookup | link_to_itself | broken_link | folder | pipe
 
 fn obstruct(number: Int, obstacle: Obstacle) {
-  name = folder.block_name(number)
+  name = block_files.block_name(number)
   file: Path = "db/{name}"
   if obstacle is not :no_permission | :failed_lookup { io.remove(file) }
   match obstacle {

@@ -54,7 +54,7 @@ test "whichever call the disk fails, a rebuild narrows just the blocks that it c
   }
 
   for at, listing in list(db) {
-    file = folder.block_name(listing.entry.version.number)
+    file = block_files.block_name(listing.entry.version.number)
     is_named = unchecked.any(why => why is :error(error) and "{error}".contains(file))
     expect all_bounds()[at] == if is_named { wide[at] } else { exact[at] }
   }
@@ -95,7 +95,7 @@ test "whichever blocks can't be opened, a rebuild narrows all of the others unle
     rebuilt = rebuild(db)
     expect rebuilt.count == listings.size - shut.size and rebuilt.unchecked.size == shut.size
     for at, _ in shut {
-      file = folder.block_name(listings[at].entry.version.number)
+      file = block_files.block_name(listings[at].entry.version.number)
       expect rebuilt.unchecked.any(why => why is :error(error) and "{error}".contains(file))
     }
   }

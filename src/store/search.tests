@@ -12,7 +12,7 @@ test "a search finds what was added and corrected, oldest first" {
 
 test "a search reads only the blocks that could match" {
   fill_store()
-  for number in [2, 3] { io.remove("db/{folder.block_name(number)}") }
+  for number in [2, 3] { io.remove("db/{block_files.block_name(number)}") }
   expect visits(Range { min: 10, max: 29 }) == [:skipped, :opened, :skipped]
 }
 

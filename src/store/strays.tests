@@ -15,7 +15,7 @@ test "a leftover with a replaced number is only removed if a later version has r
   replaced = io.read("db/00000002.block")
   write(db, :correct, batch([(0, 2)]))
   other = Block.empty().with_added([Reading { time: Moment.epoch() + 1h, value: 5 }])
-  unreplaced = catalogs.encode_block(BlockKey.of("roof", Moment.epoch()), other)
+  unreplaced = block_files.encode_block(BlockKey.of("roof", Moment.epoch()), other)
 
   is_replaced = each(true, false)
   io.save("db/00000002.block", if is_replaced { replaced } else { unreplaced })
@@ -88,15 +88,15 @@ fn current_catalog() -> Catalog { folder.read_catalog(folder.lock(db, shared: tr
 // Returns the block whose current version is these bytes.
 fn owner(catalog: Catalog, file: [u8]) -> BlockKey? {
   entries = catalog.entries()
-  entry = try entries.first_where(entry => catalogs.decode_block(entry, file) is not none)
+  entry = try entries.first_where(entry => block_files.decode_block(entry, file) is not none)
   entry.key
 }
 
 // What isn't a whole block, and has a number that the catalog has replaced, goes by that number.
 fn is_torn_leftover(catalog: Catalog, name: Str, file: [u8]) -> Bool {
-  catalogs.decode_unvouched(file) is none
-    and name < folder.block_name(catalog.next_number)
-    and catalog.entries().all(entry => folder.block_name(entry.version.number) != name)
+  block_files.decode_unvouched(file) is none
+    and name < block_files.block_name(catalog.next_number)
+    and catalog.entries().all(entry => block_files.block_name(entry.version.number) != name)
 }
 
 fn expect_no_file_lost(world: World, start: Start, steps: [FileStep]) {

@@ -239,9 +239,9 @@ fn write_drafts(store: Locked, before: Catalog, drafts: Drafts, batch: Batch) ->
         continue
       }
 
-      contents = catalogs.encode_block(key, block)
+      contents = block_files.encode_block(key, block)
       version = catalog.put(key, contents)
-      proof catalogs.a_block_reads_back(Entry { key, version }, block)
+      proof block_files.a_block_reads_back(Entry { key, version }, block)
       made.push(version.number)
       folder.write_block(store, version.number, contents)
     }

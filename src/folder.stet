@@ -300,7 +300,7 @@ pub fn sync_blocks(store: Locked, numbers: [Int]) {
 }
 
 // Returns the number of every block file, whether or not the catalog names it.
-pub fn list_blocks(store: Locked) -> List<Int> {
+pub fn list_file_numbers(store: Locked) -> List<Int> {
   store.files.list_names().filter_map(name => block_files.block_number(name))
 }
 

@@ -355,18 +355,11 @@ fn rebuild(path: Path) {
   if not rebuilt.unchecked.is_empty() { fail PartlyRebuilt { unchecked: rebuilt.unchecked } }
 }
 
-// The bounds are blank for a block with no usable summary.
 fn list_blocks(path: Path) {
   listings = store.list(path)
   io.with_stdout(add => {
-    add(rows.line(["sensor", "month", "file", "low", "high"]))
-    for listing in listings {
-      key = listing.entry.key
-      low = listing.summary.map(bounds => rows.value_text(bounds.low)) else ""
-      high = listing.summary.map(bounds => rows.value_text(bounds.high)) else ""
-      file = block_files.block_name(listing.entry.version.number)
-      add(rows.line([key.sensor, "{key.month}", file, low, high]))
-    }
+    add(rows.line(rows.block_header))
+    for listing in listings { add(rows.block_line(listing.entry, listing.summary)) }
   })
 }
 

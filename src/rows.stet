@@ -1,12 +1,16 @@
-// Readings and spells, as the CSV that people give to the command and get from it.
+// Readings, spells and blocks, as the CSV that people give to the command and get from it.
 import csv
 import time
+import ./block_files
 import ./blocks { Reading, Value }
+import ./bounds { Bounds }
+import ./catalogs { Entry }
 import ./periods
 import ./spells { Rule, Spell }
 
 pub const header: List<Text> = ["sensor", "time", "value"]
 pub const spell_header: List<Text> = ["sensor", "start", "end", "length", "low", "high"]
+pub const block_header: List<Text> = ["sensor", "month", "file", "low", "high"]
 
 pub data Row { sensor: Text, reading: Reading }
 
@@ -79,4 +83,12 @@ fn spell_time_text(moment: Moment, rule: Rule) -> Text {
     :within(_) => time_text(moment)
     :days(offset) => periods.day_text(periods.day_of(moment, offset))
   }
+}
+
+// The bounds are blank for a block with no usable summary.
+pub fn block_line(entry: Entry, summary: Bounds?) -> Text {
+  low = summary.map(known => value_text(known.low)) else ""
+  high = summary.map(known => value_text(known.high)) else ""
+  file = block_files.block_name(entry.version.number)
+  line([entry.key.sensor, "{entry.key.month}", file, low, high])
 }

@@ -35,7 +35,7 @@ fn all_bounds() -> List<(Value, Value)?> {
   list(db).map(listing => listing.summary.map(bounds => (bounds.low, bounds.high)))
 }
 
-fn block_files() -> List<Int> { folder.list_blocks(folder.lock(db, shared: true)) }
+fn file_numbers() -> List<Int> { folder.list_file_numbers(folder.lock(db, shared: true)) }
 
 type Files = Map<Text, List<u8>>
 

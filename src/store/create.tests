@@ -25,5 +25,5 @@ test "a store that has lost its catalog isn't taken for an empty one" {
   io.remove("db/catalog")
   expect create(db) fails folder.Problem.not_empty
   expect write(db, :add, batch([(0, 1)])) fails folder.Problem.not_a_store
-  expect block_files() == [1, 2, 3]
+  expect file_numbers() == [1, 2, 3]
 }

@@ -59,7 +59,7 @@ pub fn give_up(path: Path, key: BlockKey) {
   var catalog = folder.read_catalog(store)
   version = catalog.versions.get(key) else fail NotGivenUp.absent(key)
   entry = Entry { key, version }
-  is_there = folder.list_blocks(store).has(version.number)
+  is_there = folder.list_file_numbers(store).has(version.number)
 
   // It gets a second try, so that one slip of the disk doesn't cost a sound block.
   for _ in 0..2 {
@@ -90,6 +90,6 @@ spec fn was_lost(catalog: Catalog, key: BlockKey) -> Bool {
     and (every folder.read_if_sound(_, _) returned block { block is none })
     and not any folder.read_if_sound(_, _) failed error {
       error.reason is not :missing
-        or not any folder.list_blocks(_) returned there { not there.has(version.number) }
+        or not any folder.list_file_numbers(_) returned there { not there.has(version.number) }
     }
 }

@@ -10,7 +10,7 @@ test "a damaged block is given up, unless its file can't be moved" {
   io.save("db/00000001.block", "?")
   io.save("db/set-aside", "?")
   expect give_up(db, february) fails io.Error { .. }
-  expect block_files() == [1, 2, 3] and list(db).size == 3
+  expect file_numbers() == [1, 2, 3] and list(db).size == 3
 
   io.remove("db/set-aside")
   give_up(db, february)

@@ -9,7 +9,7 @@ fn list_unused(store: Locked, catalog: Catalog) -> List<Int> {
   }
 
   in_use = Set.of(catalog.versions.map((_, version) => Int(version.number)))
-  folder.list_blocks(store).filter(number => not in_use.has(number))
+  folder.list_file_numbers(store).filter(number => not in_use.has(number))
 }
 
 // A stray is an unused file that no saved write has replaced. It may be a killed write's leftover,

@@ -6,7 +6,7 @@ test "a write removes replaced blocks, sets strays aside, and touches no other f
   fill_store()
   for name in ["00000004.block", "00000009.block", "9.block"] { io.save("db/{name}", "?") }
   write(db, :correct, batch([(0, 2)]))
-  expect block_files() == [1, 3, 4] and io.exists("db/9.block")
+  expect file_numbers() == [1, 3, 4] and io.exists("db/9.block")
   expect io.list_names("db/set-aside") == ["00000004.block", "00000009.block"]
 }
 
@@ -21,7 +21,7 @@ test "a leftover with a replaced number is only removed if a later version has r
   io.save("db/00000002.block", if is_replaced { replaced } else { unreplaced })
   io.save("db/set-aside", "?")
   _ = rebuild(db)
-  expect block_files().has(2) != is_replaced
+  expect file_numbers().has(2) != is_replaced
 }
 
 test "a stray that can't be moved stays put, and stops a write but not a rebuild" {
@@ -30,7 +30,7 @@ test "a stray that can't be moved stays put, and stops a write but not a rebuild
   Fs.denied = ["db/00000005.block"]
   expect write(db, :correct, batch([(0, 2)])) fails io.Error { reason: :denied, .. }
   expect rebuild(db) == Rebuilt { count: 3, unchecked: [] }
-  expect block_files() == [1, 2, 3, 5] and values() == [1, 9, 20, 30]
+  expect file_numbers() == [1, 2, 3, 5] and values() == [1, 9, 20, 30]
   expect io.list_names("db/set-aside") == ["00000009.block"]
 }
 
@@ -54,7 +54,7 @@ test "an old version that an interrupted removal left is set aside, and never se
   for name, file in had { io.save("db/{name}", file) }
   expect values() == [1, 30]
   if each(true, false) { expect write(db, :remove, removal) == 0 } else { _ = rebuild(db) }
-  expect values() == [1, 30] and block_files() == [3, 4]
+  expect values() == [1, 30] and file_numbers() == [3, 4]
   expect io.list_names("db/set-aside") == ["00000001.block", "00000002.block"]
 }
 

@@ -44,7 +44,7 @@ test "a removal counts what it took out, and leaves narrowing to a rebuild" {
 test "a block leaves with its last reading, and its month can start afresh" {
   fill_store()
   expect write(db, :remove, batch([(31, 20)])) == 1
-  expect block_files() == [2, 3] and all_bounds() == [(1, 9), (30, 30)]
+  expect file_numbers() == [2, 3] and all_bounds() == [(1, 9), (30, 30)]
   write(db, :add, batch([(31, 5)]))
   expect all_bounds() == [(1, 9), (5, 5), (30, 30)] and not io.exists("db/set-aside")
 }
@@ -69,7 +69,7 @@ test "a write that fills the disk gives the room back" {
   fill_store()
   Fs.free_bytes = 100
   expect write(db, :correct, batch([(0, 2), (31, 2), (59, 2)])) fails io.Error { reason: :full, .. }
-  expect block_files() == [1, 2, 3] and values() == [1, 9, 20, 30]
+  expect file_numbers() == [1, 2, 3] and values() == [1, 9, 20, 30]
   expect not io.exists("db/set-aside")
 }
 
@@ -78,7 +78,7 @@ test "a write that finds its new file's name taken leaves that file alone" {
   Fs.ignores_case = true
   io.save("db/00000005.BLOCK", "?")
   expect write(db, :correct, batch([(0, 2), (31, 2)])) fails io.Error { reason: :exists, .. }
-  expect block_files() == [1, 2, 3] and io.exists("db/00000005.BLOCK")
+  expect file_numbers() == [1, 2, 3] and io.exists("db/00000005.BLOCK")
 }
 
 test "summaries that can't be read or saved stop neither a write nor a search" {

@@ -12,6 +12,7 @@ pub data Version { number: Size, checksum: u64 }
 
 pub data Entry { key: BlockKey, version: Version }
 
+// The order of `versions` means nothing. `entries` gives them sorted.
 pub type Catalog {
   pub readonly versions: Map<BlockKey, Version> = Map(),
   pub readonly next_number: Size = 1,
@@ -87,7 +88,7 @@ pub fn Catalog.give_up(edit self, entry: Entry) {
     other == entry.key or @versions.get(other) == (old @versions).get(other)
   }
 
-  @versions.retain((key, _) => key != entry.key)
+  @versions.swap_remove(entry.key)
   @given_up.add(entry.version.number)
 }
 

@@ -53,3 +53,14 @@ test "an emptied block's number counts as replaced, and isn't given out again" {
   expect catalog.entries().is_empty() and catalog.accounts_for(1)
   expect catalog.put(roof, "a").number == 2
 }
+
+test "however a block leaves, the others stay, and only a given-up number isn't accounted for" {
+  var catalog = Catalog.empty()
+  for sensor in ["a", "b", "c"] { _ = catalog.put(key(sensor, "1970-01-01T00:00:00Z"), sensor) }
+  var entries = catalog.entries()
+  leaving = entries.remove(each(0..3))
+  is_emptied = each(true, false)
+  if is_emptied { catalog.drop_emptied(leaving.key) } else { catalog.give_up(leaving) }
+  expect catalog.entries() == entries
+  expect catalog.accounts_for(leaving.version.number) == is_emptied
+}

@@ -13,6 +13,11 @@ import ./catalogs { Catalog, Entry }
 import ./extents
 import ./summaries { Record, Summaries }
 
+const catalog_name = "catalog"
+const summaries_name = "summaries"
+const gate_name = "gate"
+const set_aside_name = "set-aside"
+
 pub type Problem = not_a_folder | not_a_store | not_empty | damaged_catalog | damaged_block(Entry)
 
 pub data NotABlock { path: Text }
@@ -21,16 +26,22 @@ pub data NotABlock { path: Text }
 // meanwhile, and another put at `path`, so its files are only ever reached through `files`.
 pub type Locked { pub readonly path: Path, files: io.Folder, _lock: io.Lock }
 
-// Waits for the store. Readers share it, and a writer has it to itself.
-pub fn lock(store: Path, shared: Bool, may_make_gate: Bool = true) -> Locked {
+// Who is asking for the store. Readers share it, and each of the others has it to itself.
+pub type Caller =
+  | reader
+  | writer   // makes the gate, if the store has none
+  | creator  // makes no gate, since `create` has to leave a store that exists as it is
+
+// Waits for the caller's turn.
+pub fn lock(store: Path, caller: Caller) -> Locked {
   claim if succeeds {
     result.path == store and any io.Folder.lock(locked, _, is_shared) returned _ {
-      identical(locked, result.files) and is_shared == shared
+      identical(locked, result.files) and is_shared == (caller is :reader)
     }
   }
 
   claim before io.Folder.open_to_read(path) { path == store }
-  claim before io.Folder.open_to_edit(path) { path == store and not shared }
+  claim before io.Folder.open_to_edit(path) { path == store and caller is not :reader }
   claim never uses files except [
     files.read,
     io.Folder.open_to_edit,
@@ -40,41 +51,35 @@ pub fn lock(store: Path, shared: Bool, may_make_gate: Bool = true) -> Locked {
 
   // It makes nothing until it has had a turn. Every other change needs a `Locked`.
   claim before io.Folder.make_folders(changed) {
-    may_make_gate
-      and not shared
-      and any io.Folder.lock(locked) returned _ { identical(locked, changed) }
+    caller is :writer and any io.Folder.lock(locked) returned _ { identical(locked, changed) }
   }
 
-  files = open_folder(store, shared) catch e {
+  files = open_folder(store, caller) catch e {
     if e.reason is :missing { fail Problem.not_a_store }
     if e.reason is :not_folder { fail Problem.not_a_folder }
     fail e
   }
 
   // The gate only decides who goes first, so a store with no usable one is still safe to use.
-  _gate: io.Lock? = lock_gate(files, shared, may_make_gate) catch _ { none }
-  held = files.lock(shared: shared)
+  _gate: io.Lock? = lock_gate(files, caller) catch _ { none }
+  held = files.lock(shared: caller is :reader)
   Locked { path: store, files, _lock: held }
 }
 
-fn open_folder(store: Path, shared: Bool) -> io.Folder {
-  if shared { io.Folder.open_to_read(store) } else { io.Folder.open_to_edit(store) }
+fn open_folder(store: Path, caller: Caller) -> io.Folder {
+  if caller is :reader { io.Folder.open_to_read(store) } else { io.Folder.open_to_edit(store) }
 }
 
-const catalog_name = "catalog"
-const summaries_name = "summaries"
-const gate_name = "gate"
-const set_aside_name = "set-aside"
-
 // The system lets readers join each other for ever, however long a writer has been waiting. So
-// everyone holds the gate until they have the store, and a waiting writer has it to itself.
-fn lock_gate(files: io.Folder, shared: Bool, may_make: Bool) -> io.Lock {
-  if may_make and not shared and not files.exists(gate_name) and files.exists(catalog_name) {
+// everyone holds the gate until they have the store, and a waiting writer has it to itself. While
+// the writer is still waiting for the gate, a new reader can join one that holds it, and go first.
+fn lock_gate(files: io.Folder, caller: Caller) -> io.Lock {
+  if caller is :writer and not files.exists(gate_name) and files.exists(catalog_name) {
     _turn = files.lock(shared: true)  // Without a gate, a turn of its own might never come.
     files.make_folders(gate_name, durable: false)
   }
 
-  files.subfolder(gate_name).lock(shared: shared)
+  files.subfolder(gate_name).lock(shared: caller is :reader)
 }
 
 // What a killed save leaves behind doesn't count.

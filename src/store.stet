@@ -30,9 +30,9 @@ import ./spells { Finder, History, Rule, Seen, Spell, are_spells_of, matches_in 
 import ./summaries { Record, Summaries }
 
 // Each call on the files needs a `Locked`, so this puts them all under one lock, of this store.
-spec fn is_locked_once(path: Path, shared: Bool) -> Bool {
+spec fn is_locked_once(path: Path, caller: folder.Caller) -> Bool {
   folder.lock.calls.size <= 1
-    and every folder.lock(at, is_shared) returned _ { at == path and is_shared == shared }
+    and every folder.lock(at, asking) returned _ { at == path and asking == caller }
 }
 
 // The catalog's version of the block was read and held this. One that it doesn't have is empty.

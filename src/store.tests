@@ -35,7 +35,7 @@ fn all_bounds() -> List<(Value, Value)?> {
   list(db).map(listing => listing.summary.map(bounds => (bounds.low, bounds.high)))
 }
 
-fn file_numbers() -> List<Int> { folder.list_file_numbers(folder.lock(db, shared: true)) }
+fn file_numbers() -> List<Int> { folder.list_file_numbers(folder.lock(db, :reader)) }
 
 type Files = Map<Text, List<u8>>
 
@@ -322,7 +322,7 @@ test "after any history, a search gives what a plain table would" (
 
 // Returns each block that the batch has a line for, or none for one that the store doesn't have.
 fn blocks_for(lines: Batch) -> List<Block?> {
-  store = folder.lock(db, shared: true)
+  store = folder.lock(db, :reader)
   catalog = folder.read_catalog(store)
   lines.by_block.map((key, _) => {
     catalog.versions.get(key).map(version => folder.read_block(store, Entry { key, version }))
@@ -406,7 +406,7 @@ test "however long damage makes the summaries' file, no command reads more" (tai
 fn keep_searching(start: Duration, length: Duration) {
   _ = tasks.sleep(start)
   for _ in 0..10s.ms() / length.ms() {
-    _lock = folder.lock(db, shared: true)
+    _lock = folder.lock(db, :reader)
     _ = tasks.sleep(length)
   }
 }

@@ -3,7 +3,7 @@ part of store
 
 // Makes an empty store, unless the folder already is one.
 pub fn create(path: Path) {
-  claim is_locked_once(path, shared: false)
+  claim is_locked_once(path, :creator)
 
   // It changes nothing in a store that exists, even a damaged one.
   claim io.Folder.make_folders never called
@@ -17,7 +17,7 @@ pub fn create(path: Path) {
     fail folder.Problem.not_a_folder
   }
 
-  store = folder.lock(path, shared: false, may_make_gate: false)
+  store = folder.lock(path, :creator)
   _ = folder.read_catalog(store) catch folder.Problem.not_a_store {
     // These may be the blocks of a store that has lost its catalog.
     if not folder.is_empty(store) { fail folder.Problem.not_empty }

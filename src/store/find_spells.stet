@@ -6,7 +6,7 @@ pub data FoundSpells { spells: List<Spell>, visits: List<Visit> }
 
 // Returns the spells among the query's matches, by sensor and then by start.
 pub fn find_spells(path: Path, query: Query, rule: Rule) -> FoundSpells {
-  claim is_locked_once(path, shared: true)
+  claim is_locked_once(path, :reader)
   claim never uses files except [files.read, folder.lock]
   claim before folder.read_block(_, entry) { is_in_scope(entry.key, query) }
 
@@ -31,7 +31,7 @@ pub fn find_spells(path: Path, query: Query, rule: Rule) -> FoundSpells {
   claim fails
     == (folder.lock failed _ or folder.read_catalog failed _ or folder.read_block failed _)
 
-  store = folder.lock(path, shared: true)
+  store = folder.lock(path, :reader)
   catalog = folder.read_catalog(store)
   spells_in_blocks(store, catalog.entries(), summaries_for(store, catalog, query), query, rule)
 }

@@ -10,7 +10,7 @@ pub data Unreadable { error: io.Error }
 // Takes a block that's missing or damaged out of the store, and sets its file aside.
 // That's safely on disk if this returns. The next write or rebuild drops its summary's record.
 pub fn give_up(path: Path, key: BlockKey) {
-  claim is_locked_once(path, shared: false)
+  claim is_locked_once(path, :writer)
   claim succeeds == (folder.save_catalog returned _)
 
   // It's only refused for a reason, and before any file has changed.
@@ -55,7 +55,7 @@ pub fn give_up(path: Path, key: BlockKey) {
       and after folder.set_aside(_, _) returned _ { folder.sync_set_aside returned _ }
   }
 
-  store = folder.lock(path, shared: false)
+  store = folder.lock(path, :writer)
   var catalog = folder.read_catalog(store)
   version = catalog.versions.get(key) else fail NotGivenUp.absent(key)
   entry = Entry { key, version }

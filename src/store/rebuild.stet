@@ -8,7 +8,7 @@ pub data Rebuilt { count: Int, unchecked: List<Unchecked> }
 
 // Reads every block, and gives it its exact bounds. One that can't be read keeps its summary.
 pub fn rebuild(path: Path) -> Rebuilt {
-  claim is_locked_once(path, shared: false)
+  claim is_locked_once(path, :writer)
 
   // No block is checked until the blocks and the catalog are safely on disk.
   claim before folder.read_block(_, entry) {
@@ -67,7 +67,7 @@ pub fn rebuild(path: Path) -> Rebuilt {
     any folder.save_catalog(_, saved) returned _ { not names(saved, number) }
   }
 
-  store = folder.lock(path, shared: false)
+  store = folder.lock(path, :writer)
   catalog = folder.read_catalog(store)
 
   // What can be read may not be on disk yet, after a killed write or in a store that was copied.

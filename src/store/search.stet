@@ -6,7 +6,7 @@ pub data Matches { key: BlockKey, visit: Visit, readings: List<Reading> }
 
 // Returns what each block has for the query, by sensor and then by time.
 pub fn search(path: Path, query: Query) -> List<Matches> {
-  claim is_locked_once(path, shared: true)
+  claim is_locked_once(path, :reader)
   claim never uses files except [files.read, folder.lock]
   claim before folder.read_block(_, entry) { is_in_scope(entry.key, query) }
 
@@ -29,7 +29,7 @@ pub fn search(path: Path, query: Query) -> List<Matches> {
   claim fails
     == (folder.lock failed _ or folder.read_catalog failed _ or folder.read_block failed _)
 
-  store = folder.lock(path, shared: true)
+  store = folder.lock(path, :reader)
   catalog = folder.read_catalog(store)
   search_blocks(store, catalog.entries(), summaries_for(store, catalog, query), query)
 }

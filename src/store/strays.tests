@@ -83,7 +83,7 @@ test "an old version isn't set aside while a power cut could bring its catalog b
 type FileStep = work(Work, Fault) | restore(u8)
 type FileSteps = List<FileStep> where it.size <= 15
 
-fn current_catalog() -> Catalog { folder.read_catalog(folder.lock(db, shared: true)) }
+fn current_catalog() -> Catalog { folder.read_catalog(folder.lock(db, :reader)) }
 
 // Returns the block whose current version is these bytes.
 fn owner(catalog: Catalog, file: [u8]) -> BlockKey? {

@@ -13,7 +13,7 @@ type Drafts = Map<BlockKey, Block>
 // Makes all of the batch's changes or none of them. They're safely on disk if this returns.
 // Returns how many readings it took out.
 pub fn write(path: Path, action: Action, batch: Batch) -> ignorable Int {
-  claim is_locked_once(path, shared: false)
+  claim is_locked_once(path, :writer)
   claim succeeds == (folder.save_catalog returned _)
 
   // A batch is only refused for a reason, and before any file has changed.
@@ -94,7 +94,7 @@ pub fn write(path: Path, action: Action, batch: Batch) -> ignorable Int {
     }
   }
 
-  store = folder.lock(path, shared: false)
+  store = folder.lock(path, :writer)
   before = folder.read_catalog(store)
   (drafts, removed_count) = draft_blocks(store, before, action, batch)
 

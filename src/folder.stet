@@ -1,4 +1,5 @@
-// The files in a store's folder, which can only be reached while its lock is held.
+// The calls on a store's files. Each needs the store's lock, apart from `read_unvouched`, which
+// reads one block's file from anywhere for `salvage`.
 //
 //     catalog     which file holds each block. Replacing it is what commits a write.
 //     N.block     one version of one block, which is never changed
@@ -98,13 +99,27 @@ const max_unmeasured_size = 64 * 1024 * 1024
 
 // Reads a file that should have one saved value, from `start` to its end. Damage can make it longer
 // than memory, so this returns none for a long file whose value doesn't end where it does.
+// `read` gives the whole file, unless it has more than so many bytes.
+fn read_with_care(
+  start: Size,
+  read: fn(Int) -> List<u8> fails io.Error,
+  open: fn() -> io.File fails io.Error,
+) -> List<u8>? {
+  read(max_unmeasured_size) catch io.Error { reason: :too_large, .. } {
+    read(try measure(open(), start))
+  }
+}
+
+// Reads one of the store's files in that way.
 fn read_saved(store: Locked, name: Str, start: Size = 0) -> List<u8>? {
   claim if succeeds and result is some(contents) { io.Folder.read(_, name, _) returned contents }
   claim before io.Folder.read(_, _, max_bytes) { is_safe_to_read(max_bytes) }
 
-  store.files.read(name, max_unmeasured_size) catch io.Error { reason: :too_large, .. } {
-    store.files.read(name, try measure(store.files.open(name), start))
-  }
+  read_with_care(
+    start,
+    max_bytes => store.files.read(name, max_bytes),
+    () => store.files.open(name),
+  )
 }
 
 spec fn is_safe_to_read(max_bytes: Int) -> Bool {
@@ -260,10 +275,8 @@ pub fn read_unvouched(path: Path) -> BlockFile {
 
   claim before io.read(_, max_bytes) { is_safe_to_read(max_bytes) }
 
-  file = io.read(path, max_unmeasured_size) catch io.Error { reason: :too_large, .. } {
-    io.read(path, measure(io.open(path), 0) else fail NotABlock { path: path.display() })
-  }
-
+  found = read_with_care(0, max_bytes => io.read(path, max_bytes), () => io.open(path))
+  file = found else fail NotABlock { path: path.display() }
   block_files.decode_unvouched(file) else fail NotABlock { path: path.display() }
 }
 

@@ -19,7 +19,17 @@ const summaries_name = "summaries"
 const gate_name = "gate"
 const set_aside_name = "set-aside"
 
-pub type Problem = not_a_folder | not_a_store | not_empty | damaged_catalog | damaged_block(Entry)
+pub type Problem = not_a_folder | not_a_store | not_empty | damaged_catalog
+
+// Why a block can't be used.
+pub type Flaw =
+  | missing(io.Error)     // its file wasn't found
+  | damaged               // its file has the wrong bytes, or is overlong
+  | unreadable(io.Error)  // its file gave any other error, and so may still be sound
+
+pub data Unusable { entry: Entry, flaw: Flaw }
+
+pub type Inspection = sound(Block) | flawed(Flaw)
 
 pub data NotABlock { path: Text }
 
@@ -227,7 +237,7 @@ pub fn save_summaries(store: Locked, catalog: Catalog, saved: Summaries) {
   store.files.save(summaries_name, summaries.encode(saved, catalog))
 }
 
-// Reads all of a block, and checks it against the catalog's checksum.
+// Reads a block that the caller can't do without, and so fails if it has a flaw.
 pub fn read_block(store: Locked, entry: Entry) -> Block {
   claim if succeeds {
     any io.Folder.read(_, name, _) returned file {
@@ -235,28 +245,47 @@ pub fn read_block(store: Locked, entry: Entry) -> Block {
     }
   }
 
-  found = read_if_sound(store, entry) catch io.Error { reason: :missing, .. } { none }
-  found else fail Problem.damaged_block(entry)
+  match inspect_block(store, entry) {
+    :sound(block) => block
+    :flawed(flaw) => fail Unusable { entry, flaw }
+  }
 }
 
-// Returns none if the block's file is damaged or overlong.
-pub fn read_if_sound(store: Locked, entry: Entry) -> Block? {
-  // That's judged by its bytes, and never by an error.
-  claim if succeeds and result is none {
+// Reads all of a block, and checks it against the catalog's checksum.
+pub fn inspect_block(store: Locked, entry: Entry) -> Inspection {
+  claim if result is :sound(block) {
+    any io.Folder.read(_, name, _) returned file {
+      name == block_name(entry.version.number) and block_files.decode_block(entry, file) == block
+    }
+  }
+
+  // Damage is judged by the file's bytes, and never by an error.
+  claim if result is :flawed(:damaged) {
     extents.is_one_value returned false or any io.Folder.read(_, name, _) returned file {
       name == block_name(entry.version.number) and block_files.decode_block(entry, file) is none
     }
   }
 
-  block_files.decode_block(entry, try read_saved(store, block_name(entry.version.number)))
+  claim if result is :flawed(:missing(_)) { read_saved failed io.Error { reason: :missing, .. } }
+  claim (result is :flawed(:missing(_) | :unreadable(_))) == (read_saved failed _)
+
+  found = read_saved(store, block_name(entry.version.number)) catch e { return :flawed(flaw_of(e)) }
+  file = found else return :flawed(:damaged)
+  block = block_files.decode_block(entry, file) else return :flawed(:damaged)
+  :sound(block)
 }
 
-// Fails if the block's file is there and can't be opened.
-pub fn check_opens(store: Locked, entry: Entry) {
+// Opens a block's file without reading it. Returns none if that works.
+pub fn flaw_on_opening(store: Locked, entry: Entry) -> Flaw? {
   claim before io.Folder.open(_, name) { name == block_name(entry.version.number) }
-  claim if fails { io.Folder.open failed _ }
+  claim if result is not none { io.Folder.open failed _ }
 
-  _ = store.files.open(block_name(entry.version.number)) catch io.Error { reason: :missing, .. } {}
+  _ = store.files.open(block_name(entry.version.number)) catch e { return flaw_of(e) }
+  none
+}
+
+fn flaw_of(error: io.Error) -> Flaw {
+  if error.reason is :missing { :missing(error) } else { :unreadable(error) }
 }
 
 // Reads a file that the catalog doesn't name. Returns none if it isn't a whole block.

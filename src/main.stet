@@ -7,7 +7,7 @@ import ./arguments { Gap, Length, Months, SiteOffset, When }
 import ./block_files
 import ./blocks { Reading, Value }
 import ./bounds { Range }
-import ./catalogs { BlockKey, Entry }
+import ./catalogs { BlockKey }
 import ./folder
 import ./periods { Period }
 import ./rows
@@ -91,7 +91,7 @@ fn Grouping.rule(self, offset: SiteOffset) -> Rule {
 
 data BadLine { number: Int, mistake: rows.Mistake }
 data UnreadableInput { error: io.Error }
-data PartlyRebuilt { unchecked: List<store.Unchecked> }
+data PartlyRebuilt { unchecked: List<folder.Unusable> }
 
 const exit_refused: u8 = 1
 const exit_usage: u8 = 2
@@ -158,13 +158,18 @@ fn main() -> u8 {
     (code, message) = match failure {
       BadLine(bad) => (exit_refused, "nothing was saved: line {bad.number}: {bad.mistake.message}")
       store.Refused(refused) => (exit_refused, "nothing was saved: {describe_refusal(refused)}")
-      store.NotGivenUp(why) => (exit_refused, "nothing was given up: {describe_kept(why)}")
-      store.Unreadable(file) =>
-        (exit_store_failed, "nothing was given up: {describe_unreadable(file)}")
+      store.NotGivenUp(why) => {
+        (exit_code, reason) = describe_kept(why)
+        (exit_code, "nothing was given up: {reason}")
+      }
       UnreadableInput(input) => (exit_usage, "{input.error}")
       folder.Problem(problem) => describe_problem(name, problem)
+      folder.Unusable(block) => (exit_store_failed, describe_unusable(name, block))
       PartlyRebuilt(partly) => {
-        for why in partly.unchecked { io.print_error("readings: {describe_unchecked(name, why)}") }
+        for block in partly.unchecked {
+          io.print_error("readings: {describe_unusable(name, block)}")
+        }
+
         (
           exit_store_failed,
           "{partly.unchecked.size.with_noun("block", "blocks")} couldn't be checked",
@@ -390,15 +395,15 @@ fn give_up(path: Path, key: BlockKey) {
   Console.print("gave up {key.sensor} {key.month}")
 }
 
-fn describe_kept(why: store.NotGivenUp) -> Text {
+fn describe_kept(why: store.NotGivenUp) -> (u8, Text) {
   match why {
-    :absent(key) => "the store has no block for {key.sensor} {key.month}"
-    :sound(key) => "the block for {key.sensor} {key.month} is sound"
+    :absent(key) => (exit_refused, "the store has no block for {key.sensor} {key.month}")
+    :sound(key) => (exit_refused, "the block for {key.sensor} {key.month} is sound")
+    :unreadable(error) => (
+      exit_store_failed,
+      "{error}; to give it up anyway, move the file out of the store and run `give-up` again",
+    )
   }
-}
-
-fn describe_unreadable(file: store.Unreadable) -> Text {
-  "{file.error}; to give it up anyway, move the file out of the store and run `give-up` again"
 }
 
 fn describe_refusal(refused: store.Refused) -> Text {
@@ -421,18 +426,15 @@ fn describe_problem(name: Str, problem: folder.Problem) -> (u8, Text) {
     :not_a_store => (exit_usage, "{name} isn't a store, as it has no catalog; `create` makes one")
     :not_empty => (exit_usage, "{name} isn't a store, and isn't empty")
     :damaged_catalog => (exit_store_failed, "{name}/catalog is damaged")
-    :damaged_block(entry) => (exit_store_failed, describe_damage(name, entry))
   }
 }
 
-fn describe_unchecked(name: Str, why: store.Unchecked) -> Text {
-  match why {
-    :problem(problem) => describe_problem(name, problem).1
-    :error(error) => "{error}"
+fn describe_unusable(name: Str, block: folder.Unusable) -> Text {
+  match block.flaw {
+    :missing(_) | :damaged => {
+      file = "{name}/{block_files.block_name(block.entry.version.number)}"
+      "{file} ({block.entry.key.sensor}, {block.entry.key.month}) is missing or damaged"
+    }
+    :unreadable(error) => "{error}"
   }
-}
-
-fn describe_damage(name: Str, entry: Entry) -> Text {
-  file = "{name}/{block_files.block_name(entry.version.number)}"
-  "{file} ({entry.key.sensor}, {entry.key.month}) is missing or damaged"
 }

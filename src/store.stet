@@ -24,7 +24,7 @@ import ./block_files
 import ./blocks { Block, Reading }
 import ./bounds { Bounds, Range, covers, is_wanted }
 import ./catalogs { BlockKey, Catalog, Entry }
-import ./folder { Locked }
+import ./folder { Locked, Unusable }
 import ./periods { Period, is_in_month, is_in_period }
 import ./spells { Finder, History, Rule, Seen, Spell, are_spells_of, matches_in }
 import ./summaries { Record, Summaries }

@@ -1,11 +1,11 @@
 // Takes a lost block out of the store, so that its month can be used again.
 part of store
 
-// Why a block wasn't given up.
-pub type NotGivenUp = absent(BlockKey) | sound(BlockKey)
-
-// A block wasn't given up, since its file is there and gave this error.
-pub data Unreadable { error: io.Error }
+// Why a block was kept.
+pub type NotGivenUp =
+  | absent(BlockKey)      // the catalog doesn't have it
+  | sound(BlockKey)       // it was read whole
+  | unreadable(io.Error)  // its file gave this error, and may still be sound
 
 // Takes a block that's missing or damaged out of the store, and sets its file aside.
 // That's safely on disk if this returns. The next write or rebuild drops its summary's record.
@@ -14,13 +14,16 @@ pub fn give_up(path: Path, key: BlockKey) {
   claim succeeds == (folder.save_catalog returned _)
 
   // It's only refused for a reason, and before any file has changed.
-  claim if fails NotGivenUp(_) {
-    folder.read_if_sound returned some(_)
-      or any folder.read_catalog(_) returned found { not found.versions.has(key) }
+  claim if fails NotGivenUp.absent(_) {
+    any folder.read_catalog(_) returned found { not found.versions.has(key) }
   }
 
-  claim if fails Unreadable(_) { folder.read_if_sound failed _ }
-  claim if fails NotGivenUp(_) or fails Unreadable(_) {
+  claim if fails NotGivenUp.sound(_) { folder.inspect_block returned :sound(_) }
+  claim if fails NotGivenUp.unreadable(_) {
+    folder.inspect_block returned :flawed(:missing(_) | :unreadable(_))
+  }
+
+  claim if fails NotGivenUp(_) {
     folder.make_set_aside never called
       and folder.set_aside never called
       and folder.save_catalog never called
@@ -61,14 +64,16 @@ pub fn give_up(path: Path, key: BlockKey) {
   entry = Entry { key, version }
   is_there = folder.list_file_numbers(store).has(version.number)
 
-  // It gets a second try, so that one slip of the disk doesn't cost a sound block.
+  // An error stops it at once. The second look is for slips that would pass for a lost block: a
+  // read that gives the wrong bytes with no error, or a file that's briefly neither listed nor
+  // found.
   for _ in 0..2 {
-    block = folder.read_if_sound(store, entry) catch error {
-      if is_there or error.reason is not :missing { fail Unreadable { error } }
-      none
+    match folder.inspect_block(store, entry) {
+      :sound(_) => fail NotGivenUp.sound(key)
+      :flawed(:unreadable(error)) => fail NotGivenUp.unreadable(error)
+      :flawed(:missing(error)) => if is_there { fail NotGivenUp.unreadable(error) }
+      :flawed(:damaged) => {}
     }
-
-    if block is not none { fail NotGivenUp.sound(key) }
   }
 
   if is_there {
@@ -82,14 +87,14 @@ pub fn give_up(path: Path, key: BlockKey) {
   folder.save_catalog(store, catalog)
 }
 
-// The catalog's version of the block was found to be damaged, or its file isn't in the folder. No
-// read found it sound, and none failed on a file that's there.
+// The catalog's version of the block was looked at, and every look found it damaged, or else
+// missing with its file not in the folder's listing.
 spec fn was_lost(catalog: Catalog, key: BlockKey) -> Bool {
   catalog.versions.get(key) is some(version)
-    and folder.read_if_sound(_, Entry { key, version }) called
-    and (every folder.read_if_sound(_, _) returned block { block is none })
-    and not any folder.read_if_sound(_, _) failed error {
-      error.reason is not :missing
-        or not any folder.list_file_numbers(_) returned there { not there.has(version.number) }
+    and folder.inspect_block(_, Entry { key, version }) called
+    and every folder.inspect_block(_, _) returned found {
+      found is :flawed(:damaged)
+        or (found is :flawed(:missing(_))
+          and any folder.list_file_numbers(_) returned there { not there.has(version.number) })
     }
 }

@@ -32,7 +32,7 @@ test "however a give-up ends, the file is kept and the other blocks are as they 
 
   expect ["db", "db/set-aside"].any(place => Fs.files.get("{place}/00000001.block") == "?".bytes)
   if not is_done and list(db).size == 3 {
-    expect values() fails folder.Problem.damaged_block(_)
+    expect values() fails Unusable { flaw: :missing(_) | :damaged, .. }
     expect all_bounds() == [(1, 9), (20, 20), (30, 30)]
     give_up(db, february)
   }
@@ -71,7 +71,7 @@ test "a block isn't given up because too many files are open" {
   fill_store()
   Fs.read.answer_next(:ok(io.read("db/catalog")))
   Fs.read.answer_next(:failed(:too_many))
-  expect give_up(db, february) fails Unreadable { error: io.Error { reason: :too_many, .. } }
+  expect give_up(db, february) fails NotGivenUp.unreadable(io.Error { reason: :too_many, .. })
 }
 
 test "whatever error its reads give, a block whose file is there isn't given up" (reason: FsError) {
@@ -80,7 +80,7 @@ test "whatever error its reads give, a block whose file is there isn't given up"
   Fs.read.answer_next(:ok(io.read("db/catalog")))
   Fs.read.answer_next(:failed(reason))
   if reason is :too_large { Fs.read.answer_next(:failed(reason)) }  // It's measured and read again.
-  expect give_up(db, february) fails Unreadable { .. }
+  expect give_up(db, february) fails NotGivenUp.unreadable(_)
   expect Fs.files == files
 }
 
@@ -88,6 +88,6 @@ test "whatever keeps its file from opening, a block isn't given up" {
   fill_store()
   obstruct(1, each(Obstacle.all))
   (names, files) = (io.list_names(db), copy Fs.files)
-  expect give_up(db, february) fails Unreadable { .. }
+  expect give_up(db, february) fails NotGivenUp.unreadable(_)
   expect io.list_names(db) == names and Fs.files == files
 }

@@ -1,10 +1,7 @@
 // Rebuilds the summaries. This is the only operation that narrows bounds.
 part of store
 
-// Why a rebuild couldn't check a block: it's missing or damaged, or the disk gave an error.
-pub type Unchecked = problem(folder.Problem) | error(io.Error)
-
-pub data Rebuilt { count: Int, unchecked: List<Unchecked> }
+pub data Rebuilt { count: Int, unchecked: List<Unusable> }
 
 // Reads every block, and gives it its exact bounds. One that can't be read keeps its summary.
 pub fn rebuild(path: Path) -> Rebuilt {
@@ -47,14 +44,15 @@ pub fn rebuild(path: Path) -> Rebuilt {
   claim fails
     == (folder.lock failed _
       or folder.read_catalog failed _
-      or sync_openable failed _
+      or sync_all_but_shut failed _
       or folder.save_catalog failed _
       or folder.save_summaries failed _)
 
   // A block that wasn't checked is never passed off as rebuilt.
   claim if succeeds {
     result.unchecked.is_empty()
-      == (folder.check_opens never failed and folder.read_block never failed)
+      == (folder.flaw_on_opening never returned some(:unreadable(_))
+        and folder.read_block never failed)
   }
 
   // It changes no reading.
@@ -71,8 +69,8 @@ pub fn rebuild(path: Path) -> Rebuilt {
   catalog = folder.read_catalog(store)
 
   // What can be read may not be on disk yet, after a killed write or in a store that was copied.
-  var unchecked = List<Unchecked>()
-  entries = sync_openable(store, catalog.entries(), edit unchecked)
+  var unchecked = List<Unusable>()
+  entries = sync_all_but_shut(store, catalog.entries(), edit unchecked)
   folder.save_catalog(store, catalog)
   clear_unused(store, catalog) catch e { warn("old blocks weren't removed", e) }
 
@@ -80,12 +78,8 @@ pub fn rebuild(path: Path) -> Rebuilt {
   for at, entry in entries {
     invariant every i in 0..at { was_rechecked(entries[i], rebuilt.get(entries[i].key)) }
 
-    block = folder.read_block(store, entry) catch failure {
-      unchecked.push(match failure {
-        folder.Problem(problem) => :problem(problem)
-        io.Error(error) => :error(error)
-      })
-
+    block = folder.read_block(store, entry) catch unusable {
+      unchecked.push(unusable)
       continue
     }
 
@@ -98,66 +92,92 @@ pub fn rebuild(path: Path) -> Rebuilt {
 
 // The block was read and has exactly these bounds, or else opening or reading it failed.
 spec fn was_rechecked(entry: Entry, summary: Bounds?) -> Bool {
-  folder.check_opens(_, entry) failed _
+  was_shut(entry)
     or folder.read_block(_, entry) failed _
     or any folder.read_block(_, asked) returned block {
       asked == entry and (block.readings.is_empty() or summary == bounds.exact(block.readings))
     }
 }
 
-// Puts the blocks safely on disk, apart from any whose files can't be opened, and returns the rest.
-fn sync_openable(store: Locked, entries: [Entry], edit unchecked: List<Unchecked>) -> List<Entry> {
-  // A failed sync is only passed over if it was of a file that doesn't open. Any other may have
-  // lost bytes, and a second try could succeed without them.
+// A block is shut if its file is there and won't open. This puts all the others safely on disk and
+// returns them, and counts the shut ones as unchecked.
+//
+// It syncs first, and only looks for shut blocks if that fails. Opening every file beforehand made
+// a rebuild of 15,000 blocks a quarter slower.
+fn sync_all_but_shut(
+  store: Locked,
+  entries: [Entry],
+  edit unchecked: List<Unusable>,
+) -> List<Entry> {
+  // A failed sync is only passed over if it was of a shut block. Any other may have lost bytes, and
+  // a second try could succeed without them.
   claim if succeeds {
-    not any folder.sync_blocks(_, _) failed failure { not was_unopenable(failure.path) }
+    not any folder.sync_blocks(_, _) failed failure { not was_shut_file(failure.path) }
   }
 
-  // Such a file is never why it gives up, unless the others then fail to sync without it.
+  // A shut block is never why it gives up, unless the others then fail to sync without it.
   claim if fails {
     any folder.sync_blocks(_, synced) failed failure {
-      not was_unopenable(failure.path) or every number in synced {
-        any folder.check_opens(_, entry) returned _ { entry.version.number == number }
+      not was_shut_file(failure.path) or every number in synced {
+        any folder.flaw_on_opening(_, entry) returned flaw {
+          entry.version.number == number and flaw is not some(:unreadable(_))
+        }
       }
     }
   }
 
   folder.sync_blocks(store, numbers_of(entries)) catch failure {
-    (openable, errors) = find_openable(store, entries)
-    if errors.all(error => error.path != failure.path) { fail failure }
-    folder.sync_blocks(store, numbers_of(openable))
-    for error in errors { unchecked.push(:error(error)) }
-    return openable
+    (shut, others) = separate_shut(store, entries)
+    if not shut.any(block => block.flaw is :unreadable(error) and error.path == failure.path) {
+      fail failure
+    }
+
+    folder.sync_blocks(store, numbers_of(others))
+    unchecked.append(shut)
+    return others
   }
 
   entries
 }
 
-spec fn was_unopenable(file: Str) -> Bool {
-  any folder.check_opens(_, _) failed error { error.path == file }
-}
-
 fn numbers_of(entries: [Entry]) -> List<Int> { entries.map(entry => Int(entry.version.number)) }
 
-// Returns the blocks whose files open or are missing, and the others' errors.
-fn find_openable(store: Locked, entries: [Entry]) -> (List<Entry>, List<io.Error>) {
-  claim every entry in entries { result.0.has(entry) or folder.check_opens(_, entry) failed _ }
-  claim every entry in result.0 {
-    entries.has(entry) and folder.check_opens(_, entry) returned _
-  }
-
-  claim every error in result.1 { was_unopenable(error.path) }
-  claim every folder.check_opens(_, _) failed error { result.1.has(error) }
-
-  var openable = List<Entry>(), errors = List<io.Error>()
-  for entry in entries {
-    folder.check_opens(store, entry) catch error {
-      errors.push(error)
-      continue
+// Returns the shut blocks, and then the others. A missing file is among the others, since it stops
+// no sync, and is reported when its turn comes to be read.
+fn separate_shut(store: Locked, entries: [Entry]) -> (List<Unusable>, List<Entry>) {
+  claim every entry in entries { result.1.has(entry) or was_shut(entry) }
+  claim every entry in result.1 {
+    entries.has(entry) and any folder.flaw_on_opening(_, asked) returned flaw {
+      asked == entry and flaw is not some(:unreadable(_))
     }
-
-    openable.push(entry)
   }
 
-  (openable, errors)
+  claim every block in result.0 {
+    block.flaw is :unreadable(error) and was_shut_file(error.path)
+  }
+
+  claim every folder.flaw_on_opening(_, entry) returned flaw {
+    if flaw is some(:unreadable(error)) {
+      result.0.has(Unusable { entry, flaw: :unreadable(error) })
+    }
+  }
+
+  var shut = List<Unusable>(), others = List<Entry>()
+  for entry in entries {
+    if folder.flaw_on_opening(store, entry) is some(flaw) and flaw is :unreadable(_) {
+      shut.push(Unusable { entry, flaw })
+    } else {
+      others.push(entry)
+    }
+  }
+
+  (shut, others)
+}
+
+spec fn was_shut(entry: Entry) -> Bool {
+  folder.flaw_on_opening(_, entry) returned some(:unreadable(_))
+}
+
+spec fn was_shut_file(file: Str) -> Bool {
+  any folder.flaw_on_opening(_, _) returned some(:unreadable(error)) { error.path == file }
 }

@@ -14,7 +14,7 @@ test "a rebuild doesn't narrow a damaged block" {
   fill_store()
   write(db, :correct, batch([(1, 5), (31, 50)]))
   io.save("db/00000004.block", "?")
-  expect rebuild(db).unchecked is [:problem(:damaged_block(entry))] and entry.version.number == 4
+  expect rebuild(db).unchecked is [Unusable { entry, flaw: :damaged }] and entry.version.number == 4
   expect all_bounds() == [(1, 9), (50, 50), (30, 30)]
 }
 
@@ -36,6 +36,10 @@ test "a rebuild goes on if all that failed to sync is a folder in a block's plac
   expect all_bounds() == [(1, 9), (50, 50), (30, 30)]
 }
 
+fn has_error_for(unchecked: [Unusable], file: Str) -> Bool {
+  unchecked.any(block => block.flaw is :unreadable(error) and "{error}".contains(file))
+}
+
 test "whichever call the disk fails, a rebuild narrows just the blocks that it checked" {
   fill_store()
   write(db, :correct, batch([(1, 5), (31, 50)]))
@@ -55,8 +59,7 @@ test "whichever call the disk fails, a rebuild narrows just the blocks that it c
 
   for at, listing in list(db) {
     file = block_files.block_name(listing.entry.version.number)
-    is_named = unchecked.any(why => why is :error(error) and "{error}".contains(file))
-    expect all_bounds()[at] == if is_named { wide[at] } else { exact[at] }
+    expect all_bounds()[at] == if has_error_for(unchecked, file) { wide[at] } else { exact[at] }
   }
 }
 
@@ -96,7 +99,7 @@ test "whichever blocks can't be opened, a rebuild narrows all of the others unle
     expect rebuilt.count == listings.size - shut.size and rebuilt.unchecked.size == shut.size
     for at, _ in shut {
       file = block_files.block_name(listings[at].entry.version.number)
-      expect rebuilt.unchecked.any(why => why is :error(error) and "{error}".contains(file))
+      expect has_error_for(rebuilt.unchecked, file)
     }
   }
 

@@ -33,15 +33,13 @@ fn find_strays(store: Locked, catalog: Catalog) -> Set<Int> {
 // leftover that's a whole block only counts as replaced if a later version has all of its times.
 // What an interrupted removal leaves can't be told from such a file, so that's set aside too.
 fn may_be_unreplaced(store: Locked, catalog: Catalog, number: Int) -> Bool {
-  {
-    leftover = folder.read_leftover(store, number) else return false
-    version = catalog.versions.get(leftover.key) else return true
-    current = folder.read_if_sound(store, Entry { key: leftover.key, version }) else return true
-    times = Set.of(current.readings.map(reading => reading.time))
-    version.number < number or leftover.block.readings.any(reading => not times.has(reading.time))
-  } catch _ {
-    true
-  }
+  found = folder.read_leftover(store, number) catch _ { return true }
+  leftover = found else return false
+  key = leftover.key
+  version = catalog.versions.get(key) else return true
+  :sound(current) = folder.inspect_block(store, Entry { key, version }) else return true
+  times = Set.of(current.readings.map(reading => reading.time))
+  version.number < number or leftover.block.readings.any(reading => not times.has(reading.time))
 }
 
 // Moves all the strays that it can, and fails if any is left.

@@ -16,7 +16,7 @@ pub fn find_spells(path: Path, query: Query, rule: Rule) -> FoundSpells {
       any folder.read_catalog(_) returned catalog {
         if contents.size == catalog.entries().size
             and (every i, entry in catalog.entries() {
-              could_hold(path, entry, contents[i], query) and contents[i].readings.size > 0
+              could_hold_in_store(path, entry, contents[i], query) and has_readings(contents[i])
             }) {
           are_spells_of(
             result.spells,
@@ -35,6 +35,10 @@ pub fn find_spells(path: Path, query: Query, rule: Rule) -> FoundSpells {
   catalog = folder.read_catalog(store)
   spells_in_blocks(store, catalog.entries(), summaries_for(store, catalog, query), query, rule)
 }
+
+// This is the one thing that spells assume and a search doesn't. It's how a block that isn't opened
+// is known to break a run.
+spec fn has_readings(block: Block) -> Bool { block.readings.size > 0 }
 
 spec fn seen_in(key: BlockKey, readings: [Reading], query: Query) -> [Seen] {
   readings.map(reading => Seen {
@@ -62,14 +66,8 @@ spec fn could_all_hold(
   query: Query,
 ) -> Bool {
   contents.size == entries.size and every i, entry in entries {
-    is_as_planned(entry.key, known.get(entry.key), contents[i], query)
-      and every folder.read_block(_, asked) returned got { asked != entry or got == contents[i] }
+    could_hold(entry, known.get(entry.key), contents[i], query) and has_readings(contents[i])
   }
-}
-
-// What's taken for granted of a block that isn't opened for spells.
-spec fn is_as_planned(key: BlockKey, summary: Bounds?, block: Block, query: Query) -> Bool {
-  block.readings.size > 0 and is_true_of(summary, block) and fits_month(key, block, query)
 }
 
 fn spells_in_blocks(
@@ -104,7 +102,8 @@ fn spells_in_blocks(
       }
     } by {
       spec more = seen_in(entry.key, contents[at].readings, query)
-      prove is_as_planned(entry.key, known.get(entry.key), contents[at], query)
+      prove could_hold(entry, known.get(entry.key), contents[at], query)
+      prove has_readings(contents[at])
       prove finder.has_seen_since(was, more)
       spec seen = seen_before(at, entries, contents, query)
       prove was.has_seen(seen)
@@ -129,9 +128,7 @@ fn feed_block(
   }
 
   claim every block: Block {
-    if succeeds
-        and is_as_planned(entry.key, summary, block, query)
-        and (every folder.read_block(_, _) returned got { got == block }) {
+    if succeeds and could_hold(entry, summary, block, query) and has_readings(block) {
       finder.has_seen_since(old finder, seen_in(entry.key, block.readings, query))
     }
   }
@@ -139,7 +136,7 @@ fn feed_block(
   visit = plan_visit(entry.key, summary, query)
   if visit is :skipped {
     prove every block: Block {
-      if is_as_planned(entry.key, summary, block, query) {
+      if could_hold(entry, summary, block, query) and has_readings(block) {
         spells.are_misses(seen_in(entry.key, block.readings, query))
       }
     }
@@ -154,12 +151,7 @@ fn feed_block(
 
 fn feed_readings(edit finder: Finder, key: BlockKey, readings: [Reading], query: Query) {
   proved require not (query.sensor is some(sensor) and sensor != key.sensor)
-  claim finder.rule == old finder.rule
-  claim every past: History {
-    if (old finder).has_seen(past.seen) {
-      finder.has_seen(past.seen + seen_in(key, readings, query))
-    }
-  }
+  claim finder.has_seen_since(old finder, seen_in(key, readings, query))
 
   for reading in readings {
     invariant finder.rule == old finder.rule

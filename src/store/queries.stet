@@ -57,19 +57,26 @@ fn plan_visit(key: BlockKey, summary: Bounds?, query: Query) -> Visit {
   if bounds.may_match(query.range) { :opened } else { :skipped }
 }
 
-// Each read of the entry's file gave this block, and each record of its version is true of it.
-spec fn could_hold(path: Path, entry: Entry, block: Block, query: Query) -> Bool {
+// All that's assumed when a block is taken to be what the entry's file holds: each read of the file
+// gave it, its summary is missing or true, and its readings are in its month, if times are limited.
+spec fn could_hold(entry: Entry, summary: Bounds?, block: Block, query: Query) -> Bool {
   (every folder.read_block(_, asked) returned got { asked != entry or got == block })
+    and is_true_of(summary, block)
     and fits_month(entry.key, block, query)
+}
+
+spec fn fits_month(key: BlockKey, block: Block, query: Query) -> Bool {
+  (query.period.from is none and query.period.until is none and query.period.months is none)
+    or every reading in block.readings { is_in_month(key.month, reading.time) }
+}
+
+// The same, for a whole operation, whose caller doesn't see which summary it chose. So every record
+// of this version in the store's file has to be true, unless the query ignores them.
+spec fn could_hold_in_store(path: Path, entry: Entry, block: Block, query: Query) -> Bool {
+  could_hold(entry, none, block, query)
     and (query.reads_every_block or every bounds: Bounds {
       if folder.was_recorded(path, Record { version: entry.version, bounds }) {
         covers(bounds, block.readings)
       }
     })
-}
-
-// A query that limits the time relies on the block's readings being in its month.
-spec fn fits_month(key: BlockKey, block: Block, query: Query) -> Bool {
-  (query.period.from is none and query.period.until is none and query.period.months is none)
-    or every reading in block.readings { is_in_month(key.month, reading.time) }
 }

@@ -17,7 +17,7 @@ pub fn search(path: Path, query: Query) -> List<Matches> {
       result.map(matches => matches.key) == catalog.entries().map(entry => entry.key)
         and every block: Block {
           every i, entry in catalog.entries() {
-            if could_hold(path, entry, block, query) {
+            if could_hold_in_store(path, entry, block, query) {
               result[i].readings == wanted_from(entry.key, block, query)
             }
           }
@@ -49,11 +49,7 @@ fn search_blocks(store: Locked, entries: [Entry], known: Summaries, query: Query
   claim every block: Block {
     if succeeds {
       every i, entry in entries {
-        if is_true_of(known.get(entry.key), block)
-            and fits_month(entry.key, block, query)
-            and (every folder.read_block(_, asked) returned got {
-              asked != entry or got == block
-            }) {
+        if could_hold(entry, known.get(entry.key), block, query) {
           result[i].readings == wanted_from(entry.key, block, query)
         }
       }
@@ -75,10 +71,7 @@ fn search_block(store: Locked, entry: Entry, summary: Bounds?, query: Query) -> 
   claim if succeeds { result.key == entry.key }
   claim before folder.read_block(_, asked) { asked == entry }
   claim every block: Block {
-    if succeeds
-        and is_true_of(summary, block)
-        and fits_month(entry.key, block, query)
-        and (every folder.read_block(_, _) returned got { got == block }) {
+    if succeeds and could_hold(entry, summary, block, query) {
       result.readings == wanted_from(entry.key, block, query)
     }
   }

@@ -10,15 +10,50 @@ import server/scenarios {
 const header = "sensor,time,value\n"
 const pier_july = "pier,2024-07-01T14:00:00Z,24\n"
 const roof_january = "roof,2024-01-05T03:00:00Z,-7.25\n"
-const roof_july = "roof,2024-07-01T14:00:00Z,38.5\nroof,2024-07-01T23:00:00Z,19\n"
-const everything = "{header}{pier_july}{roof_january}{roof_july}"
+const roof_july = "roof,2024-07-01T14:00:00Z,38.5\n"
+const roof_july_night = "roof,2024-07-01T23:00:00Z,19\n"
+const roof_august = "roof,2024-08-01T14:00:00Z,40\n"
+const roof_september = "roof,2024-09-01T14:00:00Z,36\n"
+const roof_october = "roof,2024-10-01T14:00:00Z,20\n"
 
-// Runs a scene on a store whose blocks 1 to 3 are the roof's July, its January and the pier's July.
-fn with_store(scene: fn()) {
-  scenarios.run(main, autostart: false, () => {
-    write_file("in.csv", "{header}{roof_july}{roof_january}{pier_july}")
+// Its blocks 1 to 3 are the roof's July, its January and the pier's July.
+const three_blocks = "{roof_july}{roof_july_night}{roof_january}{pier_july}"
+
+// What a search of that store prints.
+const everything = "{header}{pier_july}{roof_january}{roof_july}{roof_july_night}"
+
+// Its blocks 1 and 2 are January and July.
+const two_months = "{roof_january}{roof_july}"
+
+// Its block 3 is the pier's cool February.
+const hot_year = """
+  pier,2023-12-31T23:00:00Z,36
+  pier,2024-01-01T00:00:00Z,37
+  pier,2024-02-10T12:00:00Z,20
+  pier,2024-03-01T12:00:00Z,35
+  pier,2024-05-01T12:00:00Z,38
+  roof,2024-06-30T22:00:00Z,34.9
+  roof,2024-06-30T23:00:00Z,36
+  roof,2024-07-01T00:00:00Z,38.5
+  roof,2024-07-01T01:00:00Z,35
+  roof,2024-07-01T03:00:00Z,35.5
+  roof,2024-07-01T12:00:00Z,19
+  roof,2024-07-01T22:00:00Z,37
+  roof,2024-07-03T01:00:00Z,36.5
+  roof,2024-07-04T22:00:00Z,39
+  """
+
+const saved_one = CommandResult { stdout: "saved 1 reading\n" }
+
+fn with_machine(scene: fn()) { scenarios.run(main, autostart: false, () => scene()) }
+
+// Runs a scene on a store in db that has these readings. Their lines are left in in.csv.
+fn with_store(readings: Str, scene: fn()) {
+  with_machine(() => {
+    lines = readings.lines()
+    write_file("in.csv", "{header}{lines.map(line => "{line}\n").join("")}")
     expect run_command("db create") == CommandResult {}
-    expect run_command("db add in.csv") == CommandResult { stdout: "saved 4 readings\n" }
+    expect run_command("db add in.csv") == CommandResult { stdout: "saved {lines.size} readings\n" }
     scene()
   })
 }
@@ -28,7 +63,7 @@ fn failure(exit_code: Int, message: Str) -> CommandResult {
 }
 
 test "a search prints the range, by sensor and time" with scenarios {
-  with_store(() => {
+  with_store(three_blocks, () => {
     expect run_command("db search") == CommandResult { stdout: everything }
     expect run_command("db search --max -7.25").stdout == "{header}{roof_january}"
     expect run_command("db search --min 24 --max 24").stdout == "{header}{pier_july}"
@@ -59,7 +94,7 @@ fn odd_lines(rows: [(Text, Int)]) -> List<Text> {
 
 test "every kind of search prints just its readings, from any year" with scenarios {
   sensor: Text? = each(none, "roof", "Roof", "roo")
-  scenarios.run(main, autostart: false, () => {
+  with_machine(() => {
     expect run_command("db create").exit_code == 0
     input = odd_lines(odd_rows.reversed() + odd_rows).join("")
     expect run_command("db add", input: input).stdout == "saved 18 readings\n"
@@ -83,7 +118,7 @@ test "every kind of search prints just its readings, from any year" with scenari
 }
 
 test "a search says how many blocks it read" with scenarios {
-  with_store(() => {
+  with_store(three_blocks, () => {
     expect run_command("db search --max 0 --stats")
       == CommandResult { stdout: "{header}{roof_january}", stderr: "read 1 of 3 blocks\n" }
     expect run_command("db search --max 0 --stats --scan")
@@ -94,7 +129,7 @@ test "a search says how many blocks it read" with scenarios {
 }
 
 test "a correction shows in the next search" with scenarios {
-  with_store(() => {
+  with_store(three_blocks, () => {
     correction = "roof,2024-01-05T03:00:00Z,41\n"
     expect run_command("db correct", input: correction).stdout == "saved 1 reading\n"
     expect run_command("db search --min 40").stdout == "{header}{correction}"
@@ -103,7 +138,7 @@ test "a correction shows in the next search" with scenarios {
 }
 
 test "untidy input is added and corrected, and each command shows the result" with scenarios {
-  scenarios.run(main, autostart: false, () => {
+  with_machine(() => {
     untidy = [
       "sensor, time, value",
       `"Oslo, north", 2024-07-01T16:00:00+02:00 ,31.50`,
@@ -120,7 +155,7 @@ test "untidy input is added and corrected, and each command shows the result" wi
     hot = "roof,2024-07-01T14:00:00.000001Z"
     expect run_command("db correct", input: "{hot},48.5\n{hot},38.5\n")
       == CommandResult { stdout: "saved 2 readings\n" }
-    expect run_command("db add", input: "{august}roof,2024-07-01T23:00:00Z,20\n")
+    expect run_command("db add", input: "{roof_august}roof,2024-07-01T23:00:00Z,20\n")
       == failure(1, "nothing was saved: roof would have both 19 and 20 at 2024-07-01T23:00:00Z")
 
     listed = run_command("db/. blocks")
@@ -142,7 +177,7 @@ test "untidy input is added and corrected, and each command shows the result" wi
 }
 
 test "refused input saves nothing, and says why" with scenarios {
-  with_store(() => {
+  with_store(three_blocks, () => {
     good = "pier,2024-07-01T15:00:00Z,25\n"
     expect run_command("db add", input: "{good}pier,3\n")
       == failure(1, "nothing was saved: line 2: expected sensor,time,value")
@@ -155,7 +190,7 @@ test "refused input saves nothing, and says why" with scenarios {
 }
 
 test "a mistake on the command line exits with 2" with scenarios {
-  with_store(() => {
+  with_store(three_blocks, () => {
     expect run_command("db add x") == failure(2, `"x": no such file or folder`)
     expect run_command("bd add in.csv")
       == failure(2, "bd isn't a store, as it has no catalog; `create` makes one")
@@ -169,7 +204,7 @@ test "a mistake on the command line exits with 2" with scenarios {
 
 test "every command exits with 2 for a place that can't be a store" with scenarios {
   place = each("in.csv", "in.csv/db", "db/catalog", ".")
-  with_store(() => {
+  with_store(three_blocks, () => {
     for command in [
       "create",
       "add",
@@ -190,7 +225,7 @@ test "every command exits with 2 for a place that can't be a store" with scenari
 }
 
 test "a damaged block or catalog fails a search, and prints no readings" with scenarios {
-  with_store(() => {
+  with_store(three_blocks, () => {
     if each(true, false) {
       remove_file("db/00000001.block")
     } else {
@@ -206,7 +241,7 @@ test "a damaged block or catalog fails a search, and prints no readings" with sc
 }
 
 test "blocks whose summaries are lost are scanned until a rebuild" with scenarios {
-  with_store(() => {
+  with_store(three_blocks, () => {
     if each(true, false) { remove_file("db/summaries") } else { write_file("db/summaries", "junk") }
     expect run_command("db blocks").stdout.ends_with("roof,2024-07,00000001.block,,\n")
     expect run_command("db search --max 0") == CommandResult {
@@ -226,7 +261,7 @@ test "blocks whose summaries are lost are scanned until a rebuild" with scenario
 }
 
 test "a rebuild names a damaged block, and rebuilds the rest" with scenarios {
-  with_store(() => {
+  with_store(three_blocks, () => {
     write_file("db/00000001.block", "junk")
     damage = "readings: db/00000001.block (roof, 2024-07) is missing or damaged\n"
     expect run_command("db rebuild") == CommandResult {
@@ -239,7 +274,7 @@ test "a rebuild names a damaged block, and rebuilds the rest" with scenarios {
 
 test "a rebuild gives the error for a block that can't be read, and rebuilds the rest"
     with scenarios {
-  with_store(() => {
+  with_store(three_blocks, () => {
     remove_file("db/00000001.block")
     write_file("db/00000001.block/inside", "")
     error = "readings: \"db/00000001.block\": it's a folder\n"
@@ -252,7 +287,7 @@ test "a rebuild gives the error for a block that can't be read, and rebuilds the
 }
 
 test "a reader that goes away ends the tool with 141" with scenarios {
-  with_store(() => {
+  with_store(three_blocks, () => {
     process = start_command("db search")
     process.close_output()
     expect process.wait_for_exit(1m) == 141
@@ -270,7 +305,7 @@ table Job | arguments: Str {
 }
 
 fn with_jobs(scene: fn()) {
-  with_store(() => {
+  with_store(three_blocks, () => {
     write_file("more.csv", "roof,2024-07-02T14:00:00Z,40\nroof,2024-08-01T14:00:00Z,39\n")
     write_file("fixes.csv", "roof,2024-07-01T23:00:00Z,42\npier,2024-07-01T14:00:00Z,44\n")
     write_file("bad.csv", "roof,2024-07-01T23:00:00Z,19\n{pier_july}")
@@ -306,12 +341,12 @@ test "a rebuild that's interrupted leaves the old bounds or the exact ones" with
 }
 
 test "whatever fails, creating a store can be finished" with scenarios {
-  scenarios.run(main, autostart: false, () => check_all_or_nothing("db create", reads: searches))
+  with_machine(() => check_all_or_nothing("db create", reads: searches))
 }
 
 test "create leaves alone a catalog from the build before remove" with scenarios {
   older = codec.from_hex("16ce379a6cb5bad38310821a985fe9606001") else panic("that's hex")
-  scenarios.run(main, autostart: false, () => {
+  with_machine(() => {
     write_file("db/catalog", older)
     expect run_command("db create") == CommandResult {}
     expect contents("db/catalog") == older
@@ -319,7 +354,7 @@ test "create leaves alone a catalog from the build before remove" with scenarios
 }
 
 test "create succeeds on a store that may only be read" with scenarios {
-  with_store(() => {
+  with_store(three_blocks, () => {
     file_details.chmod("db/catalog", 0o444)
     file_details.chmod("db", 0o555)
     expect run_command("db create") == CommandResult {}
@@ -327,7 +362,7 @@ test "create succeeds on a store that may only be read" with scenarios {
 }
 
 test "a write that was acknowledged survives a power cut" with scenarios {
-  with_store(() => {
+  with_store(three_blocks, () => {
     power_loss()
     expect run_command("db search").stdout == everything
   })
@@ -340,30 +375,13 @@ test "two commands at once act as if one ran after the other" with scenarios {
   with_jobs(() => check_concurrent(first.arguments, second.arguments, reads: searches))
 }
 
-// The next tests are about recovering from damage.
-const january = "roof,2024-01-05T03:00:00Z,-7\n"
-const july = "roof,2024-07-01T14:00:00Z,38.5\n"
-const august = "roof,2024-08-01T14:00:00Z,40\n"
-const september = "roof,2024-09-01T14:00:00Z,36\n"
-const october = "roof,2024-10-01T14:00:00Z,20\n"
-const saved_one = CommandResult { stdout: "saved 1 reading\n" }
-
-// Runs a scene on a store whose blocks 1 and 2 are January and July.
-fn with_two_months(scene: fn()) {
-  scenarios.run(main, autostart: false, () => {
-    expect run_command("db create") == CommandResult {}
-    expect run_command("db add", input: "{january}{july}").exit_code == 0
-    scene()
-  })
-}
-
 fn contents(path: Str) -> List<u8> { read_file_bytes(path) else panic("the file is missing") }
 
 // Adds August and puts the older catalog back. Returns the bytes of August's file, which is
 // block 3.
 fn strand_august() -> List<u8> {
   backup = contents("db/catalog")
-  expect run_command("db add", input: august) == saved_one
+  expect run_command("db add", input: roof_august) == saved_one
   write_file("db/catalog", backup)
   contents("db/00000003.block")
 }
@@ -371,7 +389,7 @@ fn strand_august() -> List<u8> {
 const moved_one = "readings: warning: moved 1 file that the catalog doesn't name to db/set-aside\n"
 
 test "a rebuild sets aside a block that's newer than the catalog" with scenarios {
-  with_two_months(() => {
+  with_store(two_months, () => {
     file = strand_august()
     rebuilt = CommandResult { stdout: "rebuilt 2 summaries\n" }
     expect run_command("db rebuild") == CommandResult { ..rebuilt, stderr: moved_one }
@@ -381,37 +399,38 @@ test "a rebuild sets aside a block that's newer than the catalog" with scenarios
 }
 
 test "writes set aside two files of the same name, and keep both" with scenarios {
-  with_two_months(() => {
+  with_store(two_months, () => {
     backup = contents("db/catalog")
     first = strand_august()
     warned = CommandResult { ..saved_one, stderr: moved_one }
-    expect run_command("db add", input: september) == warned
+    expect run_command("db add", input: roof_september) == warned
     second = contents("db/00000003.block")
     write_file("db/catalog", backup)
-    expect run_command("db add", input: october) == warned
+    expect run_command("db add", input: roof_october) == warned
 
     expect contents("db/set-aside/00000003.block") == first
     expect contents("db/set-aside/00000003-2.block") == second
-    expect run_command("db salvage db/set-aside/00000003.block") == salvaged(august)
-    expect run_command("db salvage db/set-aside/00000003-2.block") == salvaged(september)
-    expect run_command("db search") == CommandResult { stdout: "{header}{january}{july}{october}" }
+    expect run_command("db salvage db/set-aside/00000003.block") == salvaged(roof_august)
+    expect run_command("db salvage db/set-aside/00000003-2.block") == salvaged(roof_september)
+    expect run_command("db search")
+      == CommandResult { stdout: "{header}{roof_january}{roof_july}{roof_october}" }
   })
 }
 
 test "with a file in the way of set-aside, a write saves nothing and a rebuild warns"
     with scenarios {
-  with_two_months(() => {
+  with_store(two_months, () => {
     file = strand_august()
     write_file("db/set-aside", "")
     error = `"db/set-aside": it isn't a folder`
-    expect run_command("db add", input: september) == failure(3, error)
+    expect run_command("db add", input: roof_september) == failure(3, error)
     expect run_command("db rebuild") == CommandResult {
       stdout: "rebuilt 2 summaries\n",
       stderr: "readings: warning: a file wasn't moved to set-aside: {error}\n",
     }
 
     expect contents("db/00000003.block") == file
-    expect run_command("db search").stdout == "{header}{january}{july}"
+    expect run_command("db search").stdout == "{header}{roof_january}{roof_july}"
   })
 }
 
@@ -423,20 +442,21 @@ fn salvaged(lines: Str) -> CommandResult {
 }
 
 test "a block that was set aside can be salvaged and added again" with scenarios {
-  with_two_months(() => {
+  with_store(two_months, () => {
     file = strand_august()
     expect run_command("db rebuild").exit_code == 0
     listed = run_command("db salvage db/set-aside/00000003.block")
-    expect listed == salvaged(august)
+    expect listed == salvaged(roof_august)
     expect run_command("db add", input: listed.stdout) == saved_one
-    expect run_command("db search --min 35") == CommandResult { stdout: "{header}{july}{august}" }
+    expect run_command("db search --min 35")
+      == CommandResult { stdout: "{header}{roof_july}{roof_august}" }
     expect run_command("db rebuild") == CommandResult { stdout: "rebuilt 3 summaries\n" }
     expect contents("db/set-aside/00000003.block") == file
   })
 }
 
 test "salvage prints nothing of a file that isn't a whole block" with scenarios {
-  with_two_months(() => {
+  with_store(two_months, () => {
     file = contents("db/00000002.block")
     for damaged in List.filled_by(file.size, at => copy file[..at]) + [concat([file, "?"])] {
       write_file("copy", damaged)
@@ -448,10 +468,10 @@ test "salvage prints nothing of a file that isn't a whole block" with scenarios 
 }
 
 test "salvage needs no catalog, and no store" with scenarios {
-  with_two_months(() => {
+  with_store(two_months, () => {
     write_file("db/catalog", "junk")
-    expect run_command("db salvage db/00000002.block") == salvaged(july)
-    expect run_command("bd salvage db/00000002.block") == salvaged(july)
+    expect run_command("db salvage db/00000002.block") == salvaged(roof_july)
+    expect run_command("bd salvage db/00000002.block") == salvaged(roof_july)
   })
 }
 
@@ -471,7 +491,7 @@ fn shut_july() -> Text {
 }
 
 test "a rebuild names a block that can't be opened, and rebuilds the rest" with scenarios {
-  with_two_months(() => {
+  with_store(two_months, () => {
     remove_file("db/summaries")
     error = shut_july()
     expect run_command("db rebuild") == CommandResult {
@@ -481,13 +501,13 @@ test "a rebuild names a block that can't be opened, and rebuilds the rest" with 
     }
 
     expect run_command("db blocks").stdout.lines()[1..]
-      == ["roof,2024-01,00000001.block,-7,-7", "roof,2024-07,00000002.block,,"]
+      == ["roof,2024-01,00000001.block,-7.25,-7.25", "roof,2024-07,00000002.block,,"]
   })
 }
 
 test "a rebuild names the blocks that don't open first, and a missing one as it does a damaged one"
     with scenarios {
-  with_two_months(() => {
+  with_store(two_months, () => {
     remove_file("db/00000001.block")
     error = shut_july()
     missing = "db/00000001.block (roof, 2024-01) is missing or damaged"
@@ -500,25 +520,25 @@ test "a rebuild names the blocks that don't open first, and a missing one as it 
 }
 
 test "a search or a write gives the error of a block that can't be opened" with scenarios {
-  with_two_months(() => {
+  with_store(two_months, () => {
     error = shut_july()
     for command in ["search", "spells", "add", "correct", "remove"] {
-      expect run_command("db {command}", input: july) == failure(3, error)
+      expect run_command("db {command}", input: roof_july) == failure(3, error)
     }
   })
 }
 
 test "a damaged block can be given up, and its month added again" with scenarios {
-  with_two_months(() => {
+  with_store(two_months, () => {
     write_file("db/00000002.block", "junk")
     expect run_command("db search --min 35")
       == failure(3, "db/00000002.block (roof, 2024-07) is missing or damaged")
-    expect run_command("db search --max 0") == CommandResult { stdout: "{header}{january}" }
+    expect run_command("db search --max 0") == CommandResult { stdout: "{header}{roof_january}" }
 
     expect run_command(give_up_july) == gave_up_july
     power_loss()
     expect contents("db/set-aside/00000002.block") == "junk".bytes
-    expect run_command("db search --scan") == CommandResult { stdout: "{header}{january}" }
+    expect run_command("db search --scan") == CommandResult { stdout: "{header}{roof_january}" }
 
     again = "roof,2024-07-01T14:00:00Z,37\n"
     expect run_command("db add", input: again) == saved_one
@@ -528,9 +548,9 @@ test "a damaged block can be given up, and its month added again" with scenarios
 }
 
 test "a store is created again, added to again, rebuilt past damage and mended" with scenarios {
-  with_two_months(() => {
+  with_store(two_months, () => {
     expect run_command("db create") == CommandResult {}
-    expect run_command("db add", input: "{january}{july}{august}")
+    expect run_command("db add", input: "{roof_january}{roof_july}{roof_august}")
       == CommandResult { stdout: "saved 3 readings\n" }
 
     for file in ["db/summaries", "db/00000002.block"] { write_file(file, "junk\n") }
@@ -539,7 +559,7 @@ test "a store is created again, added to again, rebuilt past damage and mended" 
     expect rebuilt.stderr.contains("00000002.block")
     expect run_command(give_up_july) == gave_up_july
     expect run_command("db blocks").stdout.lines()[1..]
-      == ["roof,2024-01,00000001.block,-7,-7", "roof,2024-08,00000003.block,40,40"]
+      == ["roof,2024-01,00000001.block,-7.25,-7.25", "roof,2024-08,00000003.block,40,40"]
 
     write_file("db/catalog", "junk\n")
     expect run_command("db create") == failure(3, "db/catalog is damaged")
@@ -547,7 +567,7 @@ test "a store is created again, added to again, rebuilt past damage and mended" 
 }
 
 test "a block that's sound or absent isn't given up" with scenarios {
-  with_two_months(() => {
+  with_store(two_months, () => {
     if each(true, false) { remove_file("db/summaries") }
     expect run_command(give_up_july)
       == failure(1, "nothing was given up: the block for roof 2024-07 is sound")
@@ -560,12 +580,12 @@ test "a block that's sound or absent isn't given up" with scenarios {
       expect run_command("db give-up roof {month}").exit_code == 2
     }
 
-    expect run_command("db search").stdout == "{header}{january}{july}"
+    expect run_command("db search").stdout == "{header}{roof_january}{roof_july}"
   })
 }
 
 test "a block that can't be opened is only given up once its file is moved out" with scenarios {
-  with_two_months(() => {
+  with_store(two_months, () => {
     error = shut_july()
     advice = "to give it up anyway, move the file out of the store and run `give-up` again"
     expect run_command(give_up_july) == failure(3, "nothing was given up: {error}; {advice}")
@@ -577,7 +597,7 @@ test "a block that can't be opened is only given up once its file is moved out" 
 }
 
 test "missing blocks are given up one at a time" with scenarios {
-  with_two_months(() => {
+  with_store(two_months, () => {
     remove_file("db/00000001.block")
     remove_file("db/00000002.block")
     expect run_command(give_up_july) == gave_up_july
@@ -592,31 +612,31 @@ test "missing blocks are given up one at a time" with scenarios {
 test "a give-up and another command at once act as if one ran after the other" with scenarios {
   set_time_limit(120s)
   other = each(give_up_july, "db add more.csv", "db rebuild", "db search")
-  with_two_months(() => {
+  with_store(two_months, () => {
     write_file("db/00000002.block", "junk")
-    write_file("more.csv", august)
+    write_file("more.csv", roof_august)
     check_concurrent(give_up_july, other, reads: searches)
   })
 }
 
 test "going back to the newer catalog keeps what was saved under the older one" with scenarios {
-  with_two_months(() => {
+  with_store(two_months, () => {
     older = contents("db/catalog")
-    expect run_command("db add", input: august) == saved_one
+    expect run_command("db add", input: roof_august) == saved_one
     expect run_command("db correct", input: "roof,2024-08-01T14:00:00Z,41") == saved_one
     newer = contents("db/catalog")
 
     // September becomes block 3, which to the newer catalog is August's replaced version.
     write_file("db/catalog", older)
-    expect run_command("db add", input: september).exit_code == 0
+    expect run_command("db add", input: roof_september).exit_code == 0
     write_file("db/catalog", newer)
     expect run_command("db rebuild").stderr.starts_with(moved_one)
-    expect run_command("db salvage db/set-aside/00000003.block") == salvaged(september)
+    expect run_command("db salvage db/set-aside/00000003.block") == salvaged(roof_september)
   })
 }
 
 test "a last line with no line ending is saved as it came" with scenarios {
-  with_two_months(() => {
+  with_store(two_months, () => {
     cut = "roof,2024-07-03T14:00:00Z,3"
     expect run_command("db add", input: cut) == saved_one
     expect run_command("db search --min 3 --max 3") == CommandResult { stdout: "{header}{cut}\n" }
@@ -646,10 +666,7 @@ const never_real = """
   """
 
 test "removed readings are as if they had never been added" with scenarios {
-  scenarios.run(main, autostart: false, () => {
-    expect run_command("db create") == CommandResult {}
-    expect run_command("db add", input: "{logged}\n")
-      == CommandResult { stdout: "saved 6 readings\n" }
+  with_store(logged, () => {
     outdated = "roof,2024-01-05T04:00:00Z,999.9\nroof,2024-07-01T13:00:00Z,999.9\n"
     expect run_command("db remove", input: outdated)
       == failure(1, "nothing was saved: roof has 36 and not 999.9 at 2024-07-01T13:00:00Z")
@@ -660,7 +677,7 @@ test "removed readings are as if they had never been added" with scenarios {
     expect run_command("db remove bad.csv") == removed_none
     expect run_command("db spells --min 35 --max 60 --gap 2h")
       == spells_output(["roof,2024-07-01T13:00:00Z,2024-07-01T15:00:00Z,2,36,37"])
-    expect run_command("db correct", input: july)
+    expect run_command("db correct", input: roof_july)
       == failure(1, "nothing was saved: roof has no reading at 2024-07-01T14:00:00Z")
 
     cold = "roof,2024-01-05T04:00:00Z,-8\n"
@@ -672,7 +689,7 @@ test "removed readings are as if they had never been added" with scenarios {
 }
 
 test "a search can be piped into a removal, even of everything" with scenarios {
-  with_two_months(() => {
+  with_store(two_months, () => {
     expect run_command("db remove", input: run_command("db search --min 999").stdout)
       == removed_none
     expect run_command("db remove", input: run_command("db search").stdout) == removed_two
@@ -683,7 +700,7 @@ test "a search can be piped into a removal, even of everything" with scenarios {
 }
 
 test "a month whose readings were all removed breaks no spell" with scenarios {
-  with_hot_year(() => {
+  with_store(hot_year, () => {
     expect run_command("db remove", input: "pier,2024-02-10T12:00:00Z,20") == removed_one
     expect run_command("db spells --sensor pier --min 35 --gap 90d")
       == spells_output(["pier,2023-12-31T23:00:00Z,2024-05-01T12:00:00Z,4,35,38"])
@@ -691,21 +708,21 @@ test "a month whose readings were all removed breaks no spell" with scenarios {
 }
 
 test "a bad line or a damaged block stops all of a removal" with scenarios {
-  with_two_months(() => {
-    expect run_command("db remove", input: "{january}roof,3\n")
+  with_store(two_months, () => {
+    expect run_command("db remove", input: "{roof_january}roof,3\n")
       == failure(1, "nothing was saved: line 2: expected sensor,time,value")
     expect run_command("db remove x") == failure(2, `"x": no such file or folder`)
     write_file("db/00000002.block", "junk")
-    expect run_command("db remove", input: "{january}{july}")
+    expect run_command("db remove", input: "{roof_january}{roof_july}")
       == failure(3, "db/00000002.block (roof, 2024-07) is missing or damaged")
-    expect run_command("db remove", input: january) == removed_one
+    expect run_command("db remove", input: roof_january) == removed_one
   })
 }
 
 test "a removal sets aside a block that's newer than the catalog" with scenarios {
-  with_two_months(() => {
+  with_store(two_months, () => {
     file = strand_august()
-    expect run_command("db remove", input: august)
+    expect run_command("db remove", input: roof_august)
       == CommandResult { ..removed_none, stderr: moved_one }
     expect contents("db/set-aside/00000003.block") == file
   })
@@ -746,19 +763,19 @@ data Outcome { exit_code: Int, stdout: Text, moved: Tree, restored: Tree }
 test "wherever a restore comes, a command does all of its work in one folder" with scenarios {
   set_time_limit(120s)
   (command, input) = each(
-    ("add", "roof,2024-01-06T03:00:00Z,-8\n{september}"),
+    ("add", "roof,2024-01-06T03:00:00Z,-8\n{roof_september}"),
     ("correct", "roof,2024-01-05T03:00:00Z,-8\n"),
-    ("remove", january),
+    ("remove", roof_january),
     ("rebuild", ""),
     ("give-up roof 2024-07", ""),
     ("search --max 0", ""),
   )
 
-  with_two_months(() => {
+  with_store(two_months, () => {
     // The backup's January has since been replaced. Each folder has a damaged July and a stray.
     copy_tree("db", "backup")
     expect run_command("db correct", input: "roof,2024-01-05T03:00:00Z,-7.5") == saved_one
-    expect run_command("db correct", input: january) == saved_one
+    expect run_command("db correct", input: roof_january) == saved_one
     for place in ["db", "backup"] {
       for name in ["00000002.block", "00000009.block"] { write_file("{place}/{name}", place) }
     }
@@ -793,46 +810,18 @@ test "wherever a restore comes, a command does all of its work in one folder" wi
 }
 
 test "a reading that a fresh copy already had survives a power cut once it's saved" with scenarios {
-  scenarios.run(main, autostart: false, () => {
+  with_machine(() => {
     expect run_command("backup create") == CommandResult {}
-    expect run_command("backup add", input: july) == saved_one
+    expect run_command("backup add", input: roof_july) == saved_one
     copy_tree("backup", "db")
-    expect run_command("db add", input: "{july}{august}").stdout == "saved 2 readings\n"
+    expect run_command("db add", input: "{roof_july}{roof_august}").stdout == "saved 2 readings\n"
     power_loss()
-    expect run_command("db search") == CommandResult { stdout: "{header}{july}{august}" }
-  })
-}
-
-// The rest of this file is about periods, seasons and spells.
-const hot_year = """
-  pier,2023-12-31T23:00:00Z,36
-  pier,2024-01-01T00:00:00Z,37
-  pier,2024-02-10T12:00:00Z,20
-  pier,2024-03-01T12:00:00Z,35
-  pier,2024-05-01T12:00:00Z,38
-  roof,2024-06-30T22:00:00Z,34.9
-  roof,2024-06-30T23:00:00Z,36
-  roof,2024-07-01T00:00:00Z,38.5
-  roof,2024-07-01T01:00:00Z,35
-  roof,2024-07-01T03:00:00Z,35.5
-  roof,2024-07-01T12:00:00Z,19
-  roof,2024-07-01T22:00:00Z,37
-  roof,2024-07-03T01:00:00Z,36.5
-  roof,2024-07-04T22:00:00Z,39
-  """
-
-// Runs a scene on a store whose block 3 is the pier's cool February.
-fn with_hot_year(scene: fn()) {
-  scenarios.run(main, autostart: false, () => {
-    expect run_command("db create") == CommandResult {}
-    expect run_command("db add", input: "{header}{hot_year}\n")
-      == CommandResult { stdout: "saved 14 readings\n" }
-    scene()
+    expect run_command("db search") == CommandResult { stdout: "{header}{roof_july}{roof_august}" }
   })
 }
 
 test "a search keeps to a period and a season, by the site's months" with scenarios {
-  with_hot_year(() => {
+  with_store(hot_year, () => {
     period = "--from 2023-12-31T16:00:00-08:00 --until 2024-07-01T03:00:00Z"
     outcome = run_command("db search --min 35 --months 12,6 --offset -08:00 {period} --stats")
     expect outcome.exit_code == 0 and outcome.stderr == "read 3 of 7 blocks\n"
@@ -849,7 +838,7 @@ test "a search keeps to a period and a season, by the site's months" with scenar
 test "a block outside the period is passed over, even with --scan, no summary or damage"
     with scenarios {
   limits = each("--months 3", "--from 2024-03-01 --until 2024-05-01")
-  with_hot_year(() => {
+  with_store(hot_year, () => {
     write_file("db/00000003.block", "junk")
     remove_file("db/summaries")
     stdout = "{header}pier,2024-03-01T12:00:00Z,35\n"
@@ -871,7 +860,7 @@ fn expect_usage_error(command: Str, options: Str) {
 
 test "a malformed or empty period exits with 2" with scenarios {
   command = each("search", "spells")
-  with_hot_year(() => {
+  with_store(hot_year, () => {
     mixed = "--from 2024-07-01 --until 2024-07-01T08:00:00Z"
     expect run_command("db {command} {mixed} --offset -07:59").exit_code == 0
     for options in [
@@ -894,7 +883,7 @@ fn spells_output(lines: [Str], stderr: Str = "") -> CommandResult {
 }
 
 test "a spell runs on from hour to hour, over the end of a month or a year" with scenarios {
-  with_hot_year(() => {
+  with_store(hot_year, () => {
     expect run_command("db spells --min 35") == spells_output([
       "pier,2023-12-31T23:00:00Z,2024-01-01T00:00:00Z,2,36,37",
       "pier,2024-03-01T12:00:00Z,2024-03-01T12:00:00Z,1,35,35",
@@ -911,7 +900,7 @@ test "a spell runs on from hour to hour, over the end of a month or a year" with
 }
 
 test "a block that isn't opened breaks a spell, and an unwritten month doesn't" with scenarios {
-  with_hot_year(() => {
+  with_store(hot_year, () => {
     expect run_command("db spells --min 35 --gap 90d --stats") == spells_output(
       [
         "pier,2023-12-31T23:00:00Z,2024-01-01T00:00:00Z,2,36,37",
@@ -927,7 +916,7 @@ test "a block that isn't opened breaks a spell, and an unwritten month doesn't" 
 test "a damaged month fails spells if it's opened, and breaks them until it's given up"
     with scenarios {
   command = "db spells --sensor pier --gap 90d {each("--min 35", "--months 12,1,3,5 --scan")}"
-  with_hot_year(() => {
+  with_store(hot_year, () => {
     write_file("db/00000003.block", "junk")
     expect run_command("db spells")
       == failure(3, "db/00000003.block (pier, 2024-02) is missing or damaged")
@@ -949,7 +938,7 @@ test "spells and a write at once act as if one ran after the other" with scenari
 
 test "--days finds runs of days, and --at-least goes by their length once they're cut"
     with scenarios {
-  with_hot_year(() => {
+  with_store(hot_year, () => {
     expect run_command("db spells --min 35 --days --at-least 2 --from 2024-01-01")
       == spells_output([
         "roof,2024-06-30,2024-07-01,2,35,38.5",
@@ -964,7 +953,7 @@ test "--days finds runs of days, and --at-least goes by their length once they'r
 }
 
 test "the offset decides where a spell's days begin" with scenarios {
-  with_hot_year(() => {
+  with_store(hot_year, () => {
     limits = "--months 12,6,7 --offset -08:00 --until 2024-07-03"
     expect run_command("db spells --min 35 --days {limits}") == spells_output([
       "pier,2023-12-31,2023-12-31,1,36,37",
@@ -975,7 +964,7 @@ test "the offset decides where a spell's days begin" with scenarios {
 
 test "a spell's days go on past both ends of the calendar, and its sensor is quoted"
     with scenarios {
-  with_hot_year(() => {
+  with_store(hot_year, () => {
     for day in ["0000-01-01", "9999-12-31"] {
       input = "\"a,b\",{day}T00:00:00Z,50\n\"a,b\",{day}T23:00:00Z,51\n"
       expect run_command("db add", input: input).exit_code == 0
@@ -993,7 +982,7 @@ test "a spell's days go on past both ends of the calendar, and its sensor is quo
 }
 
 test "a malformed option of spells exits with 2, as does --gap with --days" with scenarios {
-  with_hot_year(() => {
+  with_store(hot_year, () => {
     expect_usage_error("spells --min 35 --days", "--gap 2h")
     for options in [
       "--gap 1h --days", "--gap 0h", "--gap 5", "--at-least 0", "--at-least -1", "--at-least 1.5",
@@ -1161,7 +1150,7 @@ test "searches and spells give what a plain table would, whatever the summaries 
   questions: Questions,
 ) with scenarios {
   stored = stored_in(values)
-  scenarios.run(main, autostart: false, () => {
+  with_machine(() => {
     fill_worn_store(stored, wear)
     for question in questions + long_gaps {
       rule = question.rule_option()
@@ -1191,7 +1180,7 @@ test "a store that had readings removed answers like one that never had them" (
 ) with scenarios {
   stored = stored_in(values)
   real = stored.filter(row => row.value < first_unreal)
-  scenarios.run(main, autostart: false, () => {
+  with_machine(() => {
     fill_worn_store(stored, wear)
     unreal = run_command("db search --min {first_unreal}").stdout
     count = (stored.size - real.size).with_noun("reading", "readings")

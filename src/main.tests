@@ -1037,18 +1037,20 @@ const site_offsets: [(Str, time.Offset); 4] = [
 
 const gaps: [(Str, Duration); 4] = [("1s", 1s), ("60m", 1h), ("24h", 24h), ("200d", 4800h)]
 
-type Slot = Int where 0 <= it < 30  // a midnight and a nudge
+// a moment at or near a midnight: one of `midnights` and a nudge
+type Edge = Int where 0 <= it < 30
 type Choice = Int where 0 <= it <= 3
-type Table = [[Choice?; 30]; 2]  // the value in each slot, for the sensors s0 and s1
+type Table = [[Choice?; 30]; 2]  // the value at each edge, for the sensors s0 and s1
 type Wear = exact | wide | missing | flipped(at: u8)
 data Stored { sensor: Int, time: Moment, value: Int }
 
-data Question {
+// The options of a search, and of the spells among its matches.
+data Inquiry {
   min: Choice = 0,
   spread: Choice? = none,
   sensor: Choice? = none,
-  from: Slot? = none,
-  until: Slot? = none,
+  from: Edge? = none,
+  until: Edge? = none,
   months_left_out: [Bool; 12]? = none,
   offset: Choice = 0,
   scan: Bool = false,
@@ -1056,12 +1058,12 @@ data Question {
   extra_length: Choice? = none,
 }
 
-type Questions = List<Question> where 1 <= it.size <= 4
+type Inquiries = List<Inquiry> where 1 <= it.size <= 4
 
-// Few drawn questions have a gap that spans a whole block which isn't opened.
-const long_gaps: List<Question> = [
-  Question { min: 3, gap: 3 },
-  Question { gap: 3, months_left_out: only_december() },
+// Few drawn inquiries have a gap that spans a whole block which isn't opened.
+const long_gaps: List<Inquiry> = [
+  Inquiry { min: 3, gap: 3 },
+  Inquiry { gap: 3, months_left_out: only_december() },
 ]
 
 fn only_december() -> [Bool; 12] {
@@ -1070,15 +1072,15 @@ fn only_december() -> [Bool; 12] {
   months
 }
 
-fn slot_time(slot: Int) -> Moment {
-  (time.parse("{midnights[slot / 5]}T00:00:00Z") else panic("that's a time")) + nudges[slot % 5]
+fn edge_time(edge: Int) -> Moment {
+  (time.parse("{midnights[edge / 5]}T00:00:00Z") else panic("that's a time")) + nudges[edge % 5]
 }
 
 fn stored_in(values: Table) -> List<Stored> {
   var stored = List<Stored>()
-  for sensor, slots in values {
-    for slot, cell in slots {
-      if cell is some(value) { stored.push(Stored { sensor, time: slot_time(slot), value }) }
+  for sensor, edges in values {
+    for edge, cell in edges {
+      if cell is some(value) { stored.push(Stored { sensor, time: edge_time(edge), value }) }
     }
   }
 
@@ -1089,40 +1091,40 @@ fn stored_lines(readings: [Stored]) -> Text {
   readings.map(row => "s{row.sensor},{time.Timestamp.of(row.time)},{row.value}\n").join("")
 }
 
-fn Question.date(self, moment: Moment) -> time.Date {
+fn Inquiry.date(self, moment: Moment) -> time.Date {
   local = time.Timestamp.of(moment).format_with_offset(site_offsets[@offset].1)
   time.Date.parse(local[..10]) else panic("that's a date")
 }
 
 // July has no readings, and keeps the list from being empty.
-fn Question.months(self) -> List<Int>? {
+fn Inquiry.months(self) -> List<Int>? {
   left_out = try @months_left_out
   List.filled_by(12, at => at + 1).filter(month => month == 7 or not left_out[month - 1])
 }
 
-fn Question.search_options(self) -> Text {
+fn Inquiry.search_options(self) -> Text {
   var options = "--stats --min {@min} --offset {site_offsets[@offset].0}"
   if @spread is some(spread) { options += " --max {@min + spread}" }
   if @sensor is some(number) { options += " --sensor s{number}" }
-  if @from is some(slot) { options += " --from {slot_time(slot)}" }
-  if @until is some(slot) { options += " --until {slot_time(slot)}" }
+  if @from is some(edge) { options += " --from {edge_time(edge)}" }
+  if @until is some(edge) { options += " --until {edge_time(edge)}" }
   if @months() is some(months) { options += " --months {months.map(n => "{n}").join(",")}" }
   if @scan { options += " --scan" }
   options
 }
 
-fn Question.rule_option(self) -> Text { @gap.map(gap => "--gap {gaps[gap].0}") else "--days" }
+fn Inquiry.rule_option(self) -> Text { @gap.map(gap => "--gap {gaps[gap].0}") else "--days" }
 
-fn Question.matches(self, row: Stored) -> Bool {
+fn Inquiry.matches(self, row: Stored) -> Bool {
   @min <= row.value <= @min + (@spread else 3)
     and (@sensor else row.sensor) == row.sensor
-    and not (@from is some(first) and row.time < slot_time(first))
-    and not (@until is some(end) and row.time >= slot_time(end))
+    and not (@from is some(first) and row.time < edge_time(first))
+    and not (@until is some(end) and row.time >= edge_time(end))
     and not (@months() is some(months) and not months.has(@date(row.time).month))
 }
 
-// The ticket's words: the matches are cut wherever something breaks a run.
-fn Question.runs(self, stored: [Stored]) -> List<List<Stored>> {
+// The matches are cut wherever something breaks a run.
+fn Inquiry.runs(self, stored: [Stored]) -> List<List<Stored>> {
   var runs = List<List<Stored>>()
   for sensor in 0..2 {
     own = stored.filter(row => row.sensor == sensor)
@@ -1136,12 +1138,12 @@ fn Question.runs(self, stored: [Stored]) -> List<List<Stored>> {
   runs
 }
 
-fn Question.is_broken(self, own: [Stored], earlier: Moment, later: Moment) -> Bool {
+fn Inquiry.is_broken(self, own: [Stored], earlier: Moment, later: Moment) -> Bool {
   gap = @gap else return @date(earlier).through(@date(later)).size > 2
   later > earlier + gaps[gap].1 or own.any(row => earlier < row.time < later)
 }
 
-fn Question.spell_line(self, run: [Stored]) -> Text? {
+fn Inquiry.spell_line(self, run: [Stored]) -> Text? {
   (start, end) = (run[0].time, run[run.size - 1].time)
   (ends, length) = match @gap {
     some(_) => ("{time.Timestamp.of(start)},{time.Timestamp.of(end)}", run.size)
@@ -1173,25 +1175,25 @@ fn fill_worn_store(stored: [Stored], wear: Wear) {
 test "searches and spells give what a plain table would, whatever the summaries are like" (
   values: Table,
   wear: Wear,
-  questions: Questions,
+  inquiries: Inquiries,
 ) with scenarios {
   stored = stored_in(values)
   with_machine(() => {
     fill_worn_store(stored, wear)
-    for question in questions + long_gaps {
-      rule = question.rule_option()
-      at_least = question.extra_length.map(extra => " --at-least {extra + 1}") else ""
-      searched = run_command("db search {question.search_options()}")
-      grouped = run_command("db spells {question.search_options()} {rule}{at_least}")
-      if (question.from else -1) >= (question.until else 30) {
+    for inquiry in inquiries + long_gaps {
+      rule = inquiry.rule_option()
+      at_least = inquiry.extra_length.map(extra => " --at-least {extra + 1}") else ""
+      searched = run_command("db search {inquiry.search_options()}")
+      grouped = run_command("db spells {inquiry.search_options()} {rule}{at_least}")
+      if (inquiry.from else -1) >= (inquiry.until else 30) {
         expect searched.exit_code == 2 and grouped.exit_code == 2
         continue
       }
 
       // Both give the same warning, and read as many blocks.
       stderr = searched.stderr
-      matches = stored_lines(stored.filter(row => question.matches(row)))
-      lines = question.runs(stored).filter_map(run => question.spell_line(run)).join("")
+      matches = stored_lines(stored.filter(row => inquiry.matches(row)))
+      lines = inquiry.runs(stored).filter_map(run => inquiry.spell_line(run)).join("")
       expect searched == CommandResult { stdout: header + matches, stderr }
       expect grouped == CommandResult { stdout: spells_output([]).stdout + lines, stderr }
     }
@@ -1202,7 +1204,7 @@ test "a store that had readings removed answers like one that never had them" (
   values: Table,
   first_unreal: Choice,
   wear: Wear,
-  questions: Questions,
+  inquiries: Inquiries,
 ) with scenarios {
   stored = stored_in(values)
   real = stored.filter(row => row.value < first_unreal)
@@ -1216,9 +1218,9 @@ test "a store that had readings removed answers like one that never had them" (
     expect run_command("clean add", input: stored_lines(real)).exit_code == 0
 
     var commands: List<Text> = ["search"]
-    for question in questions + long_gaps {
-      commands.push("search {question.search_options()}")
-      commands.push("spells {question.search_options()} {question.rule_option()}")
+    for inquiry in inquiries + long_gaps {
+      commands.push("search {inquiry.search_options()}")
+      commands.push("spells {inquiry.search_options()} {inquiry.rule_option()}")
     }
 
     for command in commands {

@@ -2,12 +2,6 @@ import system { FakeDisk }
 
 with Fs, Disk, FileInfo, FileControl = FakeDisk.new()
 
-test "creating a store again keeps its readings" {
-  fill_store()
-  create(db)
-  expect values() == [1, 9, 20, 30]
-}
-
 test "whatever state a store is in, create makes, replaces and removes nothing in it" {
   fill_store()
   if each(true, false) { io.remove("db/gate") }
@@ -18,6 +12,7 @@ test "whatever state a store is in, create makes, replaces and removes nothing i
   had = io.list(db)
   if is_damaged { expect create(db) fails folder.Problem.damaged_catalog } else { create(db) }
   expect io.list(db) == had  // That has each file's identity and time.
+  if not is_damaged { expect values() == [1, 9, 20, 30] }
 }
 
 test "a store that has lost its catalog isn't taken for an empty one" {

@@ -18,20 +18,11 @@ test "a rebuild doesn't narrow a damaged block" {
   expect all_bounds() == [(1, 9), (50, 50), (30, 30)]
 }
 
-test "a rebuild goes on past a block that can't be read" {
+test "a rebuild goes on past a folder in a block's place, even if that fails to sync" {
   fill_store()
   write(db, :correct, batch([(1, 5), (31, 50)]))
-  io.remove("db/00000004.block")
-  io.make_folders("db/00000004.block")  // This can be synced but not read, like a bad sector.
-  expect rebuild(db).count == 2
-  expect all_bounds() == [(1, 9), (50, 50), (30, 30)]
-}
-
-test "a rebuild goes on if all that failed to sync is a folder in a block's place" {
-  fill_store()
-  write(db, :correct, batch([(1, 5), (31, 50)]))
-  obstruct(4, :folder)
-  Fs.failing_syncs = 1
+  obstruct(4, :folder)  // If this syncs, it then can't be read, like a bad sector.
+  Fs.failing_syncs = each(0, 1)
   expect rebuild(db).count == 2
   expect all_bounds() == [(1, 9), (50, 50), (30, 30)]
 }

@@ -112,6 +112,7 @@ pub fn Block.without(self, named: [Reading]) -> Block {
 
   var readings = List<Reading>()
   for at, reading in @readings {
+    // Each reading so far that wasn't named has been kept.
     invariant every i in 0..at { is_named[i] or readings.has(@readings[i]) }
 
     if not is_named[at] { readings.push(reading) }

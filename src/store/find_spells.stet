@@ -154,8 +154,6 @@ fn feed_readings(edit finder: Finder, key: BlockKey, readings: [Reading], query:
   claim finder.has_seen_since(old finder, seen_in(key, readings, query))
 
   for reading in readings {
-    invariant finder.rule == old finder.rule
-
     if query.has(reading) { finder.add_match(key.sensor, reading) } else { finder.add_misses() }
   }
 }

@@ -58,9 +58,9 @@ None.
 
 **Taking turns**
 - Searches run side by side. A write, a rebuild, a give-up or a `create` has the store to itself.
-- While one of those waits, later searches wait behind it, with one exception. A search that starts
-  while a write is waiting can go ahead of it, if another search is already waiting. It then sees the
-  store from before that write.
+- While one of those waits, `gate` usually holds later searches back. But a search that starts while a
+  write is waiting can go ahead of it, if another search is already waiting. It then sees the store
+  from before that write. It can pass the other three in the same way.
 - A write, a rebuild or a give-up makes `gate` if it's missing, even one that's then refused, on a
   turn that it shares with searches. `create` never does, so on a store with no `gate`, overlapping
   searches can keep it waiting.

@@ -65,7 +65,8 @@ roof,2024-07,00000003.block,19,38.5
   Searches, `spells`, `blocks` and `salvage` change no file.
 
 Each proof is about one command's calls, and assumes that nothing else changes the store's files
-meanwhile. Checksums are checked on every read of the store. They catch accidents, and not forgery.
+meanwhile. The catalog, its blocks and the summaries are checked against their checksums each time
+that they're read. That catches accidents, and not deliberate forgery.
 
 The rest is only tested, by `stet test --scripts`:
 - The store survives kills, power cuts, failing disks and a restored backup. Those are simulated at
@@ -206,7 +207,8 @@ that can skip it still succeeds. If you have no backup of that file:
 nothing, gives the file and the error, and exits with 3. To give the block up anyway, move the file
 out of the store and run `give-up` again.
 
-**If the catalog is damaged** and you have no backup, `salvage` each block's file into a new store.
+**If the catalog is damaged** and you have no backup, `salvage` each block's file, look it over, and
+add it to a new store.
 
 **If a removal is interrupted just after it's saved,** its blocks' old files can be left behind. The
 next write or rebuild moves them to db/set-aside, and warns. The readings stay removed, unless you
